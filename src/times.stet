@@ -1,0 +1,80 @@
+// Times and periods within the one day, and how people type them.
+
+pub const minutes_per_day = 24 * 60
+
+// Minutes since midnight. The midnight at the end of the day is included, so that a period can end
+// there.
+pub type Minute = Int where 0 <= it <= minutes_per_day
+
+// A period includes its first minute, and stops just before `end`.
+pub data Period { start: Minute, end: Minute } where start < end
+
+pub const all_day = Period { start: 0, end: minutes_per_day }
+
+pub type Mistake = not_a_period(Text) | not_a_time(Text) | unclear_half(Text) | backwards(Text)
+
+pub fn Mistake.message(self) -> Text {
+  match self {
+    :not_a_period(typed) => "\"{typed}\" isn't a period such as 9:30-11."
+    :not_a_time(typed) => "\"{typed}\" isn't a time such as 9, 14:30 or 2:30pm."
+    :unclear_half(typed) => "In \"{typed}\", put am or pm on both times."
+    :backwards(typed) => "\"{typed}\" has to end after it starts. For 2pm, write 14 or 2pm."
+  }
+}
+
+pub fn clock(minute: Minute) -> Text { "{(minute / 60).zero_pad(2)}:{(minute % 60).zero_pad(2)}" }
+
+pub fn Period.text(self) -> Text { "{clock(@start)}-{clock(@end)}" }
+
+// Writes periods in a way that `parse_periods` reads back.
+pub fn list_periods(periods: [Period]) -> Text {
+  periods.map(period => if period == all_day { "all day" } else { period.text() }).join(", ")
+}
+
+// Reads a list such as "9-10:30, 2pm-4pm" or "all day".
+pub fn parse_periods(typed: Str) -> List<Period> {
+  var periods = List<Period>()
+  for part in typed.split(',') {
+    if part.is_blank() { continue }
+    periods.push(
+      if part.trim().equals_no_case_ascii("all day") { all_day } else { parse_period(part) }
+    )
+  }
+
+  periods
+}
+
+pub fn parse_period(typed: Str) -> Period {
+  shown = typed.trim()
+  plain = shown.lower_ascii().replace("–", "-").replace(" to ", "-")
+  (first, some(second)) = plain.cut('-') else fail Mistake.not_a_period(shown)
+  start = parse_time(first.trim()) else fail Mistake.not_a_time(first.trim())
+  end = parse_time(second.trim()) else fail Mistake.not_a_time(second.trim())
+
+  // Read literally, "1-3pm" would offer someone's whole morning, so it isn't guessed at.
+  if start.has_half != end.has_half { fail Mistake.unclear_half(shown) }
+
+  end_minute = if end.has_half and end.minute == 0 { minutes_per_day } else { end.minute }
+  if end_minute <= start.minute { fail Mistake.backwards(shown) }
+  Period { start: start.minute, end: end_minute }
+}
+
+// `has_half` says whether it was written with am or pm.
+type TypedTime { minute: Minute, has_half: Bool }
+
+fn parse_time(text: Str) -> TypedTime? {
+  before_half = text.strip_suffix("am") else text.strip_suffix("pm")
+  (hour_text, minute_text) = (before_half else text).trim().cut(':')
+  if hour_text.size > 2 or (minute_text is some(digits) and digits.size != 2) { return none }
+
+  var hour = try hour_text.parse_digits(10)
+  minute = try (minute_text else "00").parse_digits(10)
+  if minute > 59 { return none }
+
+  if before_half is not none {
+    if not 1 <= hour <= 12 { return none }
+    hour = hour % 12 + if text.ends_with("pm") { 12 } else { 0 }
+  }
+
+  TypedTime { minute: try Minute.of(hour * 60 + minute), has_half: before_half is not none }
+}

@@ -1,0 +1,30 @@
+fn read(typed: Str) -> Text { list_periods(parse_periods(typed)) }
+
+test "periods can be typed on either clock" {
+  expect parse_periods("9:05-10") == [Period { start: 545, end: 600 }]
+  expect read("9-10:30, 14:00 - 16") == "09:00-10:30, 14:00-16:00"
+  expect read("9AM to 12pm,1:15 pm–2pm,") == "09:00-12:00, 13:15-14:00"
+  expect read("12am-12:30am, 11pm-12am, 23-24") == "00:00-00:30, 23:00-24:00, 23:00-24:00"
+  expect parse_periods(" All day ") == [Period { start: 0, end: 1440 }]
+  expect parse_periods(" , ").is_empty()
+}
+
+test "a period that could mean two things is refused" {
+  expect read("1-3pm") fails :unclear_half("1-3pm")
+  expect read("9-5") fails :backwards("9-5")
+  expect read("9-9") fails :backwards("9-9")
+  expect read("9-10, mornings") fails :not_a_period("mornings")
+}
+
+test "a time that isn't on the clock is refused" {
+  time = each("", "24:01", "25", "9:60", "9:5", "9:", "930", "0am", "13pm", "+9", "9.30", "é")
+  expect read("{time}-24") fails :not_a_time(_)
+}
+
+test "what's shown can be typed back in" (periods: List<Period>) {
+  expect parse_periods(list_periods(periods)) == periods
+}
+
+test "any text is read or refused" (typed: Text) {
+  _ = parse_periods(typed) catch mistake { expect not mistake.message().is_empty() }
+}
