@@ -1,0 +1,172 @@
+// The day's appointments and their rules. Each change returns a new Day, so that it can be
+// previewed before it's kept.
+import ./layout { Layout, Line, Name, SlotMinutes }
+import ./matching
+import ./times { Minute, Period }
+
+// What's printed at the top of the running order and of each note.
+pub data Heading { title: Name, details: Line }
+
+// What a person asked for. Their free periods may touch or overlap, and be in any order.
+pub data Request { name: Name, backdrop: Name, free: List<Period> }
+
+// A person who isn't confirmed is flexible, and may be moved.
+pub data Booking { request: Request, start: Minute, is_confirmed: Bool }
+
+pub type Day {
+  pub readonly heading: Heading,
+  pub readonly layout: Layout,
+  pub readonly bookings: List<Booking>,
+}
+  claim every booking in @bookings {
+    is_free(booking.request.free, booking.start, @layout.slot_minutes)
+  },
+    "someone is booked outside their free times"
+  claim every booking in @bookings { @layout.offers(booking.start, booking.request.backdrop) },
+    "someone isn't in a slot that has their backdrop"
+  claim @bookings.all_distinct(booking => booking.start), "two people have the same slot"
+
+// Every minute of the appointment is in one of the free periods.
+pub spec fn is_free(free: [Period], start: Int, minutes: Int) -> Bool {
+  every minute in start..start + minutes {
+    any period in free { period.start <= minute < period.end }
+  }
+}
+
+// The photographer is never expected in two places at once, even across blocks.
+pub proof fn appointments_never_overlap(day: Day, first: Size, second: Size) {
+  require first < second < day.bookings.size
+  claim (day.bookings[first].start - day.bookings[second].start).abs() >= day.layout.slot_minutes
+
+  (a, b) = (day.bookings[first], day.bookings[second])
+  layout.slots_are_apart(day.layout, a.start, a.request.backdrop, b.start, b.request.backdrop)
+  layout.slots_are_apart(day.layout, b.start, b.request.backdrop, a.start, a.request.backdrop)
+}
+
+// Nothing makes room for this person.
+pub data NoRoom { request: Request }
+
+pub fn Day.new(heading: Heading, layout: Layout) -> Day { Day { heading, layout, bookings: [] } }
+
+// Returns the day with the newcomer as its last booking, and still flexible.
+pub fn Day.sign_up(self, request: Request) -> Day {
+  claim if succeeds { result.adds(self, request) and result.heading == @heading }
+  claim if fails {
+    every other: Day { not other.adds(self, request) }
+  }
+
+  newcomer = Entry { request, start: none, is_confirmed: false }
+  arrange(@heading, @layout, @entries() + [newcomer])
+}
+
+// This day has the slots and the people of `before`, and one more person.
+pub spec fn Day.adds(self, before: Day, request: Request) -> Bool {
+  @layout == before.layout
+    and @bookings.size == before.bookings.size + 1
+    and (every i, was in before.bookings { @bookings[i].keeps(was) })
+    and @bookings[before.bookings.size].request == request
+    and not @bookings[before.bookings.size].is_confirmed
+}
+
+// It's the same person's booking, and if that was confirmed it hasn't moved.
+pub spec fn Booking.keeps(self, was: Booking) -> Bool {
+  @request == was.request
+    and @is_confirmed == was.is_confirmed
+    and (not was.is_confirmed or @start == was.start)
+}
+
+// Returns the start of each slot that suits the request, whether or not it's taken.
+pub fn suitable_starts(layout: Layout, request: Request) -> List<Minute> {
+  claim every start: Minute {
+    result.has(start)
+      == (layout.offers(start, request.backdrop)
+        and is_free(request.free, start, layout.slot_minutes))
+  }
+
+  layout.starts_with(request.backdrop)
+    .filter(start => covers(request.free, start, layout.slot_minutes))
+}
+
+fn covers(free: [Period], start: Minute, minutes: SlotMinutes) -> Bool {
+  claim result == is_free(free, start, minutes)
+
+  var reached: Int = start
+  while reached < start + minutes {
+    invariant reached >= start and is_free(free, start, reached - start)
+
+    period = free.first_where(each => each.start <= reached < each.end) else return false
+    reached = period.end
+  }
+
+  true
+}
+
+// Someone who needs a slot. `start` is the one that they have now.
+type Entry { request: Request, start: Minute?, is_confirmed: Bool }
+
+fn Day.entries(self) -> List<Entry> {
+  @bookings.map(booking => Entry {
+    request: booking.request,
+    start: booking.start,
+    is_confirmed: booking.is_confirmed,
+  })
+}
+
+// A confirmed person's only option is the slot that they have, so no chain can move them.
+fn Entry.options(self, layout: Layout) -> List<Minute> {
+  claim every start: Minute { result.has(start) == @can_take(layout, start) }
+
+  suitable_starts(layout, @request).filter(start => not @is_confirmed or @start == start)
+}
+
+spec fn Entry.can_take(self, layout: Layout, start: Minute) -> Bool {
+  layout.offers(start, @request.backdrop)
+    and is_free(@request.free, start, layout.slot_minutes)
+    and (not @is_confirmed or @start == start)
+}
+
+spec fn Day.seats(self, layout: Layout, entries: [Entry]) -> Bool {
+  @layout == layout and @bookings.size == entries.size and every i, entry in entries {
+    @bookings[i].request == entry.request
+      and @bookings[i].is_confirmed == entry.is_confirmed
+      and (not entry.is_confirmed or entry.start == @bookings[i].start)
+  }
+}
+
+// Every change that can move someone goes through here.
+fn arrange(heading: Heading, layout: Layout, entries: [Entry]) -> Day {
+  claim if succeeds { result.seats(layout, entries) and result.heading == heading }
+  claim if fails {
+    every other: Day { not other.seats(layout, entries) }
+  }
+
+  people =
+    entries.map(entry => matching.Person { options: entry.options(layout), current: entry.start })
+  starts = matching.assign(people) catch refusal {
+    prove every other: Day { not other.seats(layout, entries) } by {
+      prove not matching.is_assignment(people, other.bookings.map(booking => booking.start))
+    }
+
+    fail NoRoom { request: entries[refusal.person].request }
+  }
+
+  bookings = List.filled_by(entries.size, i => Booking {
+    request: entries[i].request,
+    start: starts[i],
+    is_confirmed: entries[i].is_confirmed,
+  })
+
+  Day { heading, layout, bookings }
+}
+
+// Returns the day with this booking fixed at its time for good.
+pub fn Day.confirm(self, index: Size) -> Day {
+  require index < @bookings.size
+  claim result.heading == @heading and result.layout == @layout
+  claim result.bookings
+    == @bookings.with_item_at(index, Booking { ..@bookings[index], is_confirmed: true })
+
+  var bookings = copy @bookings
+  bookings[index].is_confirmed = true
+  Day { ..self, bookings }
+}

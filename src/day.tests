@@ -1,0 +1,35 @@
+import ./samples { ann_and_bob, empty_day, request, summary }
+
+test "a newcomer gets the earliest open slot that suits them, and nobody moves" {
+  expect summary(ann_and_bob().sign_up(request("Cy", "Grey", "all day")))
+    == "Ann 09:00, Bob 09:20, Cy 09:40"
+  expect summary(empty_day().sign_up(request("Di", "White", "11:20-12, 9-11:20"))) == "Di 11:00"
+}
+
+test "flexible people move along to make room" {
+  expect summary(ann_and_bob().sign_up(request("Cy", "Grey", "9-9:20")))
+    == "Ann 09:20, Bob 09:40, Cy 09:00"
+}
+
+test "a confirmed person anywhere in the only chain means that there's no room" {
+  cy = request("Cy", "Grey", "9-9:20")
+  expect ann_and_bob().confirm(each(0, 1)).sign_up(cy) fails NoRoom {
+    request: Request { name: "Cy", .. },
+  }
+}
+
+test "a chain goes around a confirmed person" {
+  day = empty_day().sign_up(request("Ann", "Grey", "9-10")).sign_up(request("Bob", "Grey", "9-10"))
+  expect summary(day.confirm(1).sign_up(request("Cy", "Grey", "9-9:20")))
+    == "Ann 09:40, Bob 09:20 confirmed, Cy 09:00"
+}
+
+test "the whole slot has to be free, though it may span two periods" {
+  expect summary(empty_day().sign_up(request("Ann", "Grey", "9:10-9:20, 9-9:10"))) == "Ann 09:00"
+  free = each("9-9:19", "9:01-9:39", "9-9:09, 9:10-9:20", "10-11", "11-12", "")
+  expect empty_day().sign_up(request("Ann", "Grey", free)) fails NoRoom { .. }
+}
+
+test "a backdrop that the day doesn't have is never replaced by another" {
+  expect empty_day().sign_up(request("Ann", "Brick", "all day")) fails NoRoom { .. }
+}
