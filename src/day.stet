@@ -13,6 +13,10 @@ pub data Request { name: Name, backdrop: Name, free: List<Period> }
 // A person who isn't confirmed is flexible, and may be moved.
 pub data Booking { request: Request, start: Minute, is_confirmed: Bool }
 
+pub fn Booking.status(self) -> Str {
+  if @is_confirmed { "confirmed" } else { "flexible" }
+}
+
 pub type Day {
   pub readonly heading: Heading,
   pub readonly layout: Layout,

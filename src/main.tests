@@ -13,9 +13,10 @@ with Env = FakeEnv.new(),
 test "q quits, and the terminal is put back" {
   // If the q were lost, the program would rightly keep running.
   run_as_written()
+  Stdin.after(1s, "Acme\r\r20\r9-10 Grey\r")
   Stdin.after(2s, "q")
   expect main() == 0 and Terminal.mode is :normal
-  expect Stdout.out.contains("Headshot day")
+  expect Stdout.out.contains("0 of 3 slots booked")
 }
 
 test "Ctrl-C isn't a success" {

@@ -1,8 +1,80 @@
-// What the screen shows, and what each key does.
+// The main screen, which shows the running order, and its keys.
 import extra/term_ui as ui
+import extra/tui { Color, Run, Style }
+import ./app { App }
+import ./day { Day }
+import ./dialogs
+import ./layout { Name, Slot }
+import ./times
 
-pub fn show() {
-  ui.panel("Headshot day", height: :fill, () => ui.label("No day has been set up."))
+const columns = [
+  ui.TableColumn { title: "Time", width: :fixed(11) },
+  ui.TableColumn { title: "Backdrop", width: :weighted(2) },
+  ui.TableColumn { title: "Name", width: :weighted(4) },
+  ui.TableColumn { title: "Status", width: :fixed(9) },
+  ui.TableColumn { title: "Free", width: :weighted(4) },
+]
+
+// These only tell one block from the next.
+const backdrop_colors: [Color; 3] = [:cyan, :magenta, :blue]
+
+// This runs again after every key, so it changes the state only inside a handler.
+pub fn show(edit app: App) {
+  if app.day is some(day) {
+    header(day)
+    app.selected = running_order(day, app.selected)
+  } else {
+    ui.spacer()
+  }
+
   if ui.is_pressed(:char('q'), help: "quit") { ui.quit() }
   ui.key_help()
+  dialogs.show(edit app)
+}
+
+fn header(day: Day) {
+  ui.styled_text(
+    [
+      Run { text: " {day.heading.title}", style: Style { bold: true } },
+      Run { text: "  {day.heading.details}" },
+    ],
+    wraps: false,
+  )
+}
+
+fn running_order(day: Day, selected: Size) -> Size {
+  slots = day.layout.slots()
+  backdrops = day.layout.backdrops()
+  confirmed = day.bookings.count(booking => booking.is_confirmed)
+  title =
+    "{day.bookings.size} of {slots.size.with_noun("slot", "slots")} booked, {confirmed} confirmed"
+
+  var now_selected = selected
+  ui.panel(title, height: :fill, () => {
+    now_selected = ui.table_list("slots", columns, slots.size, selected, (row, column) => {
+      slot_cell(day, backdrops, slots[row], column)
+    })
+  })
+
+  now_selected
+}
+
+fn slot_cell(day: Day, backdrops: [Name], slot: Slot, column: Size) {
+  booking = day.bookings.first_where(each => each.start == slot.period.start)
+  match (column, booking) {
+    (0, _) => ui.label(slot.period.text())
+    (1, _) => {
+      position = backdrops.find(slot.backdrop) else panic("a slot's backdrop is in its layout")
+      ui.label(slot.backdrop, style: Style {
+        color: backdrop_colors[position % backdrop_colors.size],
+      })
+    }
+    (2, none) => ui.label("open", style: Style { dim: true })
+    (_, none) => {}
+    (2, some(held)) => ui.label(held.request.name)
+    (3, some(held)) => ui.label(held.status(), style: Style {
+      color: if held.is_confirmed { :green } else { :yellow },
+    })
+    (_, some(held)) => ui.label(times.list_periods(held.request.free))
+  }
 }

@@ -29,7 +29,9 @@ fn main() {
   :started(child) = exec.start(program, options) else panic("it didn't start")
   terminal = Exec.stream(child, :input) else panic("it has no terminal")
   var screen = tui.Pane.new(80, 24, 0)
-  wait_for(terminal, edit screen, "Headshot day")
+  wait_for(terminal, edit screen, "Set up the day")
+  terminal.add("Acme\r\r20\r9-10 Grey\r".bytes)
+  wait_for(terminal, edit screen, "0 of 3 slots booked")
   terminal.add("q".bytes)
 
   // Read to the end, since it can't end while the terminal's buffer is full.

@@ -1,0 +1,73 @@
+// What's typed into the forms, and how it's read.
+import unicode
+import ./day { Heading }
+import ./layout { Block, Layout, Line, Name, SlotMinutes }
+import ./times
+
+// Why a form wasn't accepted, in words for the person who filled it in.
+pub data Problem { message: Text }
+
+pub data DayForm {
+  title: Text = "",
+  details: Text = "",
+  slot_minutes: Text = "",
+  blocks: Text = "",
+}
+
+pub fn DayForm.heading(self) -> Heading {
+  Heading { title: read_name(@title, "the company's name"), details: read_line(@details) }
+}
+
+// A backdrop that's typed in two ways, such as Grey and grey, is one backdrop.
+pub fn DayForm.layout(self) -> Layout {
+  slot_minutes = read_slot_minutes(@slot_minutes)
+    else fail Problem { message: "A slot has to be from 1 to 1440 minutes long." }
+
+  var spellings = Map<Text, Name>(), blocks = List<Block>()
+  for part in @blocks.replace("\n", ",").split(',') {
+    if part.is_blank() { continue }
+    block = read_block(part)
+    backdrop = spellings.get_or_insert(unicode.name_key(block.backdrop), block.backdrop)
+    blocks.push(Block { period: block.period, backdrop })
+  }
+
+  Layout.new(slot_minutes, blocks) catch flaw {
+    message = match flaw {
+      :no_blocks => "Enter at least one block, such as 9-12 Grey."
+      :overlap(first, second) => "The blocks {first.text()} and {second.text()} overlap."
+      :too_short(period) => "The block {period.text()} is shorter than one slot."
+    }
+
+    fail Problem { message }
+  }
+}
+
+fn read_slot_minutes(typed: Str) -> SlotMinutes? { SlotMinutes.of(try typed.trim().to_int()) }
+
+// Reads a block such as "9 am to 12 pm Light grey". The period is the longest run of words that
+// reads as one, so that a "pm" is never taken for part of the backdrop's name.
+fn read_block(typed: Str) -> Block {
+  words = unicode.words(typed)
+  for count in reverse 1..=min(words.size, max_period_words) {
+    period = times.parse_period(words[..count].join(" ")) catch mistake {
+      if mistake is :backwards(_) | :unclear_half(_) { fail Problem { message: mistake.message() } }
+      continue
+    }
+
+    backdrop = read_name(words[count..].join(" "), "a backdrop for {period.text()}")
+    return Block { period, backdrop }
+  }
+
+  fail Problem { message: "\"{typed.trim()}\" isn't a block such as 9-12:30 Grey." }
+}
+
+const max_period_words = 5  // As in "9 am to 12 pm".
+
+fn read_name(typed: Str, wanted: Str) -> Name {
+  Name.of(read_line(typed)) else fail Problem { message: "Enter {wanted}." }
+}
+
+fn read_line(typed: Str) -> Line {
+  Line.of(unicode.words(typed).join(" "))
+    else fail Problem { message: "Take out the control characters." }
+}

@@ -1,0 +1,38 @@
+import ./samples { layout_of }
+
+fn read_layout(slot_minutes: Str, blocks: Str) -> Layout {
+  DayForm { slot_minutes, blocks }.layout()
+}
+
+fn layout_problem(slot_minutes: Str, blocks: Str) -> Text {
+  _ = read_layout(slot_minutes, blocks) catch problem { return problem.message }
+  "accepted"
+}
+
+test "blocks are separated by commas or lines, and a backdrop keeps its first spelling" {
+  expect read_layout(" 15 ", "9 am to 12 pm Light  grey,\n14-15 light GREY\n13 - 14 18% grey")
+    == layout_of(15, [("9-12", "Light grey"), ("13-14", "18% grey"), ("14-15", "Light grey")])
+}
+
+test "a mistake in the layout is explained" {
+  expect layout_problem(each("", "0", "-5", "1441", "ten"), "9-10 Grey").starts_with("A slot has")
+  expect layout_problem("10", " ") == "Enter at least one block, such as 9-12 Grey."
+  expect layout_problem("10", "9-10") == "Enter a backdrop for 09:00-10:00."
+  expect layout_problem("10", "Grey 9-10") == `"Grey 9-10" isn't a block such as 9-12:30 Grey.`
+  expect layout_problem("10", "1-4 pm Grey") == `In "1-4 pm", put am or pm on both times.`
+  expect layout_problem("10", "9-5 Grey").starts_with(`"9-5" has to end after it starts.`)
+  expect layout_problem("10", "9-11 A, 10-12 B")
+    == "The blocks 09:00-11:00 and 10:00-12:00 overlap."
+  expect layout_problem("90", "9-10 Grey") == "The block 09:00-10:00 is shorter than one slot."
+}
+
+test "the heading needs a company, and nothing that would upset a terminal" {
+  expect DayForm { title: " Acme\tLtd " }.heading() == Heading { title: "Acme Ltd", details: "" }
+  expect DayForm { title: "\u{a0}" }.heading() fails Problem {
+    message: "Enter the company's name.",
+  }
+
+  expect DayForm { title: "Acme", details: "\x1b[2J" }.heading() fails Problem { .. }
+}
+
+test "any blocks are read or refused" (blocks: Text) { _ = layout_problem("10", "9-10 {blocks}") }
