@@ -1,0 +1,72 @@
+// What to tell the coordinator about a change: who it moves, or why there's no room for it.
+import ./day { Day, Request }
+import ./layout { Name }
+import ./times { Minute, Period }
+
+// `index` is the booking's position, since two people may share a name.
+pub data Move { index: Size, name: Name, from: Minute, to: Minute }
+
+// Returns everyone whose time differs. The chain that frees the slot at `freed` comes first, each
+// move after the one that takes its slot, and any others follow in order of time.
+pub fn moves(before: Day, after: Day, freed: Minute?) -> List<Move> {
+  require before.bookings.size <= after.bookings.size
+  claim every index, was in before.bookings {
+    result.has(Move {
+      index,
+      name: was.request.name,
+      from: was.start,
+      to: after.bookings[index].start,
+    }) == (was.start != after.bookings[index].start)
+  }
+
+  var found = List<Move>()
+  for index, was in before.bookings {
+    to = after.bookings[index].start
+    if to != was.start {
+      found.push(Move { index, name: was.request.name, from: was.start, to })
+    }
+  }
+
+  places = places_in_chain(found, freed)
+  found.sorted_by(move => (places.get(move.from) else found.size, move.from))
+}
+
+fn places_in_chain(found: [Move], freed: Minute?) -> Map<Minute, Int> {
+  var places = Map<Minute, Int>(), needed = freed
+  while found.first_where(each => needed == each.from) is some(move) and not places.has(move.from) {
+    places.put(move.from, places.size)
+    needed = move.to
+  }
+
+  places
+}
+
+// Says why the request can't be met, and which times could.
+pub fn refusal(current: Day, request: Request) -> Text {
+  free = times.list_periods(request.free)
+  reason = if day.suitable_starts(current.layout, request).is_empty() {
+    "No {request.backdrop} slot fits in {free}."
+  } else {
+    "Each {request.backdrop} slot in those times is held by someone who's confirmed or has nowhere else to go."
+  }
+
+  open = open_periods(current, request.backdrop)
+  offer = if open.is_empty() { "is fully booked" } else { "is open {times.list_periods(open)}" }
+  "No room for {request.name}. {reason} {request.backdrop} {offer}."
+}
+
+// Returns the backdrop's open slots, with those that touch joined together.
+pub fn open_periods(current: Day, backdrop: Name) -> List<Period> {
+  taken = Set.of(current.bookings.map(booking => booking.start))
+  var open = List<Period>()
+  for slot in current.layout.slots() {
+    if slot.backdrop != backdrop or taken.has(slot.period.start) { continue }
+    if edit open.last() is some(last) and last.end == slot.period.start {
+      last.end = slot.period.end
+    } else {
+      open.push(slot.period)
+    }
+  }
+
+  open
+}
