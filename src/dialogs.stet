@@ -1,19 +1,114 @@
-// The forms that open over the running order, and their keys.
+// The forms and previews that open over the running order, and their keys.
 import extra/term_ui as ui
-import extra/tui { Style }
-import ./app { App }
-import ./forms { DayForm }
+import extra/tui { Run, Style }
+import ./app { App, Preview }
+import ./day { Day }
+import ./explain { Move }
+import ./forms { DayForm, PersonForm }
+import ./times { clock }
 
 const width: ui.Length = :fixed(72)
 const label_width: ui.Length = :fixed(16)
 
 pub fn show(edit app: App) {
-  if app.form is none { return }
-  ui.dialog("day", "Set up the day", width: width, gap: 1, () => {
-    if edit app.form is some(:day(form)) and day_fields(edit form) { app.submit() }
-    problem(app.problem)
-    if ui.is_pressed(:escape, help: "quit") { ui.quit() }
+  if app.preview is some(preview) { return preview_dialog(edit app, preview) }
+  match app.form {
+    none => {}
+    some(:day(_)) => dialog(edit app, "Set up the day", (edit state) => {
+      if edit state.form is some(:day(form)) and day_fields(edit form) { state.submit() }
+    })
+    some(:person(_)) => dialog(edit app, "Sign up", (edit state) => {
+      current = state.current()
+      if edit state.form is some(:person(form)) and person_fields(edit form, current) {
+        state.submit()
+      }
+    })
+  }
+}
+
+// The frame that every dialog has: its content, what went wrong, and its keys.
+fn dialog(edit app: App, title: Str, content: fn(edit App)) {
+  ui.dialog(title, title, width: width, gap: 1, () => {
+    content(edit app)
+    if not app.problem.is_empty() { ui.text(app.problem, style: ui.theme().error) }
+    if app.day is none {
+      if ui.is_pressed(:escape, help: "quit") { ui.quit() }
+    } else if ui.is_pressed(:escape, help: "back") {
+      app.go_back()
+    }
+
     ui.key_help()
+  })
+}
+
+fn preview_dialog(edit app: App, preview: Preview) {
+  dialog(edit app, "Preview", (edit state) => {
+    booking = preview.after.bookings[preview.index]
+    request = booking.request
+    ui.column(() => {
+      ui.text(
+        "{request.name} gets {clock(booking.start)}, with the {request.backdrop} backdrop.",
+        style: Style { bold: true },
+      )
+      hint("Free {times.list_periods(request.free)}")
+      if preview.namesake() is some(start) {
+        ui.text("Someone with this name already has {clock(start)}.", style: Style {
+          color: :yellow,
+        })
+      }
+    })
+
+    move_list(preview.moves)
+    hint(
+      "Someone who's flexible may be moved within their free times later. A confirmed appointment never moves."
+    )
+
+    // Neither answer is on Enter, so that nobody becomes flexible without having said so.
+    if ui.is_pressed(:char('f'), help: "book as flexible") { state.accept(confirms: false) }
+    if ui.is_pressed(:char('c'), help: "book and confirm") { state.accept(confirms: true) }
+  })
+}
+
+fn move_list(moves: [Move]) {
+  if moves.is_empty() { return ui.text("Nobody else moves.") }
+  ui.column(() => {
+    ui.text("{moves.size.with_noun("flexible person moves", "flexible people move")}:")
+    ui.scroll_list("moves", moves.size, height: :fixed(min(moves.size, 8)), i => {
+      move = moves[i]
+      arrow = Run {
+        text: "  {clock(move.from)} → {clock(move.to)}  ",
+        style: Style { color: :yellow },
+      }
+
+      ui.styled_text([arrow, Run { text: move.name }], wraps: false)
+    })
+  })
+}
+
+// Returns true when the form is submitted.
+fn person_fields(edit form: PersonForm, current: Day) -> Bool {
+  if field("Name", edit form.name, "") { ui.focus("Backdrop") }
+  ui.row(() => {
+    field_label("Backdrop")
+    form.backdrop = backdrop_list(current, form.backdrop)
+  })
+
+  is_submitted = field("Free", edit form.free, "such as 9-10:30, 2pm-4pm, or all day")
+
+  // An input takes Enter itself, so this only sees it in the list of backdrops.
+  if ui.is_pressed(:enter, help: if ui.has_focus("Free") { "find a slot" } else { "next" }) {
+    ui.focus("Free")
+  }
+
+  is_submitted
+}
+
+fn backdrop_list(current: Day, selected: Size) -> Size {
+  backdrops = current.layout.backdrops()
+  ui.list("Backdrop", backdrops.size, selected, height: :fixed(min(backdrops.size, 5)), i => {
+    open = explain.open_periods(current, backdrops[i])
+    room = if open.is_empty() { "fully booked" } else { "open {times.list_periods(open)}" }
+    ui.label("{if i == selected { "(•)" } else { "( )" }} {backdrops[i]}, {room}")
   })
 }
 
@@ -54,7 +149,3 @@ fn field_label(label: Str) {
 }
 
 fn hint(text: Str) { ui.text(text, style: ui.theme().muted) }
-
-fn problem(message: Str) {
-  if not message.is_empty() { ui.text(message, style: ui.theme().error) }
-}

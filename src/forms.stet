@@ -1,6 +1,6 @@
 // What's typed into the forms, and how it's read.
 import unicode
-import ./day { Heading }
+import ./day { Heading, Request }
 import ./layout { Block, Layout, Line, Name, SlotMinutes }
 import ./times
 
@@ -62,6 +62,19 @@ fn read_block(typed: Str) -> Block {
 }
 
 const max_period_words = 5  // As in "9 am to 12 pm".
+
+// `backdrop` is a position in the layout's list of backdrops.
+pub data PersonForm { name: Text = "", backdrop: Size = 0, free: Text = "" }
+
+pub fn PersonForm.request(self, layout: Layout) -> Request {
+  name = read_name(@name, "a name")
+  free = times.parse_periods(@free) catch mistake { fail Problem { message: mistake.message() } }
+  if free.is_empty() {
+    fail Problem { message: "Enter when {name} is free, or \"all day\"." }
+  }
+
+  Request { name, backdrop: layout.backdrops()[@backdrop], free }
+}
 
 fn read_name(typed: Str, wanted: Str) -> Name {
   Name.of(read_line(typed)) else fail Problem { message: "Enter {wanted}." }

@@ -27,9 +27,17 @@ pub fn show(edit app: App) {
     ui.spacer()
   }
 
+  ui.label(" {app.notice}")
+
+  // While a dialog is open, these keys do nothing, and it lists its own.
+  if app.form is none and app.preview is none { main_keys(edit app) } else { ui.label("") }
+  dialogs.show(edit app)
+}
+
+fn main_keys(edit app: App) {
+  if ui.is_pressed(:char('a'), help: "add") { app.start_signup() }
   if ui.is_pressed(:char('q'), help: "quit") { ui.quit() }
   ui.key_help()
-  dialogs.show(edit app)
 }
 
 fn header(day: Day) {

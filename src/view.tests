@@ -1,7 +1,8 @@
 // A Session runs the view with no terminal.
-import ./samples { ann_and_bob }
+import ./samples { ann_and_bob, summary }
 
 const escape = "\x1b"
+const down = "\x1b[B"
 
 type Desk { app: App, session: ui.Session }
 
@@ -15,6 +16,8 @@ fn Desk.press(edit self, keys: Str) -> Text {
   frame = @session.render((edit provider) => with ui.View = edit provider { show(edit @app) })
   frame.text().lines().map(line => line.words().list().join(" ")).join("\n")
 }
+
+fn Desk.booked(self) -> Text { summary(@app.current()) }
 
 test "a new day is set up, and then its slots are listed" {
   var desk = Desk.new(none)
@@ -43,4 +46,50 @@ test "the running order shows who is in each slot" {
   expect screen.contains("2 of 5 slots booked, 1 confirmed")
   expect screen.contains("09:00-09:20 Grey Ann flexible 09:00-09:40")
   expect screen.contains("09:20-09:40 Grey Bob confirmed 09:20-10:00")
+}
+
+test "a chain is previewed, and made only once it's accepted" {
+  var desk = Desk.new(ann_and_bob())
+  preview = desk.press("aCy\r\r9-9:20\r")
+  expect preview.contains("Cy gets 09:00, with the Grey backdrop.")
+  expect preview.contains("09:00 → 09:20 Ann") and preview.contains("09:20 → 09:40 Bob")
+  expect desk.press("\r\r").contains("Preview") and desk.booked() == "Ann 09:00, Bob 09:20"
+
+  expect desk.press("f").contains("Cy has 09:00. Tell Ann, Bob of the move.")
+  expect desk.booked() == "Ann 09:20, Bob 09:40, Cy 09:00"
+}
+
+test "a newcomer picks a backdrop, and can be confirmed at once" {
+  var desk = Desk.new(ann_and_bob())
+  expect desk.press("aCy\r{down}").contains("(•) White, open 11:00-11:40")
+  expect desk.press("\rall day\r").contains("Nobody else moves.")
+  _ = desk.press("c")
+  expect desk.booked() == "Ann 09:00, Bob 09:20, Cy 11:00 confirmed" and desk.app.selected == 3
+}
+
+test "Esc goes back to the form as it was typed, and then to the day as it was" {
+  var desk = Desk.new(ann_and_bob())
+  _ = desk.press("aCy\r\r9-9:20\r")
+  expect desk.press(escape).contains("Free 9-9:20")
+  expect not desk.press(escape).contains("Cy") and desk.app.day == ann_and_bob()
+}
+
+test "someone who's turned away can offer other times" {
+  var desk = Desk.new(ann_and_bob().confirm(1))
+  expect desk.press("aCy\r\r9-9:20\r").contains("No room for Cy.")
+  expect desk.press(", 9:40-10\r").contains("Cy gets 09:40")
+}
+
+test "a signup needs a name and free times" {
+  var desk = Desk.new(ann_and_bob())
+  expect desk.press("a\r\r\r").contains("Enter a name.")
+  expect desk.press("\tCy\r\r\r").contains("Enter when Cy is free")
+  expect desk.press("1-3pm\r").contains("put am or pm on both times")
+}
+
+test "a name that's already booked gets a warning, and isn't turned away" {
+  var desk = Desk.new(ann_and_bob())
+  expect desk.press("aANN\r\r9-10\r").contains("Someone with this name already has 09:00.")
+  _ = desk.press("f")
+  expect desk.booked() == "Ann 09:00, Bob 09:20, ANN 09:40"
 }
