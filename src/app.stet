@@ -2,6 +2,7 @@
 import unicode
 import ./day { Day }
 import ./explain { Move }
+import ./files
 import ./forms { DayForm, PersonForm, Problem }
 import ./times { Minute }
 
@@ -12,6 +13,7 @@ pub type Form = day(DayForm) | person(PersonForm)
 pub data Preview { after: Day, index: Size, moves: List<Move> }
 
 pub data App {
+  folder: Path,
   day: Day?,
   // A row of the running order, which has one for each slot.
   selected: Size = 0,
@@ -24,7 +26,9 @@ pub data App {
   notice: Text = "",
 }
 
-pub fn App.new() -> App { App { day: none, form: :day(DayForm {}) } }
+pub fn App.new(folder: Path, saved: Day?) -> App {
+  App { folder, day: saved, form: if saved is none { :day(DayForm {}) } else { none } }
+}
 
 pub fn App.current(self) -> read Day {
   @day else panic("only the form that sets up the day is offered until there is one")
@@ -81,11 +85,17 @@ pub fn App.accept(edit self, confirms: Bool) {
   }
 
   @keep(after, "{booking.request.name} has {times.clock(booking.start)}.{moved}")
-  @select(booking.start)
+  if @preview is none { @select(booking.start) }
 }
 
-// Every change to the day goes through here.
+// Every change to the day goes through here. One that can't be saved isn't made, and its dialog
+// stays open for another try.
 fn App.keep(edit self, after: Day, notice: Str) {
+  files.save(@folder, after) catch e {
+    @problem = "Couldn't save, so try again before you tell anyone: {e}"
+    return
+  }
+
   @day = after
   (@form, @preview, @problem, @notice) = (none, none, "", notice)
 }

@@ -1,5 +1,6 @@
 // The day's appointments and their rules. Each change returns a new Day, so that it can be
 // previewed before it's kept.
+import json { Json }
 import ./layout { Layout, Line, Name, SlotMinutes }
 import ./matching
 import ./times { Minute, Period }
@@ -26,9 +27,16 @@ pub type Day {
     is_free(booking.request.free, booking.start, @layout.slot_minutes)
   },
     "someone is booked outside their free times"
+  // allow(slow-guard): a day has room for at most 1,440 blocks.
   claim every booking in @bookings { @layout.offers(booking.start, booking.request.backdrop) },
     "someone isn't in a slot that has their backdrop"
-  claim @bookings.all_distinct(booking => booking.start), "two people have the same slot"
+  // allow(slow-guard): a day has room for at most 1,440 bookings.
+  claim every i, booking in @bookings {
+    every j in 0..i { @bookings[j].start != booking.start }
+  },
+    "two people have the same slot"
+
+pub Day is Json { is_saved = true }
 
 // Every minute of the appointment is in one of the free periods.
 pub spec fn is_free(free: [Period], start: Int, minutes: Int) -> Bool {

@@ -1,4 +1,5 @@
 // How the day is divided: blocks that each have one backdrop, cut into slots of one length.
+import json { Json }
 import ./times { Minute, Period, minutes_per_day }
 
 // One line of text that someone typed, which is safe to draw and to write in a note.
@@ -13,10 +14,13 @@ pub data Slot { period: Period, backdrop: Name }
 // Time that's in no block is a break.
 pub type Layout { pub readonly slot_minutes: SlotMinutes, pub readonly blocks: List<Block> }
   claim not @blocks.is_empty(), "the day has no blocks"
+  // allow(slow-guard): a day has room for at most 1,440 blocks.
   claim every i, later in @blocks {
     every j in 0..i { @blocks[j].period.end <= later.period.start }
   },
     "the blocks overlap or are out of order"
+
+pub Layout is Json
 
 pub type Flaw = no_blocks | overlap(Period, Period) | too_short(Period)
 

@@ -1,16 +1,20 @@
-// headshots
+// headshots FOLDER
 //
-// Shows a screen on the terminal until the user quits.
+// Signs people up for a portrait day, and keeps the day in FOLDER.
 import cli
 import io
+import json
 import screen_io { ScreenIo }
 import terminal
 import extra/term_ui as ui
 import ./app { App }
+import ./files
 import ./view
 
-// Signs people up for a portrait day.
-data Options is cli.Cli {}
+// Signs people up for a portrait day, which is kept in FOLDER.
+data Options { folder: cli.File }
+
+Options is cli.Cli { folder as "FOLDER" }
 
 // How long the program has to finish after a signal such as SIGTERM.
 const time_to_stop = 5s
@@ -18,6 +22,7 @@ const time_to_stop = 5s
 // Takes over the terminal, runs the view until it ends, and then puts the terminal back.
 fn run_on_screen(edit app: App) -> ui.Ending {
   (ending, received) = terminal.full_screen(time_to_stop, screen => with ScreenIo = screen.io() {
+    // `ui.run` would undo a change after a panic, though it may already have been saved.
     ui.run_without_undo((edit provider) => with ui.View = edit provider { view.show(edit app) })
   })
 
@@ -26,9 +31,32 @@ fn run_on_screen(edit app: App) -> ui.Ending {
   ending
 }
 
+fn lock(folder: Path) -> io.Lock {
+  io.make_folders(folder)
+  io.lock("{folder}/", wait: 0s)
+}
+
 fn main() -> u8 {
-  _ = cli.read<Options>("headshots") catch e { return cli.report(e) }
-  var app = App.new()
+  options = cli.read<Options>("headshots") catch e { return cli.report(e) }
+  folder = options.folder.path()
+
+  // Two copies would each give away the same slot, so the folder is locked for the whole run.
+  _lock = lock(folder) catch e {
+    if e.reason is :busy {
+      return io.report(1, "headshots: that day is already open in another window")
+    }
+
+    return io.report(1, "headshots: can't use the folder: {e}")
+  }
+
+  saved = files.load(folder) catch e {
+    return match e {
+      io.Error(reason) => io.report(1, "headshots: can't read the day: {reason}")
+      json.Error(reason) => io.report(1, "headshots: day.json isn't a valid day: {reason}")
+    }
+  }
+
+  var app = App.new(folder, saved)
   ending = run_on_screen(edit app) catch e {
     return io.report(1, "headshots: can't use the terminal: {e}")
   }

@@ -1,5 +1,9 @@
 // A Session runs the view with no terminal.
+import system { FakeDisk }
+import ./files
 import ./samples { ann_and_bob, summary }
+
+with Fs, Disk, FileInfo, FileControl = FakeDisk.new()
 
 const escape = "\x1b"
 const down = "\x1b[B"
@@ -7,7 +11,7 @@ const down = "\x1b[B"
 type Desk { app: App, session: ui.Session }
 
 fn Desk.new(day: Day?) -> Desk {
-  Desk { app: if day is none { App.new() } else { App { day } }, session: ui.Session.new((80, 24)) }
+  Desk { app: App.new(".", day), session: ui.Session.new((80, 24)) }
 }
 
 // Types the keys, and returns the screen with each run of spaces in a row made into one.
@@ -92,4 +96,13 @@ test "a name that's already booked gets a warning, and isn't turned away" {
   expect desk.press("aANN\r\r9-10\r").contains("Someone with this name already has 09:00.")
   _ = desk.press("f")
   expect desk.booked() == "Ann 09:00, Bob 09:20, ANN 09:40"
+}
+
+test "a change that can't be saved isn't made, and can be tried again" {
+  var desk = Desk.new(ann_and_bob())
+  Fs.free_bytes = 0
+  expect desk.press("aCy\r\r9-9:20\rf").contains("Couldn't save") and desk.app.day == ann_and_bob()
+
+  Fs.free_bytes = 1 << 20
+  expect desk.press("f").contains("Cy has 09:00") and files.load(".") == desk.app.day
 }
