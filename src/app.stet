@@ -24,10 +24,16 @@ pub data App {
   problem: Text = "",
   // What the last change did.
   notice: Text = "",
+  // Why the running order and the notes are behind the saved day, if they are.
+  publishing_failure: Text? = none,
 }
 
 pub fn App.new(folder: Path, saved: Day?) -> App {
-  App { folder, day: saved, form: if saved is none { :day(DayForm {}) } else { none } }
+  var app = App { folder, day: saved }
+
+  // The last run may have stopped between saving the day and writing its notes.
+  if saved is none { app.form = :day(DayForm {}) } else { app.publish() }
+  app
 }
 
 pub fn App.current(self) -> read Day {
@@ -98,6 +104,12 @@ fn App.keep(edit self, after: Day, notice: Str) {
 
   @day = after
   (@form, @preview, @problem, @notice) = (none, none, "", notice)
+  @publish()
+}
+
+pub fn App.publish(edit self) {
+  @publishing_failure = none
+  files.publish(@folder, @current()) catch e { @publishing_failure = "{e}" }
 }
 
 fn App.select(edit self, start: Minute) {

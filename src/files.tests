@@ -1,5 +1,5 @@
 import system { FakeDisk }
-import ./samples { ann_and_bob }
+import ./samples { ann_and_bob, request }
 
 with Fs, Disk, FileInfo, FileControl = FakeDisk.new()
 
@@ -25,4 +25,23 @@ test "a file that breaks a rule is refused" {
     .contains("their backdrop")
   expect flaw_after_editing(`"start":660`, `"start":590`).contains("overlap")
   expect flaw_after_editing(`"Ann"`, `"\u001b[2J"`).contains("name")
+}
+
+test "the notes of those who moved are replaced, and other people's files are left" {
+  publish(".", ann_and_bob())
+  io.save("notes/2027-plans.txt", "Book the room")
+  io.save("notes/template.txt", "Portrait appointment for NAME")
+
+  publish(".", ann_and_bob().sign_up(request("Cy", "Grey", "9-9:20")))
+  expect io.list_names("notes")
+    == ["0900-cy.txt", "0920-ann.txt", "0940-bob.txt", "2027-plans.txt", "template.txt"]
+  expect io.read_text("notes/0920-ann.txt").contains("09:20-09:40")
+  expect io.read_text("running-order.txt").contains("Cy")
+}
+
+test "files that are already right aren't written again" {
+  publish(".", ann_and_bob())
+  Fs.free_bytes = 0
+  publish(".", ann_and_bob())
+  expect publish(".", ann_and_bob().confirm(0)) fails io.Error { reason: :full, .. }
 }

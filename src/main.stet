@@ -5,6 +5,7 @@ import cli
 import io
 import json
 import screen_io { ScreenIo }
+import system
 import terminal
 import extra/term_ui as ui
 import ./app { App }
@@ -59,6 +60,13 @@ fn main() -> u8 {
   var app = App.new(folder, saved)
   ending = run_on_screen(edit app) catch e {
     return io.report(1, "headshots: can't use the terminal: {e}")
+  }
+
+  if app.publishing_failure is some(reason) {
+    return io.report(
+      1,
+      "headshots: the running order and notes are out of date: {system.unquoted_line(reason)}",
+    )
   }
 
   match ending {

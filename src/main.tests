@@ -92,3 +92,42 @@ test "a file that isn't a day is left alone" with scenarios {
     expect read_file("acme/day.json") == "shopping list"
   })
 }
+
+test "quitting with notes that are out of date isn't a success" with scenarios {
+  scenarios.run(main, autostart: false, () => {
+    write_file("acme/notes", "a file, where the folder should be")
+    program = start_with_ann()
+    program.type_text("q")
+    expect program.wait_for_exit(5s) == 1
+    expect program.terminal_output()
+      .contains("headshots: the running order and notes are out of date")
+  })
+}
+
+test "whatever fails, a chain is made whole or not at all, and the notes agree" with scenarios {
+  scenarios.run(main, autostart: false, () => {
+    program = start_with_ann()
+    press(program, "aBob\r\r9-9:20\r", "Preview")
+    simulate(() => {
+      program.type_text("f")
+      scenarios.wait(1s)
+    })
+
+    was_announced = program.terminal_output().contains("Bob has 09:00")
+    program.signal(:kill)
+    _ = program.wait_for_exit(5s)
+
+    quit(start("slots booked"))
+    order = read_file("acme/running-order.txt") else panic("there's no running order")
+    notes = ["0900-ann", "0900-bob", "0920-ann"].filter(
+      name => read_file("acme/notes/{name}.txt") is not none
+    )
+    if order.contains("Bob") {
+      expect order.contains("09:20-09:40  Grey      Ann") and notes == ["0900-bob", "0920-ann"]
+    } else {
+      expect not was_announced
+        and order.contains("09:00-09:20  Grey      Ann")
+        and notes == ["0900-ann"]
+    }
+  })
+}

@@ -27,7 +27,14 @@ pub fn show(edit app: App) {
     ui.spacer()
   }
 
-  ui.label(" {app.notice}")
+  if app.publishing_failure is some(reason) {
+    ui.text(
+      "The day is saved, but its running order and notes are out of date: {reason}",
+      style: ui.theme().error,
+    )
+  }
+
+  ui.label(app.notice)
 
   // While a dialog is open, these keys do nothing, and it lists its own.
   if app.form is none and app.preview is none { main_keys(edit app) } else { ui.label("") }
@@ -36,6 +43,10 @@ pub fn show(edit app: App) {
 
 fn main_keys(edit app: App) {
   if ui.is_pressed(:char('a'), help: "add") { app.start_signup() }
+  if app.publishing_failure is not none and ui.is_pressed(:char('w'), help: "write notes") {
+    app.publish()
+  }
+
   if ui.is_pressed(:char('q'), help: "quit") { ui.quit() }
   ui.key_help()
 }
@@ -43,7 +54,7 @@ fn main_keys(edit app: App) {
 fn header(day: Day) {
   ui.styled_text(
     [
-      Run { text: " {day.heading.title}", style: Style { bold: true } },
+      Run { text: day.heading.title, style: Style { bold: true } },
       Run { text: "  {day.heading.details}" },
     ],
     wraps: false,

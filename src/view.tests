@@ -1,4 +1,5 @@
 // A Session runs the view with no terminal.
+import io
 import system { FakeDisk }
 import ./files
 import ./samples { ann_and_bob, summary }
@@ -105,4 +106,14 @@ test "a change that can't be saved isn't made, and can be tried again" {
 
   Fs.free_bytes = 1 << 20
   expect desk.press("f").contains("Cy has 09:00") and files.load(".") == desk.app.day
+}
+
+test "notes that can't be written are flagged until they have been" {
+  var desk = Desk.new(ann_and_bob())
+  Fs.denied = ["./notes/0940-cy.txt"]
+  expect desk.press("aCy\r\r9-10\rf").contains("notes are out of date")
+  expect files.load(".") == desk.app.day and desk.press("w").contains("out of date")
+
+  Fs.denied = []
+  expect not desk.press("w").contains("out of date") and io.exists("notes/0940-cy.txt")
 }

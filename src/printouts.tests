@@ -1,0 +1,52 @@
+import ./layout
+import ./samples { ann_and_bob, empty_day, request }
+
+test "the running order has every slot and break, in order of time" {
+  current = ann_and_bob().sign_up(request("Cy Young", "Grey", "9-9:20")).confirm(2)
+  expect running_order(current) == """
+    Running order for Acme
+    12 March, Room 4
+
+    Time         Backdrop  Name      Status
+    09:00-09:20  Grey      Cy Young  confirmed
+    09:20-09:40  Grey      Ann       flexible
+    09:40-10:00  Grey      Bob       flexible
+    10:00-11:00            (break)
+    11:00-11:20  White     (open)
+    11:20-11:40  White     (open)
+
+    """
+}
+
+test "a note has one person's appointment, and says whether it can move" {
+  [ann, bob] = notes(ann_and_bob().confirm(1)) else panic("there should be two notes")
+  expect ann.file_name == "0900-ann.txt" and ann.text == """
+    Portrait appointment for Ann
+    Acme
+    12 March, Room 4
+
+    Time:     09:00-09:20
+    Backdrop: Grey
+
+    You said that you're flexible, so this appointment may still move.
+    It will stay within your free times: 09:00-09:40.
+
+    """
+  expect bob.text.ends_with(
+    "09:20-09:40\nBackdrop: Grey\n\nThis appointment is confirmed, and won't move.\n"
+  )
+}
+
+fn file_name_for(name: layout.Name) -> Text {
+  notes(empty_day().sign_up(request(name, "Grey", "9-10")))[0].file_name
+}
+
+test "a name is made safe for a file" {
+  expect file_name_for("Zoë O'Neil") == "0900-zoë-o-neil.txt"
+  expect file_name_for("../../day.json") == "0900-day-json.txt"
+  expect file_name_for("李".repeat(200)).size <= 255
+}
+
+test "any note's file is known for one later" (name: layout.Name) {
+  expect is_note_name(file_name_for(name)) and not file_name_for(name).contains("/")
+}
