@@ -1,5 +1,4 @@
 // The state of the interface, and what the coordinator can do to it.
-import unicode
 import ./day { Day }
 import ./explain { Move }
 import ./files
@@ -8,9 +7,12 @@ import ./times { Minute }
 
 pub type Form = day(DayForm) | person(PersonForm)
 
+// Each case holds the position of the booking that it's about.
+pub type Change = signup(Size) | confirmation(Size) | cancellation(Size)
+
 // A change that waits for the coordinator's answer. `after` is the very day that accepting it
-// keeps, and `index` is the booking that it's about.
-pub data Preview { after: Day, index: Size, moves: List<Move> }
+// keeps.
+pub data Preview { change: Change, after: Day, moves: List<Move> = [] }
 
 pub data App {
   folder: Path,
@@ -42,6 +44,20 @@ pub fn App.current(self) -> read Day {
 
 pub fn App.start_signup(edit self) { @form = :person(PersonForm {}) }
 
+// Returns the position of the booking in the selected slot, or none if that's open.
+pub fn App.selected_booking(self) -> Size? {
+  start = @current().layout.slots()[@selected].period.start
+  @current().bookings.find_where(booking => booking.start == start)
+}
+
+pub fn App.start_confirming(edit self, index: Size) {
+  @preview = Preview { change: :confirmation(index), after: @current().confirm(index) }
+}
+
+pub fn App.start_canceling(edit self, index: Size) {
+  @preview = Preview { change: :cancellation(index), after: @current().cancel(index) }
+}
+
 // Closes the preview if there is one, and otherwise the form.
 pub fn App.go_back(edit self) {
   @problem.clear()
@@ -67,31 +83,42 @@ fn preview_signup(before: Day, form: PersonForm) -> Preview {
   }
 
   index = before.bookings.size
-  Preview { after, index, moves: explain.moves(before, after, after.bookings[index].start) }
-}
-
-// Returns the time of another booking under the same name, which may be the same person's.
-pub fn Preview.namesake(self) -> Minute? {
-  key = unicode.name_key(@after.bookings[@index].request.name)
-  for index, other in @after.bookings {
-    if index != @index and unicode.name_key(other.request.name) == key { return other.start }
+  Preview {
+    change: :signup(index),
+    after,
+    moves: explain.moves(before, after, after.bookings[index].start),
   }
-
-  none
 }
 
-pub fn App.accept(edit self, confirms: Bool) {
+pub fn App.accept(edit self) {
   preview = @preview else panic("only an open preview is accepted")
-  after = if confirms { preview.after.confirm(preview.index) } else { preview.after }
-  booking = after.bookings[preview.index]
-  moved = if preview.moves.is_empty() {
-    ""
-  } else {
-    " Tell {preview.moves.map(move => move.name).join(", ")} of the move."
+  @keep_preview(preview)
+}
+
+// Accepts a signup, and fixes the newcomer at the time that it showed.
+pub fn App.accept_and_confirm(edit self, index: Size) {
+  preview = @preview else panic("only an open preview is accepted")
+  @keep_preview(Preview { ..preview, after: preview.after.confirm(index) })
+}
+
+fn App.keep_preview(edit self, preview: Preview) {
+  @keep(preview.after, preview.outcome(@current()))
+  if @preview is none and preview.change is :signup(index) {
+    @select(preview.after.bookings[index].start)
+  }
+}
+
+fn Preview.outcome(self, before: Day) -> Text {
+  done = match @change {
+    :signup(index) | :confirmation(index) => {
+      booking = @after.bookings[index]
+      "{booking.request.name} has {times.clock(booking.start)}, and is {booking.status()}."
+    }
+    :cancellation(index) => "Canceled {before.bookings[index].request.name}'s appointment."
   }
 
-  @keep(after, "{booking.request.name} has {times.clock(booking.start)}.{moved}")
-  if @preview is none { @select(booking.start) }
+  if @moves.is_empty() { return done }
+  "{done} Send new notes to {@moves.map(move => move.name).join(", ")}."
 }
 
 // Every change to the day goes through here. One that can't be saved isn't made, and its dialog

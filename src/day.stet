@@ -182,3 +182,14 @@ pub fn Day.confirm(self, index: Size) -> Day {
   bookings[index].is_confirmed = true
   Day { ..self, bookings }
 }
+
+// Returns the day without this booking. Nobody else moves.
+pub fn Day.cancel(self, index: Size) -> Day {
+  require index < @bookings.size
+  claim result.heading == @heading and result.layout == @layout
+  claim result.bookings == @bookings.without(index)
+
+  var bookings = copy @bookings
+  _ = bookings.remove(index)
+  Day { ..self, bookings }
+}

@@ -33,3 +33,9 @@ test "the whole slot has to be free, though it may span two periods" {
 test "a backdrop that the day doesn't have is never replaced by another" {
   expect empty_day().sign_up(request("Ann", "Brick", "all day")) fails NoRoom { .. }
 }
+
+test "canceling frees a slot, even a confirmed one, and moves nobody" {
+  day = ann_and_bob().confirm(0).cancel(0)
+  expect summary(day) == "Bob 09:20"
+  expect summary(day.sign_up(request("Cy", "Grey", "9-9:20"))) == "Bob 09:20, Cy 09:00"
+}

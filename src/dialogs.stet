@@ -42,30 +42,46 @@ fn dialog(edit app: App, title: Str, content: fn(edit App)) {
 }
 
 fn preview_dialog(edit app: App, preview: Preview) {
-  dialog(edit app, "Preview", (edit state) => {
-    booking = preview.after.bookings[preview.index]
-    request = booking.request
-    ui.column(() => {
-      ui.text(
-        "{request.name} gets {clock(booking.start)}, with the {request.backdrop} backdrop.",
-        style: Style { bold: true },
+  match preview.change {
+    :signup(index) => dialog(edit app, "Preview", (edit state) => {
+      placement(preview.after, index)
+      move_list(preview.moves)
+      hint(
+        "Someone who's flexible may be moved within their free times later. A confirmed appointment never moves."
       )
-      hint("Free {times.list_periods(request.free)}")
-      if preview.namesake() is some(start) {
-        ui.text("Someone with this name already has {clock(start)}.", style: Style {
-          color: :yellow,
-        })
-      }
+
+      // Neither answer is on Enter, so that nobody becomes flexible without having said so.
+      if ui.is_pressed(:char('f'), help: "book as flexible") { state.accept() }
+      if ui.is_pressed(:char('c'), help: "book and confirm") { state.accept_and_confirm(index) }
     })
+    :confirmation(index) => dialog(edit app, "Confirm", (edit state) => {
+      booking = preview.after.bookings[index]
+      headline("Confirm {booking.request.name} at {clock(booking.start)}?")
+      hint("The appointment will never move, even to make room for someone else.")
+      if ui.is_pressed(:char('y'), help: "confirm") { state.accept() }
+    })
+    :cancellation(index) => {
+      booking = app.current().bookings[index]
+      dialog(edit app, "Cancel", (edit state) => {
+        headline(
+          "Cancel {booking.request.name}'s {booking.status()} appointment at {clock(booking.start)}?"
+        )
+        hint("Their note is deleted, and nobody else moves.")
+        if ui.is_pressed(:char('y'), help: "cancel it") { state.accept() }
+      })
+    }
+  }
+}
 
-    move_list(preview.moves)
-    hint(
-      "Someone who's flexible may be moved within their free times later. A confirmed appointment never moves."
-    )
-
-    // Neither answer is on Enter, so that nobody becomes flexible without having said so.
-    if ui.is_pressed(:char('f'), help: "book as flexible") { state.accept(confirms: false) }
-    if ui.is_pressed(:char('c'), help: "book and confirm") { state.accept(confirms: true) }
+fn placement(after: Day, index: Size) {
+  booking = after.bookings[index]
+  request = booking.request
+  ui.column(() => {
+    headline("{request.name} gets {clock(booking.start)}, with the {request.backdrop} backdrop.")
+    hint("Free {times.list_periods(request.free)}")
+    if explain.namesake(after, index) is some(start) {
+      ui.text("Someone with this name already has {clock(start)}.", style: Style { color: :yellow })
+    }
   })
 }
 
@@ -147,5 +163,7 @@ fn field_label(label: Str) {
   style = if ui.has_focus(label) { ui.theme().focus } else { Style {} }
   ui.label(label, style: style, width: label_width)
 }
+
+fn headline(text: Str) { ui.text(text, style: Style { bold: true }) }
 
 fn hint(text: Str) { ui.text(text, style: ui.theme().muted) }

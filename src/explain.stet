@@ -1,4 +1,5 @@
 // What to tell the coordinator about a change: who it moves, or why there's no room for it.
+import unicode
 import ./day { Day, Request }
 import ./layout { Name }
 import ./times { Minute, Period }
@@ -39,6 +40,16 @@ fn places_in_chain(found: [Move], freed: Minute?) -> Map<Minute, Int> {
   }
 
   places
+}
+
+// Returns the time of another booking under the same name, which may be the same person's.
+pub fn namesake(current: Day, index: Size) -> Minute? {
+  key = unicode.name_key(current.bookings[index].request.name)
+  for position, other in current.bookings {
+    if position != index and unicode.name_key(other.request.name) == key { return other.start }
+  }
+
+  none
 }
 
 // Says why the request can't be met, and which times could.

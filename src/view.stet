@@ -43,6 +43,12 @@ pub fn show(edit app: App) {
 
 fn main_keys(edit app: App) {
   if ui.is_pressed(:char('a'), help: "add") { app.start_signup() }
+  if app.selected_booking() is some(index) {
+    is_flexible = not app.current().bookings[index].is_confirmed
+    if is_flexible and ui.is_pressed(:char('c'), help: "confirm") { app.start_confirming(index) }
+    if ui.is_pressed(:char('x'), help: "cancel") { app.start_canceling(index) }
+  }
+
   if app.publishing_failure is not none and ui.is_pressed(:char('w'), help: "write notes") {
     app.publish()
   }

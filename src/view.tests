@@ -60,7 +60,7 @@ test "a chain is previewed, and made only once it's accepted" {
   expect preview.contains("09:00 → 09:20 Ann") and preview.contains("09:20 → 09:40 Bob")
   expect desk.press("\r\r").contains("Preview") and desk.booked() == "Ann 09:00, Bob 09:20"
 
-  expect desk.press("f").contains("Cy has 09:00. Tell Ann, Bob of the move.")
+  expect desk.press("f").contains("Cy has 09:00, and is flexible. Send new notes to Ann, Bob.")
   expect desk.booked() == "Ann 09:20, Bob 09:40, Cy 09:00"
 }
 
@@ -116,4 +116,28 @@ test "notes that can't be written are flagged until they have been" {
 
   Fs.denied = []
   expect not desk.press("w").contains("out of date") and io.exists("notes/0940-cy.txt")
+}
+
+test "the selected person is confirmed after a yes" {
+  var desk = Desk.new(ann_and_bob())
+  expect desk.press("{down}c").contains("Confirm Bob at 09:20?")
+  _ = desk.press(escape)
+  expect desk.booked() == "Ann 09:00, Bob 09:20"
+
+  expect desk.press("cy").contains("Bob has 09:20, and is confirmed.")
+  expect desk.booked() == "Ann 09:00, Bob 09:20 confirmed"
+  expect io.read_text("notes/0920-bob.txt").contains("won't move")
+}
+
+test "a canceled appointment loses its slot and its note" {
+  var desk = Desk.new(ann_and_bob().confirm(0))
+  expect desk.press("x").contains("Cancel Ann's confirmed appointment at 09:00?")
+  expect desk.press("y").contains("Canceled Ann's appointment.") and desk.booked() == "Bob 09:20"
+  expect io.list_names("notes") == ["0920-bob.txt"]
+}
+
+test "an open slot can't be confirmed or canceled" {
+  var desk = Desk.new(ann_and_bob())
+  _ = desk.press("{down}{down}cyxy")
+  expect desk.app.day == ann_and_bob()
 }
