@@ -5,10 +5,11 @@ import ./files
 import ./forms { DayForm, PersonForm, Problem }
 import ./times { Minute }
 
-pub type Form = day(DayForm) | person(PersonForm)
+// `editing` is the position of the booking that's being changed, or none for a newcomer.
+pub type Form = day(DayForm) | person(PersonForm, editing: Size?)
 
 // Each case holds the position of the booking that it's about.
-pub type Change = signup(Size) | confirmation(Size) | cancellation(Size)
+pub type Change = signup(Size) | revision(Size) | confirmation(Size) | cancellation(Size)
 
 // A change that waits for the coordinator's answer. `after` is the very day that accepting it
 // keeps.
@@ -42,12 +43,17 @@ pub fn App.current(self) -> read Day {
   @day else panic("only the form that sets up the day is offered until there is one")
 }
 
-pub fn App.start_signup(edit self) { @form = :person(PersonForm {}) }
+pub fn App.start_signup(edit self) { @form = :person(PersonForm {}, editing: none) }
 
 // Returns the position of the booking in the selected slot, or none if that's open.
 pub fn App.selected_booking(self) -> Size? {
   start = @current().layout.slots()[@selected].period.start
   @current().bookings.find_where(booking => booking.start == start)
+}
+
+pub fn App.start_editing(edit self, index: Size) {
+  form = PersonForm.of(@current().bookings[index].request, @current().layout)
+  @form = :person(form, editing: index)
 }
 
 pub fn App.start_confirming(edit self, index: Size) {
@@ -69,7 +75,8 @@ pub fn App.submit(edit self) {
   {
     match @form else panic("only an open form is submitted") {
       :day(form) => @keep(Day.new(form.heading(), form.layout()), "The day is set up.")
-      :person(form) => @preview = preview_signup(@current(), form)
+      :person(form, none) => @preview = preview_signup(@current(), form)
+      :person(form, some(index)) => @preview = preview_revision(@current(), index, form)
     }
   } catch problem {
     @problem = problem.message
@@ -90,6 +97,26 @@ fn preview_signup(before: Day, form: PersonForm) -> Preview {
   }
 }
 
+fn preview_revision(before: Day, index: Size, form: PersonForm) -> Preview {
+  request = form.request(before.layout)
+  after = before.revise(index, request) catch _ {
+    was = before.bookings[index]
+    fail Problem {
+      message: if was.is_confirmed {
+        explain.fixed_in_place(was)
+      } else {
+        explain.refusal(before, request)
+      },
+    }
+  }
+
+  Preview {
+    change: :revision(index),
+    after,
+    moves: explain.moves(before, after, before.bookings[index].start),
+  }
+}
+
 pub fn App.accept(edit self) {
   preview = @preview else panic("only an open preview is accepted")
   @keep_preview(preview)
@@ -103,14 +130,14 @@ pub fn App.accept_and_confirm(edit self, index: Size) {
 
 fn App.keep_preview(edit self, preview: Preview) {
   @keep(preview.after, preview.outcome(@current()))
-  if @preview is none and preview.change is :signup(index) {
+  if @preview is none and preview.change is :signup(index) | :revision(index) {
     @select(preview.after.bookings[index].start)
   }
 }
 
 fn Preview.outcome(self, before: Day) -> Text {
   done = match @change {
-    :signup(index) | :confirmation(index) => {
+    :signup(index) | :revision(index) | :confirmation(index) => {
       booking = @after.bookings[index]
       "{booking.request.name} has {times.clock(booking.start)}, and is {booking.status()}."
     }

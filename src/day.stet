@@ -80,6 +80,31 @@ pub spec fn Day.adds(self, before: Day, request: Request) -> Bool {
     and not @bookings[before.bookings.size].is_confirmed
 }
 
+// Returns the day with one person's request replaced. They keep their slot if it still suits them.
+pub fn Day.revise(self, index: Size, request: Request) -> Day {
+  require index < @bookings.size
+  claim if succeeds {
+    result.revises(self, index, request) and result.heading == @heading
+  }
+
+  claim if fails {
+    every other: Day { not other.revises(self, index, request) }
+  }
+
+  var entries = @entries()
+  entries[index].request = request
+  arrange(@heading, @layout, entries)
+}
+
+// This day has the slots and the people of `before`, one of whom now has this request.
+pub spec fn Day.revises(self, before: Day, index: Size, request: Request) -> Bool {
+  @layout == before.layout
+    and @bookings.size == before.bookings.size
+    and every i, was in before.bookings {
+      @bookings[i].keeps(if i == index { Booking { ..was, request } } else { was })
+    }
+}
+
 // It's the same person's booking, and if that was confirmed it hasn't moved.
 pub spec fn Booking.keeps(self, was: Booking) -> Bool {
   @request == was.request

@@ -39,3 +39,20 @@ test "canceling frees a slot, even a confirmed one, and moves nobody" {
   expect summary(day) == "Bob 09:20"
   expect summary(day.sign_up(request("Cy", "Grey", "9-9:20"))) == "Bob 09:20, Cy 09:00"
 }
+
+test "a revised person stays if they can, and otherwise their old slot is free for the chain" {
+  expect summary(ann_and_bob().revise(1, request("Rob", "Grey", "all day")))
+    == "Ann 09:00, Rob 09:20"
+  expect summary(ann_and_bob().revise(1, request("Bob", "Grey", "9-9:20")))
+    == "Ann 09:20, Bob 09:00"
+  expect summary(ann_and_bob().revise(1, request("Bob", "White", "all day")))
+    == "Ann 09:00, Bob 11:00"
+}
+
+test "a confirmed person can be revised only in ways that keep their slot" {
+  day = ann_and_bob().confirm(0)
+  expect summary(day.revise(0, request("Anne", "Grey", "8-9:20")))
+    == "Anne 09:00 confirmed, Bob 09:20"
+  expect day.revise(0, request("Ann", "Grey", "9:40-10")) fails NoRoom { .. }
+  expect day.revise(0, request("Ann", "White", "all day")) fails NoRoom { .. }
+}

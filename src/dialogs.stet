@@ -17,12 +17,16 @@ pub fn show(edit app: App) {
     some(:day(_)) => dialog(edit app, "Set up the day", (edit state) => {
       if edit state.form is some(:day(form)) and day_fields(edit form) { state.submit() }
     })
-    some(:person(_)) => dialog(edit app, "Sign up", (edit state) => {
-      current = state.current()
-      if edit state.form is some(:person(form)) and person_fields(edit form, current) {
-        state.submit()
-      }
-    })
+    some(:person(_, editing)) => dialog(
+      edit app,
+      if editing is none { "Sign up" } else { "Edit" },
+      (edit state) => {
+        current = state.current()
+        if edit state.form is some(:person(form, _)) and person_fields(edit form, current) {
+          state.submit()
+        }
+      },
+    )
   }
 }
 
@@ -53,6 +57,11 @@ fn preview_dialog(edit app: App, preview: Preview) {
       // Neither answer is on Enter, so that nobody becomes flexible without having said so.
       if ui.is_pressed(:char('f'), help: "book as flexible") { state.accept() }
       if ui.is_pressed(:char('c'), help: "book and confirm") { state.accept_and_confirm(index) }
+    })
+    :revision(index) => dialog(edit app, "Preview", (edit state) => {
+      placement(preview.after, index)
+      move_list(preview.moves)
+      if ui.is_pressed(:char('y'), help: "save") { state.accept() }
     })
     :confirmation(index) => dialog(edit app, "Confirm", (edit state) => {
       booking = preview.after.bookings[index]
@@ -86,7 +95,7 @@ fn placement(after: Day, index: Size) {
 }
 
 fn move_list(moves: [Move]) {
-  if moves.is_empty() { return ui.text("Nobody else moves.") }
+  if moves.is_empty() { return ui.text("Nobody has to move.") }
   ui.column(() => {
     ui.text("{moves.size.with_noun("flexible person moves", "flexible people move")}:")
     ui.scroll_list("moves", moves.size, height: :fixed(min(moves.size, 8)), i => {

@@ -1,6 +1,6 @@
 // What to tell the coordinator about a change: who it moves, or why there's no room for it.
 import unicode
-import ./day { Day, Request }
+import ./day { Booking, Day, Request }
 import ./layout { Name }
 import ./times { Minute, Period }
 
@@ -64,6 +64,12 @@ pub fn refusal(current: Day, request: Request) -> Text {
   open = open_periods(current, request.backdrop)
   offer = if open.is_empty() { "is fully booked" } else { "is open {times.list_periods(open)}" }
   "No room for {request.name}. {reason} {request.backdrop} {offer}."
+}
+
+// Says why a change that doesn't suit a confirmed appointment can't be made.
+pub fn fixed_in_place(booking: Booking) -> Text {
+  name = booking.request.name
+  "{name} is confirmed at {times.clock(booking.start)}, which this change wouldn't allow. A confirmed appointment never moves, so it would have to be canceled first."
 }
 
 // Returns the backdrop's open slots, with those that touch joined together.

@@ -66,6 +66,12 @@ const max_period_words = 5  // As in "9 am to 12 pm".
 // `backdrop` is a position in the layout's list of backdrops.
 pub data PersonForm { name: Text = "", backdrop: Size = 0, free: Text = "" }
 
+pub fn PersonForm.of(request: Request, layout: Layout) -> PersonForm {
+  backdrop =
+    layout.backdrops().find(request.backdrop) else panic("a booking's backdrop is in its layout")
+  PersonForm { name: request.name, backdrop, free: times.list_periods(request.free) }
+}
+
 pub fn PersonForm.request(self, layout: Layout) -> Request {
   name = read_name(@name, "a name")
   free = times.parse_periods(@free) catch mistake { fail Problem { message: mistake.message() } }

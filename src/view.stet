@@ -44,6 +44,7 @@ pub fn show(edit app: App) {
 fn main_keys(edit app: App) {
   if ui.is_pressed(:char('a'), help: "add") { app.start_signup() }
   if app.selected_booking() is some(index) {
+    if ui.is_pressed(:char('e'), help: "edit") { app.start_editing(index) }
     is_flexible = not app.current().bookings[index].is_confirmed
     if is_flexible and ui.is_pressed(:char('c'), help: "confirm") { app.start_confirming(index) }
     if ui.is_pressed(:char('x'), help: "cancel") { app.start_canceling(index) }

@@ -7,6 +7,7 @@ import ./samples { ann_and_bob, summary }
 with Fs, Disk, FileInfo, FileControl = FakeDisk.new()
 
 const escape = "\x1b"
+const clear = "\x15"  // Ctrl-U
 const down = "\x1b[B"
 
 type Desk { app: App, session: ui.Session }
@@ -67,7 +68,7 @@ test "a chain is previewed, and made only once it's accepted" {
 test "a newcomer picks a backdrop, and can be confirmed at once" {
   var desk = Desk.new(ann_and_bob())
   expect desk.press("aCy\r{down}").contains("(•) White, open 11:00-11:40")
-  expect desk.press("\rall day\r").contains("Nobody else moves.")
+  expect desk.press("\rall day\r").contains("Nobody has to move.")
   _ = desk.press("c")
   expect desk.booked() == "Ann 09:00, Bob 09:20, Cy 11:00 confirmed" and desk.app.selected == 3
 }
@@ -140,4 +141,21 @@ test "an open slot can't be confirmed or canceled" {
   var desk = Desk.new(ann_and_bob())
   _ = desk.press("{down}{down}cyxy")
   expect desk.app.day == ann_and_bob()
+}
+
+test "new free times can swap two people" {
+  var desk = Desk.new(ann_and_bob())
+  expect desk.press("{down}e").contains("Free 09:20-10:00")
+  preview = desk.press("\r\r{clear}9-9:20\r")
+  expect preview.contains("09:20 → 09:00 Bob") and preview.contains("09:00 → 09:20 Ann")
+  _ = desk.press("y")
+  expect desk.booked() == "Ann 09:20, Bob 09:00" and desk.app.selected == 0
+}
+
+test "an edit that there's no room for keeps the old appointment" {
+  var desk = Desk.new(ann_and_bob().confirm(0))
+  expect desk.press("e\r\r{clear}9:40-10\r").contains("Ann is confirmed at 09:00")
+  _ = desk.press(escape)
+  expect desk.press("{down}e\r\r{clear}9-9:20\r").contains("No room for Bob.")
+  expect desk.app.day == ann_and_bob().confirm(0)
 }
