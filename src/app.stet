@@ -8,8 +8,8 @@ import ./times { Minute }
 // `editing` is the position of the booking that's being changed, or none for a newcomer.
 pub type Form = day(DayForm) | person(PersonForm, editing: Size?)
 
-// Each case holds the position of the booking that it's about.
-pub type Change = signup(Size) | revision(Size) | confirmation(Size) | cancellation(Size)
+// A case's number is the position of the booking that it's about.
+pub type Change = signup(Size) | revision(Size) | confirmation(Size) | cancellation(Size) | new_plan
 
 // A change that waits for the coordinator's answer. `after` is the very day that accepting it
 // keeps.
@@ -45,6 +45,8 @@ pub fn App.current(self) -> read Day {
 
 pub fn App.start_signup(edit self) { @form = :person(PersonForm {}, editing: none) }
 
+pub fn App.start_replanning(edit self) { @form = :day(DayForm.of(@current())) }
+
 // Returns the position of the booking in the selected slot, or none if that's open.
 pub fn App.selected_booking(self) -> Size? {
   start = @current().layout.slots()[@selected].period.start
@@ -74,6 +76,7 @@ pub fn App.submit(edit self) {
   @problem.clear()
   {
     match @form else panic("only an open form is submitted") {
+      :day(form) if @day is not none => @preview = preview_plan(@current(), form)
       :day(form) => @keep(Day.new(form.heading(), form.layout()), "The day is set up.")
       :person(form, none) => @preview = preview_signup(@current(), form)
       :person(form, some(index)) => @preview = preview_revision(@current(), index, form)
@@ -81,6 +84,16 @@ pub fn App.submit(edit self) {
   } catch problem {
     @problem = problem.message
   }
+}
+
+fn preview_plan(before: Day, form: DayForm) -> Preview {
+  heading = form.heading()
+  layout = form.layout(before.bookings.map(booking => booking.request.backdrop))
+  after = before.replan(heading, layout) catch refusal {
+    fail Problem { message: explain.left_out(before.bookings[refusal.index], layout) }
+  }
+
+  Preview { change: :new_plan, after, moves: explain.moves(before, after, none) }
 }
 
 fn preview_signup(before: Day, form: PersonForm) -> Preview {
@@ -130,8 +143,11 @@ pub fn App.accept_and_confirm(edit self, index: Size) {
 
 fn App.keep_preview(edit self, preview: Preview) {
   @keep(preview.after, preview.outcome(@current()))
-  if @preview is none and preview.change is :signup(index) | :revision(index) {
-    @select(preview.after.bookings[index].start)
+  if @preview is not none { return }  // It wasn't saved.
+  match preview.change {
+    :signup(index) | :revision(index) => @select(preview.after.bookings[index].start)
+    :confirmation(_) | :cancellation(_) => {}
+    :new_plan => @selected = 0
   }
 }
 
@@ -142,6 +158,7 @@ fn Preview.outcome(self, before: Day) -> Text {
       "{booking.request.name} has {times.clock(booking.start)}, and is {booking.status()}."
     }
     :cancellation(index) => "Canceled {before.bookings[index].request.name}'s appointment."
+    :new_plan => "The day is changed."
   }
 
   if @moves.is_empty() { return done }

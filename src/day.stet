@@ -55,8 +55,8 @@ pub proof fn appointments_never_overlap(day: Day, first: Size, second: Size) {
   layout.slots_are_apart(day.layout, b.start, b.request.backdrop, a.start, a.request.backdrop)
 }
 
-// Nothing makes room for this person.
-pub data NoRoom { request: Request }
+// Nothing makes room for the booking at `index`, which for a newcomer is one past the last.
+pub data NoRoom { index: Size }
 
 pub fn Day.new(heading: Heading, layout: Layout) -> Day { Day { heading, layout, bookings: [] } }
 
@@ -103,6 +103,23 @@ pub spec fn Day.revises(self, before: Day, index: Size, request: Request) -> Boo
     and every i, was in before.bookings {
       @bookings[i].keeps(if i == index { Booking { ..was, request } } else { was })
     }
+}
+
+// Returns the day with the same people in new slots.
+pub fn Day.replan(self, heading: Heading, layout: Layout) -> Day {
+  claim if succeeds { result.replans(self, layout) and result.heading == heading }
+  claim if fails {
+    every other: Day { not other.replans(self, layout) }
+  }
+
+  arrange(heading, layout, @entries())
+}
+
+// This day has the people of `before`, in this layout.
+pub spec fn Day.replans(self, before: Day, layout: Layout) -> Bool {
+  @layout == layout
+    and @bookings.size == before.bookings.size
+    and every i, was in before.bookings { @bookings[i].keeps(was) }
 }
 
 // It's the same person's booking, and if that was confirmed it hasn't moved.
@@ -184,7 +201,7 @@ fn arrange(heading: Heading, layout: Layout, entries: [Entry]) -> Day {
       prove not matching.is_assignment(people, other.bookings.map(booking => booking.start))
     }
 
-    fail NoRoom { request: entries[refusal.person].request }
+    fail NoRoom { index: refusal.person }
   }
 
   bookings = List.filled_by(entries.size, i => Booking {

@@ -1,4 +1,4 @@
-import ./samples { ann_and_bob, empty_day, request, summary }
+import ./samples { ann_and_bob, empty_day, layout_of, request, summary }
 
 test "a newcomer gets the earliest open slot that suits them, and nobody moves" {
   expect summary(ann_and_bob().sign_up(request("Cy", "Grey", "all day")))
@@ -13,9 +13,7 @@ test "flexible people move along to make room" {
 
 test "a confirmed person anywhere in the only chain means that there's no room" {
   cy = request("Cy", "Grey", "9-9:20")
-  expect ann_and_bob().confirm(each(0, 1)).sign_up(cy) fails NoRoom {
-    request: Request { name: "Cy", .. },
-  }
+  expect ann_and_bob().confirm(each(0, 1)).sign_up(cy) fails NoRoom { index: 2 }
 }
 
 test "a chain goes around a confirmed person" {
@@ -55,4 +53,14 @@ test "a confirmed person can be revised only in ways that keep their slot" {
     == "Anne 09:00 confirmed, Bob 09:20"
   expect day.revise(0, request("Ann", "Grey", "9:40-10")) fails NoRoom { .. }
   expect day.revise(0, request("Ann", "White", "all day")) fails NoRoom { .. }
+}
+
+test "a new layout moves only flexible people, and is refused if anyone would be left out" {
+  day = ann_and_bob()
+  late = layout_of(20, [("9-9:20", "White"), ("9:20-10", "Grey")])
+  expect summary(day.replan(day.heading, layout_of(10, [("8-12", "Grey")]))) == summary(day)
+  expect summary(day.replan(day.heading, late)) == "Ann 09:20, Bob 09:40"
+  expect day.confirm(0).replan(day.heading, late) fails NoRoom { index: 0 }
+  expect day.confirm(1).replan(day.heading, late) fails NoRoom { index: 0 }
+  expect day.replan(day.heading, layout_of(30, [("9-9:30", "Grey")])) fails NoRoom { index: 1 }
 }

@@ -63,6 +63,11 @@ fn preview_dialog(edit app: App, preview: Preview) {
       move_list(preview.moves)
       if ui.is_pressed(:char('y'), help: "save") { state.accept() }
     })
+    :new_plan => dialog(edit app, "Preview", (edit state) => {
+      plan_summary(state.current(), preview.after)
+      move_list(preview.moves)
+      if ui.is_pressed(:char('y'), help: "save") { state.accept() }
+    })
     :confirmation(index) => dialog(edit app, "Confirm", (edit state) => {
       booking = preview.after.bookings[index]
       headline("Confirm {booking.request.name} at {clock(booking.start)}?")
@@ -82,6 +87,18 @@ fn preview_dialog(edit app: App, preview: Preview) {
   }
 }
 
+fn plan_summary(before: Day, after: Day) {
+  slots = after.layout.slots().size.with_noun("slot", "slots")
+  headline(
+    "The day will have {slots} of {after.layout.slot_minutes.with_noun("minute", "minutes")}."
+  )
+  changes_every_note =
+    after.heading != before.heading or after.layout.slot_minutes != before.layout.slot_minutes
+  if changes_every_note and not before.bookings.is_empty() {
+    warning("This changes everyone's note.")
+  }
+}
+
 fn placement(after: Day, index: Size) {
   booking = after.bookings[index]
   request = booking.request
@@ -89,7 +106,7 @@ fn placement(after: Day, index: Size) {
     headline("{request.name} gets {clock(booking.start)}, with the {request.backdrop} backdrop.")
     hint("Free {times.list_periods(request.free)}")
     if explain.namesake(after, index) is some(start) {
-      ui.text("Someone with this name already has {clock(start)}.", style: Style { color: :yellow })
+      warning("Someone with this name already has {clock(start)}.")
     }
   })
 }
@@ -174,5 +191,7 @@ fn field_label(label: Str) {
 }
 
 fn headline(text: Str) { ui.text(text, style: Style { bold: true }) }
+
+fn warning(text: Str) { ui.text(text, style: Style { color: :yellow }) }
 
 fn hint(text: Str) { ui.text(text, style: ui.theme().muted) }

@@ -1,7 +1,7 @@
 // What to tell the coordinator about a change: who it moves, or why there's no room for it.
 import unicode
 import ./day { Booking, Day, Request }
-import ./layout { Name }
+import ./layout { Layout, Name }
 import ./times { Minute, Period }
 
 // `index` is the booking's position, since two people may share a name.
@@ -64,6 +64,20 @@ pub fn refusal(current: Day, request: Request) -> Text {
   open = open_periods(current, request.backdrop)
   offer = if open.is_empty() { "is fully booked" } else { "is open {times.list_periods(open)}" }
   "No room for {request.name}. {reason} {request.backdrop} {offer}."
+}
+
+// Says why a new layout can't be used, given a booking that it has no room for.
+pub fn left_out(booking: Booking, layout: Layout) -> Text {
+  if booking.is_confirmed { return fixed_in_place(booking) }
+  request = booking.request
+  free = times.list_periods(request.free)
+  reason = if day.suitable_starts(layout, request).is_empty() {
+    "No such slot would be left."
+  } else {
+    "Those slots would all be needed by others."
+  }
+
+  "That leaves no room for {request.name}, who needs {request.backdrop} in {free}. {reason}"
 }
 
 // Says why a change that doesn't suit a confirmed appointment can't be made.

@@ -1,6 +1,6 @@
 // What's typed into the forms, and how it's read.
 import unicode
-import ./day { Heading, Request }
+import ./day { Day, Heading, Request }
 import ./layout { Block, Layout, Line, Name, SlotMinutes }
 import ./times
 
@@ -14,16 +14,27 @@ pub data DayForm {
   blocks: Text = "",
 }
 
+pub fn DayForm.of(current: Day) -> DayForm {
+  DayForm {
+    title: current.heading.title,
+    details: current.heading.details,
+    slot_minutes: "{current.layout.slot_minutes}",
+    blocks: current.layout.blocks.map(block => "{block.period.text()} {block.backdrop}").join(", "),
+  }
+}
+
 pub fn DayForm.heading(self) -> Heading {
   Heading { title: read_name(@title, "the company's name"), details: read_line(@details) }
 }
 
-// A backdrop that's typed in two ways, such as Grey and grey, is one backdrop.
-pub fn DayForm.layout(self) -> Layout {
+// A backdrop that's typed in two ways, such as Grey and grey, is one backdrop. Those that people
+// have already `chosen` keep their spelling.
+pub fn DayForm.layout(self, chosen: [Name] = []) -> Layout {
   slot_minutes = read_slot_minutes(@slot_minutes)
     else fail Problem { message: "A slot has to be from 1 to 1440 minutes long." }
 
-  var spellings = Map<Text, Name>(), blocks = List<Block>()
+  var spellings = Map.of(chosen, name => (unicode.name_key(name), name))
+  var blocks = List<Block>()
   for part in @blocks.replace("\n", ",").split(',') {
     if part.is_blank() { continue }
     block = read_block(part)

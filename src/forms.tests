@@ -1,4 +1,4 @@
-import ./samples { layout_of }
+import ./samples { ann_and_bob, layout_of }
 
 fn read_layout(slot_minutes: Str, blocks: Str) -> Layout {
   DayForm { slot_minutes, blocks }.layout()
@@ -36,3 +36,11 @@ test "the heading needs a company, and nothing that would upset a terminal" {
 }
 
 test "any blocks are read or refused" (blocks: Text) { _ = layout_problem("10", "9-10 {blocks}") }
+
+test "a day's form reads back as that day" {
+  current = ann_and_bob()
+  form = DayForm.of(current)
+  expect form.heading() == current.heading and form.layout() == current.layout
+  expect DayForm { ..form, blocks: form.blocks.lower_ascii() }.layout(["Grey"]).backdrops()
+    == ["Grey", "white"]
+}

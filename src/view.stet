@@ -50,6 +50,7 @@ fn main_keys(edit app: App) {
     if ui.is_pressed(:char('x'), help: "cancel") { app.start_canceling(index) }
   }
 
+  if ui.is_pressed(:char('d'), help: "change the day") { app.start_replanning() }
   if app.publishing_failure is not none and ui.is_pressed(:char('w'), help: "write notes") {
     app.publish()
   }

@@ -159,3 +159,23 @@ test "an edit that there's no room for keeps the old appointment" {
   expect desk.press("{down}e\r\r{clear}9-9:20\r").contains("No room for Bob.")
   expect desk.app.day == ann_and_bob().confirm(0)
 }
+
+test "a change to the day is previewed with its moves" {
+  var desk = Desk.new(ann_and_bob())
+  expect desk.press("d").contains("09:00-10:00 Grey, 11:00-11:40 White")
+  preview = desk.press("\r\r\r{clear}9:20-10 grey\r")
+  expect preview.contains("2 slots of 20 minutes") and preview.contains("09:00 → 09:20 Ann")
+  expect desk.press("y").contains("2 of 2 slots booked") and desk.booked() == "Ann 09:20, Bob 09:40"
+}
+
+test "a change to the day that would cost someone their appointment is refused" {
+  var desk = Desk.new(ann_and_bob().confirm(0))
+  expect desk.press("d\r\r\r{clear}9:20-10 Grey\r").contains("Ann is confirmed at 09:00")
+  expect desk.press("{clear}9-9:20 Grey\r").contains("That leaves no room for Bob")
+  expect desk.app.day == ann_and_bob().confirm(0)
+}
+
+test "a new slot length comes with a warning" {
+  var desk = Desk.new(ann_and_bob())
+  expect desk.press("d\r\r{clear}10\r\r").contains("This changes everyone's note.")
+}
