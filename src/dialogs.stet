@@ -41,8 +41,29 @@ fn dialog(edit app: App, title: Str, content: fn(edit App)) {
       app.go_back()
     }
 
-    ui.key_help()
+    ui.row(gap: 2, () => {
+      if app.preview is none { form_keys() }
+      ui.key_help()
+    })
   })
+}
+
+// `key_help` leaves out the keys that an input handles itself.
+fn form_keys() {
+  is_last_field = ui.has_focus("Free") or ui.has_focus("Blocks")
+  key_hint("enter", if is_last_field { "done" } else { "next" })
+  key_hint("shift-tab", "previous")
+  if ui.has_focus("Backdrop") { key_hint("↑↓", "choose") }
+}
+
+fn key_hint(key: Str, action: Str) {
+  ui.styled_text(
+    [
+      Run { text: key, style: Style { bold: true } },
+      Run { text: " {action}", style: ui.theme().muted },
+    ],
+    wraps: false,
+  )
 }
 
 fn preview_dialog(edit app: App, preview: Preview) {
@@ -138,9 +159,7 @@ fn person_fields(edit form: PersonForm, current: Day) -> Bool {
   is_submitted = field("Free", edit form.free, "such as 9-10:30, 2pm-4pm, or all day")
 
   // An input takes Enter itself, so this only sees it in the list of backdrops.
-  if ui.is_pressed(:enter, help: if ui.has_focus("Free") { "find a slot" } else { "next" }) {
-    ui.focus("Free")
-  }
+  if ui.is_pressed(:enter) { ui.focus("Free") }
 
   is_submitted
 }
@@ -167,10 +186,7 @@ fn day_fields(edit form: DayForm) -> Bool {
     is_submitted = field("Blocks", edit form.blocks, "such as 9-12 Grey, 13-16:30 White")
   })
 
-  hint("A block is a period and its backdrop. Time between blocks is a break.")
-
-  // The inputs take Enter themselves, so this only lists it in the help.
-  _ = ui.is_pressed(:enter, help: if ui.has_focus("Blocks") { "done" } else { "next" })
+  hint("A block is a period and its backdrop. A gap between two is a break.")
   is_submitted
 }
 

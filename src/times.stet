@@ -31,10 +31,10 @@ pub fn list_periods(periods: [Period]) -> Text {
   periods.map(period => if period == all_day { "all day" } else { period.text() }).join(", ")
 }
 
-// Reads a list such as "9-10:30, 2pm-4pm" or "all day".
+// Reads a list such as "9-10:30, 2pm-4pm" or "all day". A new line counts as a comma.
 pub fn parse_periods(typed: Str) -> List<Period> {
   var periods = List<Period>()
-  for part in typed.split(',') {
+  for part in typed.replace("\n", ",").split(',') {
     if part.is_blank() { continue }
     periods.push(
       if part.trim().equals_no_case_ascii("all day") { all_day } else { parse_period(part) }

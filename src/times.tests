@@ -5,6 +5,7 @@ test "periods can be typed on either clock" {
   expect read("9-10:30, 14:00 - 16") == "09:00-10:30, 14:00-16:00"
   expect read("9AM to 12pm,1:15 pm–2pm,") == "09:00-12:00, 13:15-14:00"
   expect read("12am-12:30am, 11pm-12am, 23-24") == "00:00-00:30, 23:00-24:00, 23:00-24:00"
+  expect read("9-10\n11-12\n") == "09:00-10:00, 11:00-12:00"
   expect parse_periods(" All day ") == [Period { start: 0, end: 1440 }]
   expect parse_periods(" , ").is_empty()
 }

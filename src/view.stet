@@ -34,7 +34,7 @@ pub fn show(edit app: App) {
     )
   }
 
-  ui.label(app.notice)
+  ui.column(height: :at_most(3), () => ui.text(app.notice))
 
   // While a dialog is open, these keys do nothing, and it lists its own.
   if app.form is none and app.preview is none { main_keys(edit app) } else { ui.label("") }

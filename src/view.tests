@@ -2,7 +2,7 @@
 import io
 import system { FakeDisk }
 import ./files
-import ./samples { ann_and_bob, summary }
+import ./samples { ann_and_bob, layout_of, request, summary }
 
 with Fs, Disk, FileInfo, FileControl = FakeDisk.new()
 
@@ -178,4 +178,24 @@ test "a change to the day that would cost someone their appointment is refused" 
 test "a new slot length comes with a warning" {
   var desk = Desk.new(ann_and_bob())
   expect desk.press("d\r\r{clear}10\r\r").contains("This changes everyone's note.")
+}
+
+test "a form lists its keys in every field" {
+  var desk = Desk.new(ann_and_bob())
+  expect desk.press("a").contains("enter next shift-tab previous escape back")
+  expect desk.press("\r").contains("enter next shift-tab previous ↑↓ choose escape back")
+  expect desk.press("\r").contains("enter done")
+}
+
+test "a long chain scrolls in its preview, and everyone in it is named afterward" {
+  var full = Day.new(ann_and_bob().heading, layout_of(60, [("0-24", "Grey")]))
+  for hour in 0..15 {
+    full = full.sign_up(request("Person {hour}", "Grey", "{hour}-{hour + 2}"))
+  }
+
+  var desk = Desk.new(full)
+  preview = desk.press("aCy\r\r0-1\r")
+  expect preview.contains("15 flexible people move") and preview.contains("f book as flexible")
+  expect desk.press(down.repeat(10)).contains("14:00 → 15:00 Person 14")
+  expect desk.press("f").contains("Person 14.")
 }
