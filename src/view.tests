@@ -199,3 +199,58 @@ test "a long chain scrolls in its preview, and everyone in it is named afterward
   expect desk.press(down.repeat(10)).contains("14:00 → 15:00 Person 14")
   expect desk.press("f").contains("Person 14.")
 }
+
+// Whole entries as well as single keys, since random letters would never fill in a form.
+table Keys     | typed: Str {
+  early_signup | "aCy\r\r9-9:20\r"
+  any_signup   | "aDi\r\rall day\r"
+  white_signup | "aEd\r\x1b[B\r11-12\r"
+  late_edit    | "e\r\r\x159:20-10\r"
+  shorter_day  | "d\r\r\r\x159:20-10 Grey\r"
+  longer_day   | "d\r\r\r\x158-12 Grey\r"
+  flexible     | "f"
+  confirm      | "c"
+  cancel       | "x"
+  yes          | "y"
+  enter        | "\r"
+  back         | "\x1b"
+  up           | "\x1b[A"
+  down         | "\x1b[B"
+  last         | "\x1b[F"
+}
+
+// An arrow or End is three bytes, and any other key is one.
+fn first_key(typed: Str) -> Str {
+  typed.first_bytes(if typed.starts_with("\x1b[") { 3 } else { 1 })
+}
+
+fn Desk.press_and_check(edit self, key: Str) {
+  (before, preview) = (@app.day, @app.preview)
+  _ = @press(key)
+  if @app.day == before { return }
+
+  shown = preview else panic("the day changed with no preview")
+  if key == "c" and shown.change is :signup(index) {
+    expect @app.day == shown.after.confirm(index)
+  } else {
+    expect key is "f" | "y" and @app.day == shown.after
+  }
+}
+
+test "whatever is typed, only a previewed day is kept, and the files match it" (
+  script: List<Keys>,
+) {
+  var desk = Desk.new(ann_and_bob())
+  files.save(".", ann_and_bob())
+  for keys in script.first_items(25) {
+    var rest = keys.typed
+    while not rest.is_empty() {
+      key = first_key(rest)
+      desk.press_and_check(key)
+      rest = rest[key.size..]
+    }
+
+    current = desk.app.current()
+    expect files.load(".") == current and io.list_names("notes").size == current.bookings.size
+  }
+}

@@ -1,0 +1,114 @@
+// Compares a Day with a full search that's written from the spec's words. The world is small, so
+// that people often compete: seven hours, two backdrops and slots of one or two hours.
+import ./day { Day, Heading, Request }
+import ./layout { Block, Layout }
+import ./times { Period }
+
+type Backdrop = grey | white
+type Hour = Int where 0 <= it < 7
+
+// `white_from` is the hour at which the backdrop changes.
+type Plan { has_long_slots: Bool, white_from: ChangeHour }
+type ChangeHour = Int where 2 <= it <= 5
+
+type Wish { backdrop: Backdrop, hours: List<Hour> }
+
+type Step = sign_up(Wish) | revise(u8, Wish) | confirm(u8) | cancel(u8) | replan(Plan)
+
+// `hour` is none for a newcomer.
+type Sitter { wish: Wish, hour: Int?, is_confirmed: Bool }
+
+fn Plan.slot_hours(self) -> Int {
+  if @has_long_slots { 2 } else { 1 }
+}
+
+fn Plan.allows(self, sitter: Sitter, hour: Int) -> Bool {
+  (from, to) = if sitter.wish.backdrop is :grey {
+    (0, Int(@white_from))
+  } else {
+    (Int(@white_from), 7)
+  }
+
+  from <= hour
+    and hour + @slot_hours() <= to
+    and (hour - from) % @slot_hours() == 0
+    and (every used in hour..hour + @slot_hours() { sitter.wish.hours.any(free => free == used) })
+    and (not sitter.is_confirmed or sitter.hour == hour)
+}
+
+// Tries every arrangement, and returns the fewest people that any of them moves.
+fn fewest_moves(plan: Plan, sitters: [Sitter], taken: [Int]) -> Int? {
+  first = sitters.first() else return 0
+  var counts = List<Int>()
+  for hour in 0..7 {
+    if taken.has(hour) or not plan.allows(first, hour) { continue }
+    rest = fewest_moves(plan, sitters[1..], taken + [hour]) else continue
+    counts.push(if first.hour is none or first.hour == hour { rest } else { rest + 1 })
+  }
+
+  counts.min()
+}
+
+const heading = Heading { title: "Acme", details: "" }
+
+fn Plan.layout(self) -> Layout {
+  grey = Block { period: Period { start: 0, end: @white_from * 60 }, backdrop: "grey" }
+  white = Block { period: Period { start: @white_from * 60, end: 7 * 60 }, backdrop: "white" }
+  Layout.new(@slot_hours() * 60, [white, grey])
+}
+
+fn Wish.request(self) -> Request {
+  free = @hours.map(hour => Period { start: hour * 60, end: hour * 60 + 60 })
+  Request { name: "Sam", backdrop: @backdrop.name, free }
+}
+
+// Returns none if the Day refuses the step.
+fn take_step(before: Day, step: Step) -> Day? {
+  count = before.bookings.size
+  {
+    match step {
+      :sign_up(wish) => before.sign_up(wish.request())
+      :revise(pick, wish) => before.revise(pick % count, wish.request())
+      :confirm(pick) => before.confirm(pick % count)
+      :cancel(pick) => before.cancel(pick % count)
+      :replan(plan) => before.replan(heading, plan.layout())
+    }
+  } catch _ {
+    return none
+  }
+}
+
+test "a day agrees with a full search" (first_plan: Plan, queue: List<Wish>, steps: List<Step>) {
+  var plan = first_plan, sitters = List<Sitter>(), current = Day.new(heading, first_plan.layout())
+  for step in queue.map(wish => Step.sign_up(wish)) + steps {
+    if sitters.is_empty() and step is not :sign_up(_) | :replan(_) { continue }
+
+    var next_plan = plan, wanted = copy sitters
+    match step {
+      :sign_up(wish) => wanted.push(Sitter { wish, hour: none, is_confirmed: false })
+      :revise(pick, wish) => wanted[pick % sitters.size].wish = wish
+      :confirm(pick) => wanted[pick % sitters.size].is_confirmed = true
+      :cancel(pick) => _ = wanted.remove(pick % sitters.size)
+      :replan(changed) => next_plan = changed
+    }
+
+    best = fewest_moves(next_plan, wanted, [])
+    after = take_step(current, step) else {
+      expect best is none
+      continue
+    }
+
+    expect after.bookings.size == wanted.size
+    var moved = 0, hours = Set<Int>()
+    for i, booking in after.bookings {
+      hour = booking.start / 60
+      expect booking.start % 60 == 0 and next_plan.allows(wanted[i], hour) and hours.add(hour)
+      if wanted[i].hour is some(was) and was != hour { moved += 1 }
+      wanted[i].hour = hour
+    }
+
+    // A new plan can unseat several people at once, and then the fewest moves aren't promised.
+    expect step is :replan(_) or best == moved
+    (plan, sitters, current) = (next_plan, wanted, after)
+  }
+}

@@ -1,0 +1,94 @@
+#!/usr/bin/env python3
+"""Runs the built program, $PROGRAM, on the largest day: 1,440 slots of one minute each."""
+import fcntl
+import json
+import os
+import pty
+import re
+import select
+import struct
+import subprocess
+import termios
+import time
+
+MINUTES = 1440
+
+
+def period(start, end):
+    return {"start": start, "end": end}
+
+
+def save_day(folder, first_minute, frees):
+    """Saves a day of Grey from first_minute on, with one person in each slot from there."""
+    block = {"period": period(first_minute, MINUTES), "backdrop": "Grey"}
+    bookings = [
+        {
+            "request": {"name": f"Person {i}", "backdrop": "Grey", "free": [free]},
+            "start": first_minute + i,
+            "is_confirmed": False,
+        }
+        for i, free in enumerate(frees)
+    ]
+    day = {
+        "heading": {"title": "Acme", "details": ""},
+        "layout": {"slot_minutes": 1, "blocks": [block]},
+        "bookings": bookings,
+    }
+    os.mkdir(folder)
+    with open(f"{folder}/day.json", "w") as file:
+        json.dump(day, file)
+
+
+def without_spacing(output):
+    """Drops escape sequences and spaces, since a gap may be drawn by moving the cursor."""
+    return re.sub(rb"\x1b\[[0-9;?]*[a-zA-Z]| ", b"", output)
+
+
+def run(folder, steps):
+    """Types each step's keys and waits for its text. Then quits, and returns the saved starts."""
+    keyboard, terminal = pty.openpty()
+    fcntl.ioctl(terminal, termios.TIOCSWINSZ, struct.pack("4H", 24, 80, 0, 0))
+    program = subprocess.Popen([os.environ["PROGRAM"], folder], stdin=terminal, stdout=terminal)
+    os.close(terminal)
+    try:
+        for keys, expected in [("", "slots booked")] + steps:
+            began = time.monotonic()
+            # Ctrl-L redraws the whole screen, so the text arrives in one piece.
+            os.write(keyboard, (keys + "\x0c").encode() if keys else b"")
+            output = b""
+            while without_spacing(expected.encode()) not in without_spacing(output):
+                assert select.select([keyboard], [], [], 120)[0], f"it didn't show {expected}"
+                output += os.read(keyboard, 65536)
+            print(f"{folder}: {expected}: {time.monotonic() - began:.2f} s")
+
+        os.write(keyboard, b"q")
+        try:
+            while os.read(keyboard, 65536):
+                pass
+        except OSError:
+            pass  # On Linux, this is how a read says that the program has closed the terminal.
+        assert program.wait() == 0
+    finally:
+        program.kill()
+
+    with open(f"{folder}/day.json") as file:
+        return [booking["start"] for booking in json.load(file)["bookings"]]
+
+
+# Each person can come one minute later, so a newcomer at midnight moves them all.
+save_day("chain", 0, [period(i, i + 2) for i in range(MINUTES - 1)])
+starts = run("chain", [("aCy\r\r0-0:01\r", "flexible people move"), ("f", "Cy has 00:00")])
+assert starts == list(range(1, MINUTES)) + [0]
+notes = sorted(os.listdir("chain/notes"))
+assert len(notes) == MINUTES and notes[0] == "0000-cy.txt" and notes[-1] == "2359-person-1438.txt"
+
+# Everyone can come at any time and the day is full, so the search tries everything. The last key is
+# Esc, in a form that can't be mistaken for Alt.
+save_day("full", 0, [period(0, MINUTES)] * MINUTES)
+steps = [("aCy\r\rall day\r", "No room for Cy"), ("\x1b[27u", "change the day")]
+assert run("full", steps) == list(range(MINUTES))
+
+# The afternoon becomes a morning, so everyone needs a new slot at once.
+save_day("replan", 720, [period(0, MINUTES)] * 720)
+steps = [("d\r\r\r\x150-12 Grey\r", "flexible people move"), ("y", "The day is changed")]
+assert sorted(run("replan", steps)) == list(range(720))
