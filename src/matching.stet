@@ -26,6 +26,7 @@ pub fn assign(people: [Person]) -> List<Minute> {
   }
 
   claim terminates
+  claim never panics
 
   var board = Board.with_current_slots(people)
   for person in 0..people.size {
