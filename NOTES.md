@@ -3,6 +3,7 @@
 ## Open questions about the spec
 - **Is "flexible" the same as "not confirmed"?** The spec moves "only those who said they were flexible", and also turns a person away only if no rearrangement of "the unconfirmed ones" would help. Both hold only if those are the same people, so here they are: each signup ends with a choice between flexible and confirmed, which has no default.
 - **Can a confirmation be taken back?** The spec says that confirmed appointments never move, so it can't. The way out is to cancel the appointment and sign the person up again.
+- **Does a new slot length move a confirmed appointment?** Here it doesn't, as long as the start is the same and the whole slot is still in the person's free times. The preview warns that everyone's note changes.
 
 ## Rules that must always hold
 1. Nobody is placed outside the times that they said they were free.
@@ -11,4 +12,19 @@
 4. A confirmed appointment never moves.
 5. A person is turned away only when no rearrangement of the unconfirmed people would make room.
 6. Nobody loses their appointment to make room for someone else.
-7. Nothing changes until its preview is accepted, and what's saved is what the preview showed.
+7. No appointment changes until its preview is accepted, and what's saved is what the preview showed.
+
+## Other rules
+- A signup or an edit moves as few people as possible. A newcomer who needs no moves gets the earliest open slot that suits them.
+- An edited person keeps their slot if it still suits them. If there's no room for the edit, they keep their old appointment.
+- A change to the day is refused if anyone would lose their appointment. It moves people only to make room, but not always the fewest.
+- Slots run from the start of each block. Spare minutes at its end aren't used, and a block that's shorter than one slot is refused.
+- The day runs from 00:00 to 24:00, with no time zone. A time without am or pm is on the 24-hour clock, and a period has am or pm on both times or on neither.
+- A slot may span two free periods that touch.
+- Backdrops whose names differ only in case are the same backdrop. A backdrop's name can't have a comma.
+- Two people may have the same name. The preview warns of it.
+- Someone who's turned away isn't recorded, and there's no waiting list.
+- A change that can't be saved isn't made on screen, and can be tried again. If the disk failed at the very end of the save, the next run may still find that change, whole.
+- If the day is saved but the running order or a note can't be written, the screen says so until `w`, the next change or the next run writes them. Quitting in that state exits with 1.
+- The running order and the notes are overwritten if they're edited by hand. An old note is deleted, and other files in notes/ are left alone.
+- `day.json` is read only at the start, and only one copy of the program can have a folder open.
