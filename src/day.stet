@@ -49,10 +49,6 @@ pub spec fn is_free(free: [Period], start: Int, minutes: Int) -> Bool {
 pub proof fn appointments_never_overlap(day: Day, first: Size, second: Size) {
   require first < second < day.bookings.size
   claim (day.bookings[first].start - day.bookings[second].start).abs() >= day.layout.slot_minutes
-
-  (a, b) = (day.bookings[first], day.bookings[second])
-  layout.slots_are_apart(day.layout, a.start, a.request.backdrop, b.start, b.request.backdrop)
-  layout.slots_are_apart(day.layout, b.start, b.request.backdrop, a.start, a.request.backdrop)
 }
 
 // Nothing makes room for the booking at `index`, which for a newcomer is one past the last.
@@ -146,8 +142,6 @@ fn covers(free: [Period], start: Minute, minutes: SlotMinutes) -> Bool {
 
   var reached: Int = start
   while reached < start + minutes {
-    invariant reached >= start and is_free(free, start, reached - start)
-
     period = free.first_where(each => each.start <= reached < each.end) else return false
     reached = period.end
   }

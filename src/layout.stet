@@ -57,13 +57,7 @@ pub fn Layout.starts_with(self, backdrop: Str) -> List<Minute> {
   claim every start: Minute { result.has(start) == @offers(start, backdrop) }
 
   var starts = List<Minute>()
-  for done, block in @blocks {
-    invariant every start: Minute {
-      starts.has(start) == any i in 0..done {
-        @blocks[i].backdrop == backdrop and begins_slot(@blocks[i].period, @slot_minutes, start)
-      }
-    }
-
+  for block in @blocks {
     if block.backdrop == backdrop { starts.append(slot_starts(block.period, @slot_minutes)) }
   }
 
@@ -75,10 +69,6 @@ fn slot_starts(block: Period, slot_minutes: SlotMinutes) -> List<Minute> {
 
   var starts = List<Minute>()
   for minute in block.start..block.end {
-    invariant every start: Minute {
-      starts.has(start) == (start < minute and begins_slot(block, slot_minutes, start))
-    }
-
     if (minute - block.start) % slot_minutes == 0 and minute + slot_minutes <= block.end {
       starts.push(minute)
     }

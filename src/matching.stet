@@ -30,7 +30,6 @@ pub fn assign(people: [Person]) -> List<Minute> {
 
   var board = Board.with_current_slots(people)
   for person in 0..people.size {
-    invariant board.is_sound(people)
     invariant every earlier in 0..person { board.slots[earlier] is not none }
 
     if board.slots[person] is not none { continue }
@@ -53,9 +52,6 @@ fn Board.with_current_slots(people: [Person]) -> Board {
   }
 
   for i, person in people {
-    invariant board.is_sound(people)
-    invariant every later in i..people.size { board.slots[later] is none }
-
     if person.current is some(slot) and person.options.has(slot) and board.holders[slot] is none {
       board.slots[i] = slot
       board.holders[slot] = i
@@ -88,8 +84,9 @@ fn find_chain(people: [Person], board: Board, newcomer: Size) -> Chain? {
   was_asked[newcomer] = true
 
   while next < search.asked.size {
-    invariant search.is_sound(people, board) and search.asked[0] == newcomer
     invariant next <= search.asked.size and marks(was_asked, people, search.asked)
+
+    // Everyone who's been dealt with can only use slots that are held by people in the search.
     invariant every at in 0..next { are_held(people[search.asked[at]].options, board, was_asked) }
     decreases was_asked.count(mark => not mark) + search.asked.size - next
 
@@ -98,8 +95,6 @@ fn find_chain(people: [Person], board: Board, newcomer: Size) -> Chain? {
     options = people[search.asked[next]].options
     for tried, slot in options {
       invariant search.is_sound(people, board) and before.is_prefix_of(search.asked)
-      invariant marks(was_asked, people, search.asked)
-      invariant every at in 0..next { are_held(people[before[at]].options, board, was_asked) }
       invariant are_held(options[..tried], board, was_asked)
       invariant was_asked.count(mark => not mark) + search.asked.size == work
 
@@ -136,9 +131,6 @@ fn Board.shift(edit self, people: [Person], chain: Chain) {
     invariant @is_sound(people) and at < asked.size
     invariant @holders[vacancy] is none and people[asked[at]].options.has(vacancy)
     invariant every waiting in 0..=at { @slots[asked[waiting]] == (old @slots)[asked[waiting]] }
-    invariant every i, slot in old @slots {
-      if slot is not none { @slots[i] is not none }
-    }
 
     decreases at
 
