@@ -7,18 +7,27 @@ import ./times { Minute, Period }
 // `index` is the booking's position, since two people may share a name.
 pub data Move { index: Size, name: Name, from: Minute, to: Minute }
 
+// The list has everyone whose time differs, once each, and has nothing else.
+pub spec fn are_moves(listed: [Move], before: Day, after: Day) -> Bool {
+  before.bookings.size <= after.bookings.size
+    and (every move in listed {
+      move.index < before.bookings.size
+        and move.name == before.bookings[move.index].request.name
+        and move.from == before.bookings[move.index].start
+        and move.to == after.bookings[move.index].start
+        and move.from != move.to
+    })
+    and (every index, was in before.bookings {
+      was.start == after.bookings[index].start or any move in listed { move.index == index }
+    })
+    and listed.all_distinct(move => move.index)
+}
+
 // Returns everyone whose time differs. The chain that frees the slot at `freed` comes first, each
 // move after the one that takes its slot, and any others follow in order of time.
 pub fn moves(before: Day, after: Day, freed: Minute?) -> List<Move> {
   require before.bookings.size <= after.bookings.size
-  claim every index, was in before.bookings {
-    result.has(Move {
-      index,
-      name: was.request.name,
-      from: was.start,
-      to: after.bookings[index].start,
-    }) == (was.start != after.bookings[index].start)
-  }
+  claim are_moves(result, before, after)
 
   var found = List<Move>()
   for index, was in before.bookings {

@@ -11,6 +11,15 @@ test "moves are listed along the chain, whatever order people signed up in" {
   expect moves(before, before, 540).is_empty()
 }
 
+test "a swap lists both people once, and leaves out whoever stays" {
+  before = ann_and_bob().sign_up(request("Ann", "Grey", "all day"))
+  after = before.revise(1, request("Bob", "Grey", "9-9:20"))
+  ann = Move { index: 0, name: "Ann", from: 540, to: 560 }
+  bob = Move { index: 1, name: "Bob", from: 560, to: 540 }
+  expect moves(before, after, 560) == [bob, ann]
+  expect moves(before, after, none) == [ann, bob]
+}
+
 test "a refusal says why, and what's still open" {
   expect refusal(ann_and_bob(), request("Cy", "White", "1-3"))
     == "No room for Cy. No White slot fits in 01:00-03:00. White is open 11:00-11:40."
