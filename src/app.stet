@@ -49,7 +49,9 @@ pub fn App.start_replanning(edit self) { @form = :day(DayForm.of(@current())) }
 
 // Returns the position of the booking in the selected slot, or none if that's open.
 pub fn App.selected_booking(self) -> Size? {
-  start = @current().layout.slots()[@selected].period.start
+  slots = @current().layout.slots()
+  if slots.is_empty() { return none }  // In an edited day.json, every block may be too short.
+  start = slots[@selected].period.start
   @current().bookings.find_where(booking => booking.start == start)
 }
 

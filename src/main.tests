@@ -93,6 +93,19 @@ test "a file that isn't a day is left alone" with scenarios {
   })
 }
 
+test "a day that was edited to have no slots can be opened and mended" with scenarios {
+  scenarios.run(main, autostart: false, () => {
+    write_file(
+      "acme/day.json",
+      `{"heading":{"title":"Acme","details":""},"bookings":[],"layout":`
+        + `{"slot_minutes":90,"blocks":[{"period":{"start":540,"end":600},"backdrop":"Grey"}]}}`,
+    )
+    program = start("0 of 0 slots booked")
+    press(program, "d\r\r\x1520\r\ry", "0 of 3 slots booked")
+    quit(program)
+  })
+}
+
 test "quitting with notes that are out of date isn't a success" with scenarios {
   scenarios.run(main, autostart: false, () => {
     write_file("acme/notes", "a file, where the folder should be")
