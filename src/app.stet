@@ -3,7 +3,7 @@ import ./day { Day }
 import ./explain { Move }
 import ./files
 import ./forms { DayForm, PersonForm, Problem }
-import ./times { Minute }
+import ./times
 
 // `editing` is the position of the booking that's being changed, or none for a newcomer.
 pub type Form = day(DayForm) | person(PersonForm, editing: Size?)
@@ -49,10 +49,9 @@ pub fn App.start_replanning(edit self) { @form = :day(DayForm.of(@current())) }
 
 // Returns the position of the booking in the selected slot, or none if that's open.
 pub fn App.selected_booking(self) -> Size? {
-  slots = @current().layout.slots()
-  if slots.is_empty() { return none }  // In an edited day.json, every block may be too short.
-  start = slots[@selected].period.start
-  @current().bookings.find_where(booking => booking.start == start)
+  rows = @current().rows()
+  if rows.is_empty() { return none }  // In an edited day.json, every block may be too short.
+  rows[@selected].holder
 }
 
 pub fn App.start_editing(edit self, index: Size) {
@@ -147,7 +146,7 @@ fn App.keep_preview(edit self, preview: Preview) {
   @keep(preview.after, preview.outcome(@current()))
   if @preview is not none { return }  // It wasn't saved.
   match preview.change {
-    :signup(index) | :revision(index) => @select(preview.after.bookings[index].start)
+    :signup(index) | :revision(index) => @select(index)
     :confirmation(_) | :cancellation(_) => {}
     :new_plan => @selected = 0
   }
@@ -185,7 +184,7 @@ pub fn App.publish(edit self) {
   files.publish(@folder, @current()) catch e { @publishing_failure = "{e}" }
 }
 
-fn App.select(edit self, start: Minute) {
-  row = @current().layout.slots().find_where(slot => slot.period.start == start)
-  @selected = row else panic("each booking is in a slot")
+fn App.select(edit self, index: Size) {
+  position = @current().rows().find_where(row => row.holder == index)
+  @selected = position else panic("each booking is in a slot")
 }

@@ -1,9 +1,11 @@
 // The day's appointments and their rules. Each change returns a new Day, so that it can be
 // previewed before it's kept.
 import json { Json }
-import ./layout { Layout, Line, Name, SlotMinutes }
+import ./layout { Layout, Line, Name, Slot, SlotMinutes }
 import ./matching
-import ./times { Minute, Period }
+import ./times { Minute, Period, minutes_per_day }
+
+part proofs/day
 
 // What's printed at the top of the running order and of each note.
 pub data Heading { title: Name, details: Line }
@@ -49,6 +51,47 @@ pub spec fn is_free(free: [Period], start: Int, minutes: Int) -> Bool {
 pub proof fn appointments_never_overlap(day: Day, first: Size, second: Size) {
   require first < second < day.bookings.size
   claim (day.bookings[first].start - day.bookings[second].start).abs() >= day.layout.slot_minutes
+}
+
+// `holder` is the position of the slot's booking, or none if the slot is open.
+pub data Row { slot: Slot, holder: Size? }
+
+// Returns the running order, from which both the screen and the printout are drawn.
+pub fn Day.rows(self) -> List<Row> {
+  claim @layout.is_cut_into(result.map(row => row.slot))
+
+  // Each booked person is in exactly one row.
+  claim every index in 0..@bookings.size { result.count(row => row.holder == index) == 1 }
+  claim result.count(row => row.holder is not none) == @bookings.size
+
+  // That row has their time, and the backdrop that they asked for.
+  claim every row in result {
+    if row.holder is some(index) {
+      index < @bookings.size
+        and row.slot.period.start == @bookings[index].start
+        and row.slot.backdrop == @bookings[index].request.backdrop
+    }
+  }
+
+  var holders = List.filled<Size?>(minutes_per_day + 1, none)
+  for index, booking in @bookings {
+    invariant holders.size == minutes_per_day + 1
+    invariant every done in 0..index { holders[@bookings[done].start] == done }
+    invariant every start, holder in holders {
+      if holder is some(done) { done < index and @bookings[done].start == start }
+    }
+
+    holders[booking.start] = index
+  }
+
+  slots = @layout.slots()
+  rows = slots.map(slot => Row { slot, holder: holders[slot.period.start] })
+  prove every booking in @bookings {
+    any slot in slots { slot.period.start == booking.start }
+  }
+
+  proof each_is_counted_once(rows, @bookings.size)
+  rows
 }
 
 // Nothing makes room for the booking at `index`, which for a newcomer is one past the last.

@@ -66,6 +66,9 @@ pub fn Layout.starts_with(self, backdrop: Str) -> List<Minute> {
 
 fn slot_starts(block: Period, slot_minutes: SlotMinutes) -> List<Minute> {
   claim every start: Minute { result.has(start) == begins_slot(block, slot_minutes, start) }
+  claim every i, later in result {
+    every j in 0..i { result[j] + slot_minutes <= later }
+  }
 
   var starts = List<Minute>()
   for minute in block.start..block.end {
@@ -90,8 +93,29 @@ pub proof fn slots_are_apart(
   claim if start == later { backdrop == other }
 }
 
+// The list has each of the day's slots once, earliest first, and has nothing else.
+pub spec fn Layout.is_cut_into(self, slots: [Slot]) -> Bool {
+  (every slot in slots { @has_slot(slot) })
+    and (every start: Minute {
+      every block in @blocks {
+        if begins_slot(block.period, @slot_minutes, start) {
+          any slot in slots { slot.period.start == start }
+        }
+      }
+    })
+    and every i, later in slots {
+      every j in 0..i { slots[j].period.end <= later.period.start }
+    }
+}
+
+pub spec fn Layout.has_slot(self, slot: Slot) -> Bool {
+  @offers(slot.period.start, slot.backdrop) and slot.period.end == slot.period.start + @slot_minutes
+}
+
 // Returns all the day's slots, earliest first.
 pub fn Layout.slots(self) -> List<Slot> {
+  claim @is_cut_into(result)
+
   @blocks.flat_map(block => slot_starts(block.period, @slot_minutes).map(start => {
     Slot { period: Period { start, end: start + @slot_minutes }, backdrop: block.backdrop }
   }))

@@ -1,7 +1,8 @@
 // The text of the running order, and of each person's note.
 import unicode
 import ./day { Booking, Day }
-import ./times { clock }
+import ./layout { Slot, SlotMinutes }
+import ./times { Period, clock }
 
 // Every note begins with this, which is how an old one is told from someone else's file.
 pub const note_opening = "Portrait appointment for "
@@ -18,20 +19,54 @@ fn heading(current: Day) -> Text {
 
 // Lists every slot in order, with a line to mark each break.
 pub fn running_order(current: Day) -> Text {
-  var rows: List<List<Text>> = [["Time", "Backdrop", "Name", "Status"]]
-  slots = current.layout.slots()
-  for i, slot in slots {
-    if i > 0 and slots[i - 1].period.end < slot.period.start {
-      rows.push(["{clock(slots[i - 1].period.end)}-{clock(slot.period.start)}", "", "(break)"])
-    }
+  titles: List<List<Text>> = [["Time", "Backdrop", "Name", "Status"]]
+  "Running order for {heading(current)}\n\n{unicode.format_table(titles + lines(current), [])}"
+}
 
-    rows.push(match current.bookings.first_where(booking => booking.start == slot.period.start) {
-      some(booking) => [slot.period.text(), slot.backdrop, booking.request.name, booking.status()]
-      none => [slot.period.text(), slot.backdrop, "(open)"]
-    })
+// Returns the cells of each line of the running order. Only a booking's line has all four.
+fn lines(current: Day) -> List<List<Text>> {
+  claim every booking in current.bookings {
+    any line in result { is_line_for(line, booking, current.layout.slot_minutes) }
   }
 
-  "Running order for {heading(current)}\n\n{unicode.format_table(rows, [])}"
+  claim result.count(line => line.size == 4) == current.bookings.size
+
+  var found = List<List<Text>>()
+  rows = current.rows()
+  for i, row in rows {
+    invariant found.count(line => line.size == 4)
+      == rows[..i].count(done => done.holder is not none)
+    invariant every done in 0..i {
+      if rows[done].holder is some(index) {
+        any line in found {
+          is_line_for(line, current.bookings[index], current.layout.slot_minutes)
+        }
+      }
+    }
+
+    Slot { period, backdrop } = row.slot
+    if i > 0 and rows[i - 1].slot.period.end < period.start {
+      found.push(["{clock(rows[i - 1].slot.period.end)}-{clock(period.start)}", "", "(break)"])
+    }
+
+    if row.holder is some(index) {
+      booking = current.bookings[index]
+      found.push([period.text(), backdrop, booking.request.name, booking.status()])
+    } else {
+      found.push([period.text(), backdrop, "(open)"])
+    }
+  }
+
+  found
+}
+
+spec fn is_line_for(line: [Text], booking: Booking, slot_minutes: SlotMinutes) -> Bool {
+  line.size == 4
+    and booking.start + slot_minutes <= times.minutes_per_day
+    and line[0] == Period { start: booking.start, end: booking.start + slot_minutes }.text()
+    and line[1] == booking.request.backdrop
+    and line[2] == booking.request.name
+    and line[3] == if booking.is_confirmed { "confirmed" } else { "flexible" }
 }
 
 pub fn notes(current: Day) -> List<Note> {

@@ -2,9 +2,9 @@
 import extra/term_ui as ui
 import extra/tui { Color, Run, Style }
 import ./app { App }
-import ./day { Day }
+import ./day { Day, Row }
 import ./dialogs
-import ./layout { Name, Slot }
+import ./layout { Name }
 import ./times
 
 const columns = [
@@ -70,25 +70,25 @@ fn header(day: Day) {
 }
 
 fn running_order(day: Day, selected: Size) -> Size {
-  slots = day.layout.slots()
+  rows = day.rows()
   backdrops = day.layout.backdrops()
   confirmed = day.bookings.count(booking => booking.is_confirmed)
   title =
-    "{day.bookings.size} of {slots.size.with_noun("slot", "slots")} booked, {confirmed} confirmed"
+    "{day.bookings.size} of {rows.size.with_noun("slot", "slots")} booked, {confirmed} confirmed"
 
   var now_selected = selected
   ui.panel(title, height: :fill, () => {
-    now_selected = ui.table_list("slots", columns, slots.size, selected, (row, column) => {
-      slot_cell(day, backdrops, slots[row], column)
+    now_selected = ui.table_list("slots", columns, rows.size, selected, (row, column) => {
+      slot_cell(day, backdrops, rows[row], column)
     })
   })
 
   now_selected
 }
 
-fn slot_cell(day: Day, backdrops: [Name], slot: Slot, column: Size) {
-  booking = day.bookings.first_where(each => each.start == slot.period.start)
-  match (column, booking) {
+fn slot_cell(day: Day, backdrops: [Name], row: Row, column: Size) {
+  slot = row.slot
+  match (column, row.holder.map(index => day.bookings[index])) {
     (0, _) => ui.label(slot.period.text())
     (1, _) => {
       position = backdrops.find(slot.backdrop) else panic("a slot's backdrop is in its layout")

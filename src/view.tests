@@ -20,7 +20,11 @@ fn Desk.new(day: Day?) -> Desk {
 fn Desk.press(edit self, keys: Str) -> Text {
   @session.send_keys(keys)
   frame = @session.render((edit provider) => with ui.View = edit provider { show(edit @app) })
-  frame.text().lines().map(line => line.words().list().join(" ")).join("\n")
+  single_spaced(frame.text())
+}
+
+fn single_spaced(text: Str) -> Text {
+  text.lines().map(line => line.words().list().join(" ")).join("\n")
 }
 
 fn Desk.booked(self) -> Text { summary(@app.current()) }
@@ -237,6 +241,18 @@ fn Desk.press_and_check(edit self, key: Str) {
   }
 }
 
+fn expect_everyone_listed(current: Day, listing: Str) {
+  lines = listing.lines().filter(line => line.contains(":") and line.contains("-"))
+  booked = lines.filter(line => line.contains("flexible") or line.contains("confirmed"))
+  expect booked.size == current.bookings.size
+  for booking in current.bookings {
+    period =
+      "{times.clock(booking.start)}-{times.clock(booking.start + current.layout.slot_minutes)}"
+    wanted = "{period} {booking.request.backdrop} {booking.request.name} {booking.status()}"
+    expect booked.count(line => line.contains(wanted)) == 1
+  }
+}
+
 test "whatever is typed, only a previewed day is kept, and the files match it" (
   script: List<Keys>,
 ) {
@@ -250,7 +266,11 @@ test "whatever is typed, only a previewed day is kept, and the files match it" (
       rest = rest[key.size..]
     }
 
-    current = desk.app.current()
+    current = copy desk.app.current()
     expect files.load(".") == current and io.list_names("notes").size == current.bookings.size
+    expect_everyone_listed(current, single_spaced(io.read_text("running-order.txt")))
+    if desk.app.form is none and desk.app.preview is none {
+      expect_everyone_listed(current, desk.press(""))
+    }
   }
 }
