@@ -17,7 +17,7 @@
 ## Other rules
 - A signup or an edit moves as few people as possible. A newcomer who needs no moves gets the earliest open slot that suits them.
 - An edited person keeps their slot if it still suits them. If there's no room for the edit, they keep their old appointment.
-- A change to the day is refused if anyone would lose their appointment. It moves people only to make room, but not always the fewest.
+- A change to the day is refused if anyone would lose their appointment. If those whose slots no longer suit them can all be placed without moving anyone else, nobody else moves. Otherwise it doesn't always move the fewest.
 - Slots run from the start of each block. Spare minutes at its end aren't used, and the form refuses a block that's shorter than one slot. In an edited `day.json`, such a block just has no slots.
 - The day runs from 00:00 to 24:00, with no time zone. A time without am or pm is on the 24-hour clock, and a period has am or pm on both times or on neither.
 - A slot may span two free periods that touch.

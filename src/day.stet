@@ -106,6 +106,12 @@ pub fn Day.sign_up(self, request: Request) -> Day {
     every other: Day { not other.adds(self, request) }
   }
 
+  claim if succeeds {
+    every other: Day {
+      if other.adds(self, request) and other.disturbs_nobody(self) { result.disturbs_nobody(self) }
+    }
+  }
+
   newcomer = Entry { request, start: none, is_confirmed: false }
   arrange(@heading, @layout, @entries() + [newcomer])
 }
@@ -130,6 +136,14 @@ pub fn Day.revise(self, index: Size, request: Request) -> Day {
     every other: Day { not other.revises(self, index, request) }
   }
 
+  claim if succeeds {
+    every other: Day {
+      if other.revises(self, index, request) and other.disturbs_nobody(self) {
+        result.disturbs_nobody(self)
+      }
+    }
+  }
+
   var entries = @entries()
   entries[index].request = request
   arrange(@heading, @layout, entries)
@@ -151,6 +165,14 @@ pub fn Day.replan(self, heading: Heading, layout: Layout) -> Day {
     every other: Day { not other.replans(self, layout) }
   }
 
+  claim if succeeds {
+    every other: Day {
+      if other.replans(self, layout) and other.disturbs_nobody(self) {
+        result.disturbs_nobody(self)
+      }
+    }
+  }
+
   arrange(heading, layout, @entries())
 }
 
@@ -168,13 +190,20 @@ pub spec fn Booking.keeps(self, was: Booking) -> Bool {
     and (not was.is_confirmed or @start == was.start)
 }
 
+// Everyone has the time that they had in `before`, unless it no longer suits them.
+pub spec fn Day.disturbs_nobody(self, before: Day) -> Bool {
+  before.bookings.size <= @bookings.size and every i, was in before.bookings {
+    if suits(@layout, @bookings[i].request, was.start) { @bookings[i].start == was.start }
+  }
+}
+
+pub spec fn suits(layout: Layout, request: Request, start: Minute) -> Bool {
+  layout.offers(start, request.backdrop) and is_free(request.free, start, layout.slot_minutes)
+}
+
 // Returns the start of each slot that suits the request, whether or not it's taken.
 pub fn suitable_starts(layout: Layout, request: Request) -> List<Minute> {
-  claim every start: Minute {
-    result.has(start)
-      == (layout.offers(start, request.backdrop)
-        and is_free(request.free, start, layout.slot_minutes))
-  }
+  claim every start: Minute { result.has(start) == suits(layout, request, start) }
 
   layout.starts_with(request.backdrop)
     .filter(start => covers(request.free, start, layout.slot_minutes))
@@ -211,9 +240,7 @@ fn Entry.options(self, layout: Layout) -> List<Minute> {
 }
 
 spec fn Entry.can_take(self, layout: Layout, start: Minute) -> Bool {
-  layout.offers(start, @request.backdrop)
-    and is_free(@request.free, start, layout.slot_minutes)
-    and (not @is_confirmed or @start == start)
+  suits(layout, @request, start) and (not @is_confirmed or @start == start)
 }
 
 spec fn Day.seats(self, layout: Layout, entries: [Entry]) -> Bool {
@@ -224,11 +251,27 @@ spec fn Day.seats(self, layout: Layout, entries: [Entry]) -> Bool {
   }
 }
 
+spec fn Day.leaves_settled(self, entries: [Entry]) -> Bool {
+  @bookings.size == entries.size and every i, entry in entries {
+    if entry.start is some(start) and suits(@layout, entry.request, start) {
+      @bookings[i].start == start
+    }
+  }
+}
+
 // Every change that can move someone goes through here.
 fn arrange(heading: Heading, layout: Layout, entries: [Entry]) -> Day {
   claim if succeeds { result.seats(layout, entries) and result.heading == heading }
   claim if fails {
     every other: Day { not other.seats(layout, entries) }
+  }
+
+  claim if succeeds {
+    every other: Day {
+      if other.seats(layout, entries) and other.leaves_settled(entries) {
+        result.leaves_settled(entries)
+      }
+    }
   }
 
   people =
@@ -239,6 +282,15 @@ fn arrange(heading: Heading, layout: Layout, entries: [Entry]) -> Day {
     }
 
     fail NoRoom { index: refusal.person }
+  }
+
+  prove every other: Day {
+    if other.seats(layout, entries) and other.leaves_settled(entries) {
+      matching.leaves_settled(people, starts)
+    }
+  } by {
+    prove matching.is_assignment(people, other.bookings.map(booking => booking.start))
+    prove matching.leaves_settled(people, other.bookings.map(booking => booking.start))
   }
 
   bookings = List.filled_by(entries.size, i => Booking {

@@ -64,3 +64,13 @@ test "a new layout moves only flexible people, and is refused if anyone would be
   expect day.confirm(1).replan(day.heading, late) fails NoRoom { index: 0 }
   expect day.replan(day.heading, layout_of(30, [("9-9:30", "Grey")])) fails NoRoom { index: 1 }
 }
+
+test "those who lose their slots share out the open ones before anyone else is moved" {
+  day = Day.new(empty_day().heading, layout_of(60, [("7-13", "Grey")]))
+    .sign_up(request("Ann", "Grey", "7-8, 10-12"))
+    .sign_up(request("Bob", "Grey", "8-11"))
+    .sign_up(request("Cy", "Grey", "9-10, 12-13"))
+  expect summary(day) == "Ann 07:00, Bob 08:00, Cy 09:00"
+  expect summary(day.replan(day.heading, layout_of(60, [("9-13", "Grey")])))
+    == "Ann 11:00, Bob 10:00, Cy 09:00"
+}

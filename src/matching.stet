@@ -18,8 +18,55 @@ pub spec fn is_assignment(people: [Person], starts: [Minute]) -> Bool {
     and starts.all_distinct(start => start)
 }
 
+// A person is settled if the slot that they have is still one of their options.
+pub spec fn leaves_settled(people: [Person], starts: [Minute]) -> Bool {
+  starts.size == people.size and every i, person in people {
+    if person.current is some(slot) and person.options.has(slot) { starts[i] == slot }
+  }
+}
+
 // Returns each person's slot. If only one person is without a slot, as few as possible are moved.
 pub fn assign(people: [Person]) -> List<Minute> {
+  claim if succeeds { is_assignment(people, result) }
+  claim if fails {
+    every starts: List<Minute> { not is_assignment(people, starts) }
+  }
+
+  // If all who are settled can stay where they are, they do.
+  claim if succeeds {
+    every starts: List<Minute> {
+      if is_assignment(people, starts) and leaves_settled(people, starts) {
+        leaves_settled(people, result)
+      }
+    }
+  }
+
+  claim terminates
+  claim never panics
+
+  // When several people need a slot, the shortest chain for one may move a settled person, though
+  // the others could have shared out the vacant slots. So try that first.
+  pinned = people.map(person => person.pinned())
+  assign_by_chains(pinned) catch _ {
+    prove every starts: List<Minute> {
+      if is_assignment(people, starts) and leaves_settled(people, starts) {
+        is_assignment(pinned, starts)
+      }
+    }
+
+    assign_by_chains(people)
+  }
+}
+
+fn Person.pinned(self) -> Person {
+  if @current is some(slot) and @options.has(slot) {
+    Person { options: [slot], current: slot }
+  } else {
+    self
+  }
+}
+
+fn assign_by_chains(people: [Person]) -> List<Minute> {
   claim if succeeds { is_assignment(people, result) }
   claim if fails {
     every starts: List<Minute> { not is_assignment(people, starts) }
