@@ -112,8 +112,16 @@ pub fn Day.sign_up(self, request: Request) -> Day {
     }
   }
 
+  claim if succeeds {
+    every other: Day {
+      if other.adds(self, request) { result.moved_since(self) <= other.moved_since(self) }
+    }
+  }
+
   newcomer = Entry { request, start: none, is_confirmed: false }
-  arrange(@heading, @layout, @entries() + [newcomer])
+  entries = @entries() + [newcomer]
+  proof moves_agree(self, entries)
+  arrange(@heading, @layout, entries)
 }
 
 // This day has the slots and the people of `before`, and one more person.
@@ -144,8 +152,15 @@ pub fn Day.revise(self, index: Size, request: Request) -> Day {
     }
   }
 
+  claim if succeeds {
+    every other: Day {
+      if other.revises(self, index, request) { result.moved_since(self) <= other.moved_since(self) }
+    }
+  }
+
   var entries = @entries()
   entries[index].request = request
+  proof moves_agree(self, entries)
   arrange(@heading, @layout, entries)
 }
 
@@ -195,6 +210,12 @@ pub spec fn Day.disturbs_nobody(self, before: Day) -> Bool {
   before.bookings.size <= @bookings.size and every i, was in before.bookings {
     if suits(@layout, @bookings[i].request, was.start) { @bookings[i].start == was.start }
   }
+}
+
+// How many of the people in `before` have another time in this day.
+pub spec fn Day.moved_since(self, before: Day) -> Int {
+  range_list(0, before.bookings.size)
+    .count(i => @bookings.get(i)?.start != before.bookings.get(i)?.start)
 }
 
 pub spec fn suits(layout: Layout, request: Request, start: Minute) -> Bool {
@@ -253,8 +274,24 @@ spec fn Day.seats(self, layout: Layout, entries: [Entry]) -> Bool {
 
 spec fn Day.leaves_settled(self, entries: [Entry]) -> Bool {
   @bookings.size == entries.size and every i, entry in entries {
-    if entry.start is some(start) and suits(@layout, entry.request, start) {
-      @bookings[i].start == start
+    if entry.is_settled(@layout) { entry.start == @bookings[i].start }
+  }
+}
+
+spec fn Day.moved(self, entries: [Entry]) -> Int {
+  range_list(0, entries.size)
+    .count(i => matching.is_moved(entries.get(i)?.start, @bookings.get(i)?.start))
+}
+
+spec fn Entry.is_settled(self, layout: Layout) -> Bool {
+  @start is some(start) and suits(layout, @request, start)
+}
+
+spec fn has_one_to_place(layout: Layout, entries: [Entry]) -> Bool {
+  every i, entry in entries {
+    every j in 0..i {
+      entries[j].start != entry.start
+        and (entries[j].is_settled(layout) or entry.is_settled(layout))
     }
   }
 }
@@ -271,6 +308,12 @@ fn arrange(heading: Heading, layout: Layout, entries: [Entry]) -> Day {
       if other.seats(layout, entries) and other.leaves_settled(entries) {
         result.leaves_settled(entries)
       }
+    }
+  }
+
+  claim if succeeds and has_one_to_place(layout, entries) {
+    every other: Day {
+      if other.seats(layout, entries) { result.moved(entries) <= other.moved(entries) }
     }
   }
 
@@ -298,6 +341,16 @@ fn arrange(heading: Heading, layout: Layout, entries: [Entry]) -> Day {
     start: starts[i],
     is_confirmed: entries[i].is_confirmed,
   })
+
+  prove if has_one_to_place(layout, entries) { matching.has_one_to_place(people) }
+  prove bookings.map(booking => booking.start) == starts
+  prove every other: Day {
+    if other.seats(layout, entries) {
+      others = other.bookings.map(booking => booking.start)
+      matching.is_assignment(people, others)
+        and other.moved(entries) == matching.moved(people, others)
+    }
+  }
 
   Day { heading, layout, bookings }
 }

@@ -1,4 +1,4 @@
-// The counting behind the running order's claims.
+// The counting behind the claims on the running order and on the fewest moves.
 part of day
 
 // If everyone has a row and no two rows have the same person, there's one row for each.
@@ -45,4 +45,11 @@ proof fn first_are_counted(rows: [Row], people: Size) {
 proof fn one_more_is_counted(rows: [Row], index: Size) {
   claim rows.count(row => is_among_first(row, index + 1))
     == rows.count(row => is_among_first(row, index)) + rows.count(row => row.holder == index)
+}
+
+// A newcomer has no time to be moved from, so doesn't count.
+proof fn moves_agree(before: Day, entries: [Entry]) {
+  require before.bookings.size <= entries.size <= before.bookings.size + 1
+  require every i, entry in entries { entry.start == before.bookings.get(i)?.start }
+  claim every after: Day { after.moved(entries) == after.moved_since(before) }
 }

@@ -29,6 +29,7 @@ spec fn Search.is_sound(self, people: [Person], board: Board) -> Bool {
 
 spec fn Chain.is_sound(self, people: [Person], board: Board) -> Bool {
   @search.is_sound(people, board)
+    and @search.has_depths(people)
     and @last < @search.asked.size
     and people[@search.asked[@last]].options.has(@vacancy)
     and @vacancy < board.holders.size
