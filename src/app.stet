@@ -15,23 +15,73 @@ pub type Change = signup(Size) | revision(Size) | confirmation(Size) | cancellat
 // keeps.
 pub data Preview { change: Change, after: Day, moves: List<Move> = [] }
 
-pub data App {
-  folder: Path,
-  day: Day?,
+// The preview makes the change that it names to this day, and its list of moves is exact.
+pub spec fn Preview.follows(self, before: Day) -> Bool {
+  match @change {
+    :signup(index) => index == before.bookings.size < @after.bookings.size
+      and @after.adds(before, @after.bookings[index].request)
+      and explain.are_moves(@moves, before, @after)
+    :revision(index) => index < @after.bookings.size
+      and @after.revises(before, index, @after.bookings[index].request)
+      and explain.are_moves(@moves, before, @after)
+    :new_plan => @after.replans(before, @after.layout) and explain.are_moves(@moves, before, @after)
+    :confirmation(index) => @after.confirms(before, index) and @moves.is_empty()
+    :cancellation(index) => @after.cancels(before, index) and @moves.is_empty()
+  }
+}
+
+// It can't be copied, so the interface can't put back an earlier day.
+pub unique type App {
+  pub readonly folder: Path,
+  pub readonly day: Day?,
   // A row of the running order, which has one for each slot.
-  selected: Size = 0,
+  pub selected: Size = 0,
   // A form stays here during its preview, so that going back finds it as it was typed.
-  form: Form? = none,
-  preview: Preview? = none,
+  pub form: Form? = none,
+  pub readonly preview: Preview? = none,
   // Why the last thing that was tried in the open dialog didn't work.
-  problem: Text = "",
+  pub readonly problem: Text = "",
   // What the last change did.
-  notice: Text = "",
+  pub readonly notice: Text = "",
   // Why the running order and the notes are behind the saved day, if they are.
-  publishing_failure: Text? = none,
+  pub readonly publishing_failure: Text? = none,
+}
+  // A preview is never out of date.
+  claim if @preview is some(shown) { @day is some(current) and shown.follows(current) }
+  // Once there's a day, only accepting a preview changes it.
+  claim every pub method except [accept, accept_and_confirm] {
+    old @day is none or @day == old @day
+  }
+  // The day that it changes to is the previewed one, and breaks no promise.
+  claim every pub method {
+    @day == old @day or (@day is some(now) and may_keep(old @day, old @preview, now))
+  }
+
+pub spec fn may_keep(current: Day?, preview: Preview?, next: Day) -> Bool {
+  was = current else return next.bookings.is_empty()  // The first day needs no preview.
+  preview is some(shown) and shown.offers(next) and keeps_promises(was, shown.change, next)
+}
+
+// `next` is the previewed day, in which a newcomer may also have been confirmed.
+pub spec fn Preview.offers(self, next: Day) -> Bool {
+  next == @after or (@change is :signup(index) and next.confirms(@after, index))
+}
+
+// Nobody is dropped, and no confirmed appointment moves or becomes flexible. Only a booking that's
+// being canceled may go, and only one that's being edited may get another request.
+pub spec fn keeps_promises(current: Day, change: Change, next: Day) -> Bool {
+  every i, was in current.bookings {
+    position = if change is :cancellation(index) and index < i { i - 1 } else { i }
+    change == :cancellation(i)
+      or (next.bookings.get(position) is some(now)
+        and (now.request == was.request or change == :revision(i))
+        and (not was.is_confirmed or (now.is_confirmed and now.start == was.start)))
+  }
 }
 
 pub fn App.new(folder: Path, saved: Day?) -> App {
+  claim result.folder == folder and result.day == saved and result.preview is none
+
   var app = App { folder, day: saved }
 
   // The last run may have stopped between saving the day and writing its notes.
@@ -88,6 +138,8 @@ pub fn App.submit(edit self) {
 }
 
 fn preview_plan(before: Day, form: DayForm) -> Preview {
+  claim if succeeds { result.follows(before) }
+
   heading = form.heading()
   layout = form.layout(before.bookings.map(booking => booking.request.backdrop))
   after = before.replan(heading, layout) catch refusal {
@@ -98,6 +150,8 @@ fn preview_plan(before: Day, form: DayForm) -> Preview {
 }
 
 fn preview_signup(before: Day, form: PersonForm) -> Preview {
+  claim if succeeds { result.follows(before) }
+
   request = form.request(before.layout)
   after = before.sign_up(request) catch _ {
     fail Problem { message: explain.refusal(before, request) }
@@ -112,6 +166,8 @@ fn preview_signup(before: Day, form: PersonForm) -> Preview {
 }
 
 fn preview_revision(before: Day, index: Size, form: PersonForm) -> Preview {
+  claim if succeeds { result.follows(before) }
+
   request = form.request(before.layout)
   after = before.revise(index, request) catch _ {
     was = before.bookings[index]
@@ -137,8 +193,9 @@ pub fn App.accept(edit self) {
 }
 
 // Accepts a signup, and fixes the newcomer at the time that it showed.
-pub fn App.accept_and_confirm(edit self, index: Size) {
+pub fn App.accept_and_confirm(edit self) {
   preview = @preview else panic("only an open preview is accepted")
+  :signup(index) = preview.change else panic("only a signup is confirmed as it's accepted")
   @keep_preview(Preview { ..preview, after: preview.after.confirm(index) })
 }
 

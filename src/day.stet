@@ -358,22 +358,36 @@ fn arrange(heading: Heading, layout: Layout, entries: [Entry]) -> Day {
 // Returns the day with this booking fixed at its time for good.
 pub fn Day.confirm(self, index: Size) -> Day {
   require index < @bookings.size
-  claim result.heading == @heading and result.layout == @layout
-  claim result.bookings
-    == @bookings.with_item_at(index, Booking { ..@bookings[index], is_confirmed: true })
+  claim result.confirms(self, index)
 
   var bookings = copy @bookings
   bookings[index].is_confirmed = true
   Day { ..self, bookings }
 }
 
+pub spec fn Day.confirms(self, before: Day, index: Size) -> Bool {
+  @heading == before.heading
+    and @layout == before.layout
+    and index < before.bookings.size
+    and @bookings == before.bookings.with_item_at(index, Booking {
+      ..before.bookings[index],
+      is_confirmed: true,
+    })
+}
+
 // Returns the day without this booking. Nobody else moves.
 pub fn Day.cancel(self, index: Size) -> Day {
   require index < @bookings.size
-  claim result.heading == @heading and result.layout == @layout
-  claim result.bookings == @bookings.without(index)
+  claim result.cancels(self, index)
 
   var bookings = copy @bookings
   _ = bookings.remove(index)
   Day { ..self, bookings }
+}
+
+pub spec fn Day.cancels(self, before: Day, index: Size) -> Bool {
+  @heading == before.heading
+    and @layout == before.layout
+    and index < before.bookings.size
+    and @bookings == before.bookings.without(index)
 }

@@ -77,7 +77,7 @@ fn preview_dialog(edit app: App, preview: Preview) {
 
       // Neither answer is on Enter, so that nobody becomes flexible without having said so.
       if ui.is_pressed(:char('f'), help: "book as flexible") { state.accept() }
-      if ui.is_pressed(:char('c'), help: "book and confirm") { state.accept_and_confirm(index) }
+      if ui.is_pressed(:char('c'), help: "book and confirm") { state.accept_and_confirm() }
     })
     :revision(index) => dialog(edit app, "Preview", (edit state) => {
       placement(preview.after, index)

@@ -20,6 +20,12 @@ const backdrop_colors: [Color; 3] = [:cyan, :magenta, :blue]
 
 // This runs again after every key, so it changes the state only inside a handler.
 pub fn show(edit app: App) {
+  // The interface can't get around App's claims by starting again with another day.
+  claim never uses App.new
+
+  // A preview is accepted only from the dialog that shows it.
+  claim never uses App.keep_preview except [dialogs.preview_dialog]
+
   if app.day is some(day) {
     header(day)
     app.selected = running_order(day, app.selected)
