@@ -56,6 +56,13 @@ pub unique type App {
   claim every pub method {
     @day == old @day or (@day is some(now) and may_keep(old @day, old @preview, now))
   }
+  // The day changes only if it has been saved, and a day that has been saved is the one that's
+  // kept.
+  claim every pub method {
+    @folder == old @folder
+      and (@day == old @day or any files.save(_, saved) returned _ { @day == saved })
+      and every files.save(folder, saved) returned _ { folder == @folder and @day == saved }
+  }
 
 pub spec fn may_keep(current: Day?, preview: Preview?, next: Day) -> Bool {
   was = current else return next.bookings.is_empty()  // The first day needs no preview.
@@ -188,18 +195,28 @@ fn preview_revision(before: Day, index: Size, form: PersonForm) -> Preview {
 }
 
 pub fn App.accept(edit self) {
+  claim files.save failed _ or (old @preview is some(shown) and @day == shown.after)
+
   preview = @preview else panic("only an open preview is accepted")
   @keep_preview(preview)
 }
 
 // Accepts a signup, and fixes the newcomer at the time that it showed.
 pub fn App.accept_and_confirm(edit self) {
+  claim files.save failed _
+    or (old @preview is some(shown)
+      and shown.change is :signup(newcomer)
+      and @day is some(now)
+      and now.confirms(shown.after, newcomer))
+
   preview = @preview else panic("only an open preview is accepted")
   :signup(index) = preview.change else panic("only a signup is confirmed as it's accepted")
   @keep_preview(Preview { ..preview, after: preview.after.confirm(index) })
 }
 
 fn App.keep_preview(edit self, preview: Preview) {
+  proved require may_keep(@day, @preview, preview.after)
+
   @keep(preview.after, preview.outcome(@current()))
   if @preview is not none { return }  // It wasn't saved.
   match preview.change {
@@ -226,6 +243,10 @@ fn Preview.outcome(self, before: Day) -> Text {
 // Every change to the day goes through here. One that can't be saved isn't made, and its dialog
 // stays open for another try.
 fn App.keep(edit self, after: Day, notice: Str) {
+  proved require may_keep(@day, @preview, after)
+  claim before files.save(folder, saved) { folder == old @folder and saved == after }
+  claim after files.save returned _ { files.publish(_, after) called }
+
   files.save(@folder, after) catch e {
     @problem = "Couldn't save, so try again before you tell anyone: {e}"
     return
@@ -237,6 +258,8 @@ fn App.keep(edit self, after: Day, notice: Str) {
 }
 
 pub fn App.publish(edit self) {
+  claim before files.publish(folder, published) { folder == old @folder and old @day == published }
+
   @publishing_failure = none
   files.publish(@folder, @current()) catch e { @publishing_failure = "{e}" }
 }

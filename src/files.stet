@@ -5,19 +5,53 @@ import json
 import ./day { Day }
 import ./printouts
 
+fn day_file(folder: Path) -> Path { "{folder}/day.json" }
+
 // Returns none if no day has been saved there. A Day that breaks a rule can't be read.
 pub fn load(folder: Path) -> Day? {
-  saved = io.read("{folder}/day.json") catch io.Error { reason: :missing, .. } { return none }
+  claim before io.read(path, _) { path == day_file(folder) }
+  claim if succeeds and result is some(current) {
+    any io.read(_, _) returned written {
+      any json.decode_saved<Day>(source) returned decoded {
+        source == written and decoded == current
+      }
+    }
+  }
+
+  // A file that can't be read is never taken for a missing one, which a new day would replace.
+  claim if succeeds and result is none {
+    any io.read(_, _) failed e { e.reason is :missing }
+  }
+
+  saved = io.read(day_file(folder)) catch io.Error { reason: :missing, .. } { return none }
   json.decode_saved<Day>(saved)
 }
 
 pub fn save(folder: Path, current: Day) {
-  io.save("{folder}/day.json", json.pretty(json.encode(current)))
+  claim before io.save(path, written, durable) {
+    path == day_file(folder) and json.means_as_saved(written, current) and durable
+  }
+
+  claim if succeeds { io.save returned _ }
+  claim never uses files except [io.save]
+
+  io.save(day_file(folder), json.pretty(json.encode(current)))
 }
 
 // Brings the running order and the notes into line with the day. A file that's already right isn't
 // touched, so the newest notes are the ones to send.
 pub fn publish(folder: Path, current: Day) {
+  claim if succeeds {
+    save_if_changed(text: printouts.running_order(current)) returned _
+  }
+
+  // A file is deleted only if it has just been read, and found to be a note.
+  claim before io.remove(removed, _) {
+    last io.read(removed) returned contents and contents.starts_with(printouts.note_opening)
+  }
+
+  claim never uses files except [files.read, io.make_folders, io.save, io.remove]
+
   notes_folder: Path = "{folder}/notes"
   notes = printouts.notes(current)
   wanted = Set.of(notes.map(note => note.file_name))

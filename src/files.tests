@@ -27,6 +27,12 @@ test "a file that breaks a rule is refused" {
   expect flaw_after_editing(`"Ann"`, `"\u001b[2J"`).contains("name")
 }
 
+test "a day that can't be read isn't taken for a missing one" {
+  save(".", ann_and_bob())
+  Fs.denied = ["./day.json"]
+  expect load(".") fails io.Error { reason: :denied, .. }
+}
+
 test "the notes of those who moved are replaced, and other people's files are left" {
   publish(".", ann_and_bob())
   io.save("notes/2027-plans.txt", "Book the room")

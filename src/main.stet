@@ -12,6 +12,15 @@ import ./app { App }
 import ./files
 import ./view
 
+// A day is saved and published only through the two functions whose claims say which day that may
+// be.
+claim never uses files.save except [App.keep]
+claim never uses files.publish except [App.publish]
+claim never uses files except [lock, files.load, files.save, files.publish]
+
+// The interface starts from the day that the folder has.
+claim before App.new(folder, saved) { last files.load(folder) returned loaded and loaded == saved }
+
 // Signs people up for a portrait day, which is kept in FOLDER.
 data Options { folder: cli.File }
 

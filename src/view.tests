@@ -113,6 +113,17 @@ test "a change that can't be saved isn't made, and can be tried again" {
   expect desk.press("f").contains("Cy has 09:00") and files.load(".") == desk.app.day
 }
 
+test "a change that couldn't be saved and was given up isn't saved with the next one" {
+  var desk = Desk.new(ann_and_bob())
+  Fs.free_bytes = 0
+  expect desk.press("xy").contains("Couldn't save")
+  _ = desk.press(escape)
+
+  Fs.free_bytes = 1 << 20
+  _ = desk.press("{down}cy")
+  expect files.load(".") == ann_and_bob().confirm(1)
+}
+
 test "notes that can't be written are flagged until they have been" {
   var desk = Desk.new(ann_and_bob())
   Fs.denied = ["./notes/0940-cy.txt"]
