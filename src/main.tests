@@ -3,6 +3,9 @@ import extra/tui
 import server/scenarios {
   HostProcess, becomes_true, read_file, run_command, start_command, write_file,
 }
+import ./day { Day }
+import ./printouts
+import ./samples { summary }
 
 fn screen(program: HostProcess) -> Text {
   var pane = tui.Pane.new(80, 24, 0)
@@ -117,30 +120,76 @@ test "quitting with notes that are out of date isn't a success" with scenarios {
   })
 }
 
-test "whatever fails, a chain is made whole or not at all, and the notes agree" with scenarios {
+fn notes_on_disk() -> List<Text> {
+  names: List<Text> = ["0900-ann.txt", "0900-bob.txt", "0920-ann.txt"]
+  names.filter(name => read_file("acme/notes/{name}") is not none)
+}
+
+// Kills the program and runs it again. Returns the bookings that it then has, after checking that
+// the running order and the notes agree with them.
+fn bookings_after_restart(program: HostProcess) -> Text {
+  program.signal(:kill)
+  _ = program.wait_for_exit(5s)
+
+  // Even before the next run has tidied up, no two notes promise the same slot.
+  expect notes_on_disk().count(name => name.starts_with("0900")) <= 1
+
+  quit(start("slots booked"))
+  saved = json.decode_saved<Day>(read_file("acme/day.json") else panic("the day is lost"))
+  notes = printouts.notes(saved)
+  expect read_file("acme/running-order.txt") == printouts.running_order(saved)
+  expect notes_on_disk() == notes.map(note => note.file_name).sorted()
+  expect notes.all(note => read_file("acme/notes/{note.file_name}") == note.text)
+  summary(saved)
+}
+
+// Bob's signup moves Ann, and `accept` answers its preview under faults.
+fn check_chain(accept: fn(HostProcess)) {
+  program = start_with_ann()
+  press(program, "aBob\r\r9-9:20\r", "Preview")
+  accept(program)
+
+  was_announced = program.terminal_output().contains("Bob has 09:00")
+  bookings = bookings_after_restart(program)
+  if bookings.contains("Bob") {
+    expect bookings == "Ann 09:20, Bob 09:00"
+  } else {
+    expect bookings == "Ann 09:00" and not was_announced
+  }
+}
+
+fn answer(program: HostProcess, key: Str) {
+  program.type_text(key)
+  scenarios.wait(1s)
+}
+
+// A chain has more single faults than one test tries, so these two share out the kinds.
+test "if the disk fails, a chain is made whole or not at all, and the notes agree" with scenarios {
+  scenarios.run(main, autostart: false, () => {
+    check_chain(program => simulate(only: [:error], () => answer(program, "f")))
+  })
+}
+
+test "whatever else fails, a chain is made whole or not at all, and the notes agree"
+    with scenarios {
+  scenarios.run(main, autostart: false, () => {
+    check_chain(program => simulate(except: [:error], () => answer(program, "f")))
+  })
+}
+
+// This writes fewer files, so one test can mix all the kinds of fault.
+test "whatever fails, a confirmation that was announced is kept" with scenarios {
   scenarios.run(main, autostart: false, () => {
     program = start_with_ann()
-    press(program, "aBob\r\r9-9:20\r", "Preview")
-    simulate(() => {
-      program.type_text("f")
-      scenarios.wait(1s)
-    })
+    press(program, "c", "Confirm Ann")
+    simulate(() => answer(program, "y"))
 
-    was_announced = program.terminal_output().contains("Bob has 09:00")
-    program.signal(:kill)
-    _ = program.wait_for_exit(5s)
-
-    quit(start("slots booked"))
-    order = read_file("acme/running-order.txt") else panic("there's no running order")
-    notes = ["0900-ann", "0900-bob", "0920-ann"].filter(
-      name => read_file("acme/notes/{name}.txt") is not none
-    )
-    if order.contains("Bob") {
-      expect order.contains("09:20-09:40  Grey      Ann") and notes == ["0900-bob", "0920-ann"]
+    was_announced = program.terminal_output().contains("and is confirmed")
+    bookings = bookings_after_restart(program)
+    if was_announced {
+      expect bookings == "Ann 09:00 confirmed"
     } else {
-      expect not was_announced
-        and order.contains("09:00-09:20  Grey      Ann")
-        and notes == ["0900-ann"]
+      expect bookings is "Ann 09:00" | "Ann 09:00 confirmed"
     }
   })
 }
