@@ -74,3 +74,9 @@ test "those who lose their slots share out the open ones before anyone else is m
   expect summary(day.replan(day.heading, layout_of(60, [("9-13", "Grey")])))
     == "Ann 11:00, Bob 10:00, Cy 09:00"
 }
+
+test "a confirmed person keeps their start in a longer slot, if they're free for all of it" {
+  day = ann_and_bob().confirm(0).cancel(1)
+  expect summary(day.replan(day.heading, layout_of(40, [("8:20-12", "Grey")]))) == summary(day)
+  expect day.replan(day.heading, layout_of(41, [("9-12", "Grey")])) fails NoRoom { index: 0 }
+}

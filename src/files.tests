@@ -45,6 +45,15 @@ test "the notes of those who moved are replaced, and other people's files are le
   expect io.read_text("running-order.txt").contains("Cy")
 }
 
+test "the running order and a note are put right after they're edited by hand" {
+  publish(".", ann_and_bob())
+  path: Path = if each(true, false) { "running-order.txt" } else { "notes/0900-ann.txt" }
+  original = io.read_text(path)
+  io.save(path, original.replace("09:00", "09:05"))
+  publish(".", ann_and_bob())
+  expect io.read_text(path) == original
+}
+
 test "files that are already right aren't written again" {
   publish(".", ann_and_bob())
   Fs.free_bytes = 0

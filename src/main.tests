@@ -96,6 +96,16 @@ test "a file that isn't a day is left alone" with scenarios {
   })
 }
 
+test "it stops if the folder or the day can't be opened" with scenarios {
+  (file, message) =
+    each(("acme", "can't use the folder"), ("acme/day.json/x", "can't read the day"))
+  scenarios.run(main, autostart: false, () => {
+    write_file(file, "in the way")
+    program = start_command("acme", has_terminal: true)
+    expect program.wait_for_exit(5s) == 1 and program.terminal_output().contains(message)
+  })
+}
+
 test "a day that was edited to have no slots can be opened and mended" with scenarios {
   scenarios.run(main, autostart: false, () => {
     write_file(

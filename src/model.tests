@@ -2,6 +2,7 @@
 // that people often compete: seven hours, two backdrops and slots of one or two hours.
 import ./day { Day, Heading, Request }
 import ./layout { Block, Layout }
+import ./printouts
 import ./times { Period }
 
 type Backdrop = grey | white
@@ -78,6 +79,29 @@ fn take_step(before: Day, step: Step) -> Day? {
   }
 }
 
+fn earliest_open_hour(plan: Plan, sitters: [Sitter], wish: Wish) -> Int? {
+  newcomer = Sitter { wish, hour: none, is_confirmed: false }
+  for hour in 0..7 {
+    if plan.allows(newcomer, hour) and sitters.all(other => other.hour != hour) { return hour }
+  }
+
+  none
+}
+
+// Everyone here has the same name, and still gets a note of their own.
+fn expect_notes(current: Day, plan: Plan, sitters: [Sitter]) {
+  notes = printouts.notes(current)
+  expect notes.size == sitters.size
+  for i, sitter in sitters {
+    hour = sitter.hour else panic("everyone has been placed")
+    end = hour + plan.slot_hours()
+    text = notes[i].text
+    expect notes[i].file_name == "0{hour}00-sam.txt"
+    expect text.contains("0{hour}:00-0{end}:00\nBackdrop: {sitter.wish.backdrop.name}\n")
+    expect text.contains(if sitter.is_confirmed { "won't move" } else { "may still move" })
+  }
+}
+
 test "a day agrees with a full search" (first_plan: Plan, queue: List<Wish>, steps: List<Step>) {
   var plan = first_plan, sitters = List<Sitter>(), current = Day.new(heading, first_plan.layout())
   for step in queue.map(wish => Step.sign_up(wish)) + steps {
@@ -109,6 +133,11 @@ test "a day agrees with a full search" (first_plan: Plan, queue: List<Wish>, ste
 
     // A new plan can unseat several people at once, and then the fewest moves aren't promised.
     expect step is :replan(_) or best == moved
+    if step is :sign_up(wish) and moved == 0 {
+      expect wanted[sitters.size].hour == earliest_open_hour(plan, sitters, wish)
+    }
+
+    expect_notes(after, next_plan, wanted)
     (plan, sitters, current) = (next_plan, wanted, after)
   }
 }

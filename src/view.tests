@@ -239,9 +239,27 @@ fn first_key(typed: Str) -> Str {
   typed.first_bytes(if typed.starts_with("\x1b[") { 3 } else { 1 })
 }
 
+// A preview has room for eight moves before it scrolls.
+fn expect_moves_shown(before: Day, after: Day, screen: Str) {
+  var moves = List<Text>()
+  for i, was in before.bookings {
+    start = after.bookings[i].start
+    if start != was.start {
+      moves.push("{times.clock(was.start)} → {times.clock(start)} {was.request.name}")
+    }
+  }
+
+  expect screen.count("→") == min(moves.size, 8)
+  expect moves.count(move => screen.contains(move)) == min(moves.size, 8)
+}
+
 fn Desk.press_and_check(edit self, key: Str) {
   (before, preview) = (@app.day, @app.preview)
-  _ = @press(key)
+  screen = @press(key)
+  if preview is none and @app.preview is some(opened) and opened.change is not :cancellation(_) {
+    expect_moves_shown(@app.current(), opened.after, screen)
+  }
+
   if @app.day == before { return }
 
   shown = preview else panic("the day changed with no preview")
