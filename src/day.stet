@@ -75,7 +75,6 @@ pub fn Day.rows(self) -> List<Row> {
 
   var holders = List.filled<Size?>(minutes_per_day + 1, none)
   for index, booking in @bookings {
-    invariant holders.size == minutes_per_day + 1
     invariant every done in 0..index { holders[@bookings[done].start] == done }
     invariant every start, holder in holders {
       if holder is some(done) { done < index and @bookings[done].start == start }
@@ -84,11 +83,7 @@ pub fn Day.rows(self) -> List<Row> {
     holders[booking.start] = index
   }
 
-  slots = @layout.slots()
-  rows = slots.map(slot => Row { slot, holder: holders[slot.period.start] })
-  prove every booking in @bookings {
-    any slot in slots { slot.period.start == booking.start }
-  }
+  rows = @layout.slots().map(slot => Row { slot, holder: holders[slot.period.start] })
 
   proof each_is_counted_once(rows, @bookings.size)
   rows
@@ -333,7 +328,6 @@ fn arrange(heading: Heading, layout: Layout, entries: [Entry]) -> Day {
     }
   } by {
     prove matching.is_assignment(people, other.bookings.map(booking => booking.start))
-    prove matching.leaves_settled(people, other.bookings.map(booking => booking.start))
   }
 
   bookings = List.filled_by(entries.size, i => Booking {

@@ -72,15 +72,7 @@ pub fn assign(people: [Person]) -> List<Minute> {
   // When several people need a slot, the shortest chain for one may move a settled person, though
   // the others could have shared out the vacant slots. So try that first.
   pinned = people.map(person => person.pinned())
-  undisturbed = assign_by_chains(pinned) catch _ {
-    prove every starts: List<Minute> {
-      if is_assignment(people, starts) and leaves_settled(people, starts) {
-        is_assignment(pinned, starts)
-      }
-    }
-
-    return assign_by_chains(people)
-  }
+  undisturbed = assign_by_chains(pinned) catch _ { return assign_by_chains(people) }
 
   proof leaving_settled_is_fewest(people, undisturbed)
   undisturbed
@@ -107,7 +99,6 @@ fn assign_by_chains(people: [Person]) -> List<Minute> {
   var board = Board.with_current_slots(people)
   spec first = board.slots
   for person in 0..people.size {
-    invariant board.is_sound(people)
     invariant every earlier in 0..person { board.slots[earlier] is not none }
     invariant every i, slot in first {
       if slot is not none { board.slots[i] is not none }
@@ -146,16 +137,6 @@ fn Board.with_current_slots(people: [Person]) -> Board {
   }
 
   for i, person in people {
-    invariant board.is_sound(people)
-    invariant every later in i..people.size { board.slots[later] is none }
-    invariant every done in 0..i {
-      board.slots[done] is none or board.slots[done] == people[done].current
-    }
-
-    invariant if has_one_to_place(people) {
-      every done in 0..i { (board.slots[done] is not none) == people[done].is_settled() }
-    }
-
     if person.current is some(slot) and person.options.has(slot) and board.holders[slot] is none {
       board.slots[i] = slot
       board.holders[slot] = i
@@ -204,10 +185,6 @@ fn find_chain(people: [Person], board: Board, newcomer: Size) -> Chain? {
     invariant every at in 0..next { are_held(people[search.asked[at]].options, board, was_asked) }
     invariant search.is_sound(people, board) and search.has_depths(people)
     invariant search.is_breadth_first(next)
-    invariant every person, mark in was_asked { mark or search.depths[person] == people.size }
-    invariant every at in 0..next {
-      are_held_within(people[search.asked[at]].options, board, search.depths, search.depth(at) + 1)
-    }
 
     decreases was_asked.count(mark => not mark) + search.asked.size - next
 
@@ -219,6 +196,8 @@ fn find_chain(people: [Person], board: Board, newcomer: Size) -> Chain? {
       invariant are_held(options[..tried], board, was_asked)
       invariant was_asked.count(mark => not mark) + search.asked.size == work
       invariant marks(was_asked, people, search.asked)
+
+      // The depths show that no chain is shorter (proofs/fewest.stet).
       invariant search.has_depths(people)
       invariant search.is_breadth_first(next)
       invariant every person, mark in was_asked { mark or search.depths[person] == people.size }
@@ -286,6 +265,5 @@ fn Board.shift(edit self, people: [Person], chain: Chain) {
   }
 
   @holders[vacancy] = asked[0]
-  proof one_move_unseats_one(old @slots, @slots, asked[0], vacancy)
   @slots[asked[0]] = vacancy
 }

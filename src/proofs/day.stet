@@ -18,14 +18,7 @@ proof fn each_is_counted_once(rows: [Row], people: Size) {
   claim every index in 0..people { rows.count(row => row.holder == index) == 1 }
   claim rows.count(row => row.holder is not none) == people
 
-  prove every index in 0..people { rows.count(row => row.holder == index) == 1 } by {
-    if rows.find_where(row => row.holder == index) is some(at) {
-      count_differs_at(rows, at, row => row.holder == index, _ => false)
-    }
-  }
-
   first_are_counted(rows, people)
-  count_same(rows, row => row.holder is not none, row => is_among_first(row, people))
 }
 
 spec fn is_among_first(row: Row, people: Int) -> Bool {

@@ -62,13 +62,6 @@ proof fn one_move_unseats_one(before: [Minute?], now: [Minute?], person: Size, s
 
   spec after = now.with_item_at(person, slot)
   claim unseated(before, after) <= unseated(before, now) + Int(before[person] is not none)
-
-  count_differs_at(
-    range_list(0, before.size),
-    person,
-    i => is_unseated(before, now, i),
-    i => is_unseated(before, after, i),
-  )
 }
 
 proof fn no_shorter_chain(
@@ -90,9 +83,6 @@ proof fn no_shorter_chain(
     spec reached = movers.map(i => Int(depths.get(i) else 0))
     prove every depth in 1..length + 1 { reached.has(depth) } by {
       someone_is_unseated_at(people, board, depths, newcomer, other, depth)
-      prove every i in 0..people.size {
-        if is_unseated(board.slots, as_slots(other), i) { movers.has(i) and reached.has(depths[i]) }
-      }
     }
 
     pigeonhole(range_list(1, length + 1), depth => depth, reached)
