@@ -3,6 +3,7 @@ import ./day { Day }
 import ./explain { Move }
 import ./files
 import ./forms { DayForm, PersonForm, Problem }
+import ./layout { Name }
 import ./times
 
 // `editing` is the position of the booking that's being changed, or none for a newcomer.
@@ -144,11 +145,21 @@ pub fn App.submit(edit self) {
   }
 }
 
+// Each of these previews is the Day's own answer to what was typed, so a form that can be read is
+// refused only if the Day has no room.
 fn preview_plan(before: Day, form: DayForm) -> Preview {
   claim if succeeds { result.follows(before) }
+  claim if form.heading() returns typed_heading
+      and form.layout(chosen_backdrops(before)) returns typed {
+    if before.replan(typed_heading, typed) returns found {
+      succeeds and result.after == found
+    } else {
+      fails
+    }
+  }
 
   heading = form.heading()
-  layout = form.layout(before.bookings.map(booking => booking.request.backdrop))
+  layout = form.layout(chosen_backdrops(before))
   after = before.replan(heading, layout) catch refusal {
     fail Problem { message: explain.left_out(before.bookings[refusal.index], layout) }
   }
@@ -156,8 +167,15 @@ fn preview_plan(before: Day, form: DayForm) -> Preview {
   Preview { change: :new_plan, after, moves: explain.moves(before, after, none) }
 }
 
+fn chosen_backdrops(current: Day) -> List<Name> {
+  current.bookings.map(booking => booking.request.backdrop)
+}
+
 fn preview_signup(before: Day, form: PersonForm) -> Preview {
   claim if succeeds { result.follows(before) }
+  claim if form.request(before.layout) returns typed {
+    if before.sign_up(typed) returns found { succeeds and result.after == found } else { fails }
+  }
 
   request = form.request(before.layout)
   after = before.sign_up(request) catch _ {
@@ -174,6 +192,13 @@ fn preview_signup(before: Day, form: PersonForm) -> Preview {
 
 fn preview_revision(before: Day, index: Size, form: PersonForm) -> Preview {
   claim if succeeds { result.follows(before) }
+  claim if form.request(before.layout) returns typed {
+    if before.revise(index, typed) returns found {
+      succeeds and result.after == found
+    } else {
+      fails
+    }
+  }
 
   request = form.request(before.layout)
   after = before.revise(index, request) catch _ {
