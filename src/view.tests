@@ -152,6 +152,13 @@ test "a canceled appointment loses its slot and its note" {
   expect io.list_names("notes") == ["0920-bob.txt"]
 }
 
+test "a note that was given a greeting goes when its owner moves" {
+  var desk = Desk.new(ann_and_bob())
+  io.save("notes/0900-ann.txt", "Hi Ann,\n" + io.read_text("notes/0900-ann.txt"))
+  _ = desk.press("aCy\r\r9-9:20\rf")
+  expect io.list_names("notes") == ["0900-cy.txt", "0920-ann.txt", "0940-bob.txt"]
+}
+
 test "an open slot can't be confirmed or canceled" {
   var desk = Desk.new(ann_and_bob())
   _ = desk.press("{down}{down}cyxy")
