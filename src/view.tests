@@ -2,6 +2,7 @@
 import io
 import system { FakeDisk }
 import ./files
+import ./printouts
 import ./samples { ann_and_bob, layout_of, request, summary }
 
 with Fs, Disk, FileInfo, FileControl = FakeDisk.new()
@@ -157,6 +158,35 @@ test "a note that was given a greeting goes when its owner moves" {
   io.save("notes/0900-ann.txt", "Hi Ann,\n" + io.read_text("notes/0900-ann.txt"))
   _ = desk.press("aCy\r\r9-9:20\rf")
   expect io.list_names("notes") == ["0900-cy.txt", "0920-ann.txt", "0940-bob.txt"]
+}
+
+// Each kind of change to Ann and Bob's day, as far as the key that accepts it.
+table Accepted | typed: Str {
+  chain        | "aCy\r\r9-9:20\rf"
+  fixed_signup | "aCy\r\r9-10\rc"
+  new_name     | "e\x15Di\r\r\ry"
+  new_times    | "e\r\r\x159:20-9:40\ry"
+  confirmation | "cy"
+  cancellation | "xy"
+  later_day    | "d\r\r\r\x159:20-10 Grey\ry"
+}
+
+test "whatever was written over the notes, a change leaves just the day's own" (
+  change: Accepted,
+  scribble: List<u8>,
+  needs_retry: Bool,
+) {
+  var desk = Desk.new(ann_and_bob())
+  for name in io.list_names("notes") { io.save("notes/{name}", scribble) }
+
+  if needs_retry { Fs.denied = ["./notes"] }
+  expect desk.press(change.typed).contains("out of date") == needs_retry
+  Fs.denied = []
+  expect not desk.press("w").contains("out of date")
+
+  notes = printouts.notes(desk.app.current())
+  expect io.list_names("notes") == notes.map(note => note.file_name).sorted()
+  for note in notes { expect io.read_text("notes/{note.file_name}") == note.text }
 }
 
 test "an open slot can't be confirmed or canceled" {
