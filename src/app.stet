@@ -4,6 +4,7 @@ import ./explain { Move }
 import ./files
 import ./forms { DayForm, PersonForm, Problem }
 import ./layout { Name }
+import ./printouts
 import ./times
 
 // `editing` is the position of the booking that's being changed, or none for a newcomer.
@@ -46,6 +47,8 @@ pub unique type App {
   pub readonly notice: Text = "",
   // Why the running order and the notes are behind the saved day, if they are.
   pub readonly publishing_failure: Text? = none,
+  // The names that the notes had before each change that hasn't been published yet.
+  earlier_notes: Set<Text> = Set(),
 }
   // A preview is never out of date.
   claim if @preview is some(shown) { @day is some(current) and shown.follows(current) }
@@ -277,6 +280,10 @@ fn App.keep(edit self, after: Day, notice: Str) {
     return
   }
 
+  if @day is some(was) {
+    @earlier_notes.extend(printouts.notes(was).map(note => note.file_name))
+  }
+
   @day = after
   (@form, @preview, @problem, @notice) = (none, none, "", notice)
   @publish()
@@ -286,7 +293,12 @@ pub fn App.publish(edit self) {
   claim before files.publish(folder, published) { folder == old @folder and old @day == published }
 
   @publishing_failure = none
-  files.publish(@folder, @current()) catch e { @publishing_failure = "{e}" }
+  files.publish(@folder, @current(), @earlier_notes) catch e {
+    @publishing_failure = "{e}"
+    return
+  }
+
+  @earlier_notes.clear()
 }
 
 fn App.select(edit self, index: Size) {

@@ -7,6 +7,8 @@ import ./printouts
 
 fn day_file(folder: Path) -> Path { "{folder}/day.json" }
 
+fn note_file(folder: Path, name: Str) -> Path { "{folder}/notes/{name}" }
+
 // Returns none if no day has been saved there. A Day that breaks a rule can't be read.
 pub fn load(folder: Path) -> Day? {
   claim before io.read(path, _) { path == day_file(folder) }
@@ -39,15 +41,17 @@ pub fn save(folder: Path, current: Day) {
 }
 
 // Brings the running order and the notes into line with the day. A file that's already right isn't
-// touched, so the newest notes are the ones to send.
-pub fn publish(folder: Path, current: Day) {
+// touched, so the newest notes are the ones to send. `earlier_notes` names files that are known to
+// be notes, however they've been edited.
+pub fn publish(folder: Path, current: Day, earlier_notes: Set<Text> = Set()) {
   claim if succeeds {
     save_if_changed(text: printouts.running_order(current)) returned _
   }
 
-  // A file is deleted only if it has just been read, and found to be a note.
+  // A file is deleted only if it's known to be a note, or has just been read and found to be one.
   claim before io.remove(removed, _) {
-    last io.read(removed) returned contents and contents.starts_with(printouts.note_opening)
+    (any name in earlier_notes { removed == note_file(folder, name) })
+      or (last io.read(removed) returned contents and contents.starts_with(printouts.note_opening))
   }
 
   claim never uses files except [files.read, io.make_folders, io.save, io.remove]
@@ -60,13 +64,15 @@ pub fn publish(folder: Path, current: Day) {
   // Old notes go first, so that even after a crash no two notes promise the same slot.
   for name in io.list_names(notes_folder) {
     if wanted.has(name) or not printouts.is_note_name(name) { continue }
-    path: Path = "{notes_folder}/{name}"
-    if io.read(path).starts_with(printouts.note_opening) { io.remove(path) }
+    path = note_file(folder, name)
+    if earlier_notes.has(name) or io.read(path).starts_with(printouts.note_opening) {
+      io.remove(path)
+    }
   }
 
   save_if_changed("{folder}/running-order.txt", printouts.running_order(current))
   for note in notes {
-    save_if_changed("{notes_folder}/{note.file_name}", note.text)
+    save_if_changed(note_file(folder, note.file_name), note.text)
   }
 }
 
