@@ -45,6 +45,13 @@ test "the notes of those who moved are replaced, and other people's files are le
   expect io.read_text("running-order.txt").contains("Cy")
 }
 
+test "the coordinator's copy of a note isn't deleted" {
+  publish(".", ann_and_bob())
+  io.copy_file("notes/0900-ann.txt", "notes/0900-ann (sent).txt")
+  publish(".", ann_and_bob())
+  expect io.exists("notes/0900-ann (sent).txt")
+}
+
 test "the running order and a note are put right after they're edited by hand" {
   publish(".", ann_and_bob())
   path: Path = if each(true, false) { "running-order.txt" } else { "notes/0900-ann.txt" }
