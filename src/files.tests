@@ -1,5 +1,6 @@
 import system { FakeDisk }
 import ./samples { ann_and_bob, request }
+import ./times { Minute }
 
 with Fs, Disk, FileInfo, FileControl = FakeDisk.new()
 
@@ -50,6 +51,21 @@ test "the coordinator's copy of a note isn't deleted" {
   io.copy_file("notes/0900-ann.txt", "notes/0900-ann (sent).txt")
   publish(".", ann_and_bob())
   expect io.exists("notes/0900-ann (sent).txt")
+}
+
+test "an old note is deleted, and a copy of it under any other name is kept" (
+  minute: Minute,
+  words: Text,
+) {
+  digits = times.clock(minute).replace(":", "")
+  safe = words.first_bytes(40).percent_encode()
+  copies: List<Text> = ["{digits}-ann.txt", "0900-ann{safe}.txt", "{digits}-{safe}.txt"]
+  others = copies.filter(name => name is not "0900-ann.txt" | "0920-bob.txt")
+  publish(".", ann_and_bob())
+  for name in others { io.copy_file("notes/0900-ann.txt", "notes/{name}") }
+
+  publish(".", ann_and_bob().cancel(0))
+  expect Set.of(io.list_names("notes")) == Set.of(others + ["0920-bob.txt"])
 }
 
 test "the running order and a note are put right after they're edited by hand" {
