@@ -50,8 +50,11 @@ pub fn publish(folder: Path, current: Day, earlier_notes: Set<Text> = Set()) {
 
   // A file is deleted only if it's known to be a note, or has just been read and found to be one.
   claim before io.remove(removed, _) {
-    (any name in earlier_notes { removed == note_file(folder, name) })
-      or (last io.read(removed) returned contents and contents.starts_with(printouts.note_opening))
+    any name: Text {
+      removed == note_file(folder, name)
+        and (earlier_notes.has(name)
+          or (last io.read(removed) returned contents and printouts.is_note(name, contents)))
+    }
   }
 
   claim never uses files except [files.read, io.make_folders, io.save, io.remove]
@@ -65,9 +68,7 @@ pub fn publish(folder: Path, current: Day, earlier_notes: Set<Text> = Set()) {
   for name in io.list_names(notes_folder) {
     if wanted.has(name) or not printouts.is_note_name(name) { continue }
     path = note_file(folder, name)
-    if earlier_notes.has(name) or io.read(path).starts_with(printouts.note_opening) {
-      io.remove(path)
-    }
+    if earlier_notes.has(name) or printouts.is_note(name, io.read(path)) { io.remove(path) }
   }
 
   save_if_changed("{folder}/running-order.txt", printouts.running_order(current))

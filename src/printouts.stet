@@ -4,8 +4,9 @@ import ./day { Booking, Day }
 import ./layout { Slot, SlotMinutes }
 import ./times { Period, clock }
 
-// Every note begins with this, which is how an old one is told from someone else's file.
-pub const note_opening = "Portrait appointment for "
+// `is_note` finds whose note it is, and for when, after these words.
+const note_opening = "Portrait appointment for "
+const time_label = "Time:     "
 
 // File systems limit a name to 255 bytes.
 const max_name_bytes = 100
@@ -71,19 +72,19 @@ spec fn is_line_for(line: [Text], booking: Booking, slot_minutes: SlotMinutes) -
 
 pub fn notes(current: Day) -> List<Note> {
   current.bookings.map(booking => Note {
-    file_name: file_name(booking),
+    file_name: file_name(clock(booking.start), booking.request.name),
     text: note_text(current, booking),
   })
 }
 
 // The time comes first, so notes sort into the running order, and namesakes don't share a file.
-fn file_name(booking: Booking) -> Text {
+fn file_name(time: Str, person: Str) -> Text {
   words = unicode.split_where(
-    unicode.lower(booking.request.name),
+    unicode.lower(person),
     char => Int(char) < 128 and char is not 'a'..='z' | '0'..='9',
   )
   name = words.filter(word => not word.is_empty()).join("-")
-  "{clock(booking.start).replace(":", "")}-{name.first_bytes(max_name_bytes)}.txt"
+  "{time.replace(":", "")}-{name.first_bytes(max_name_bytes)}.txt"
 }
 
 pub fn is_note_name(name: Str) -> Bool {
@@ -92,6 +93,18 @@ pub fn is_note_name(name: Str) -> Bool {
     and time.bytes.all(byte => byte.is_digit())
     and rest is some(tail)
     and tail.ends_with(".txt")
+}
+
+// Whether the file has a note in it, and has that note's name. A copy under another name is someone
+// else's file.
+pub fn is_note(name: Str, contents: [u8]) -> Bool {
+  text = contents.utf8() else return false
+  person = text.cut('\n').0.strip_prefix(note_opening) else return false
+  time_line = text.lines().last_where(line => line.starts_with(time_label)) else return false
+  (time, _) = time_line.trim_prefix(time_label).cut('-')
+
+  // Some file systems respell the accents in a name.
+  unicode.nfc(name) == unicode.nfc(file_name(time, person))
 }
 
 fn note_text(current: Day, booking: Booking) -> Text {
@@ -106,7 +119,7 @@ fn note_text(current: Day, booking: Booking) -> Text {
     {note_opening}{booking.request.name}
     {heading(current)}
 
-    Time:     {clock(booking.start)}-{clock(booking.start + current.layout.slot_minutes)}
+    {time_label}{clock(booking.start)}-{clock(booking.start + current.layout.slot_minutes)}
     Backdrop: {booking.request.backdrop}
 
     {promise}

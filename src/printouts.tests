@@ -50,3 +50,8 @@ test "a name is made safe for a file" {
 test "any note's file is known for one later" (name: layout.Name) {
   expect is_note_name(file_name_for(name)) and not file_name_for(name).contains("/")
 }
+
+test "any note is known by what it says" (name: layout.Name, printed: day.Heading) {
+  current = Day.new(printed, empty_day().layout).sign_up(request(name, "Grey", "9-10"))
+  expect notes(current).all(note => is_note(note.file_name, note.text))
+}
