@@ -83,3 +83,17 @@ test "files that are already right aren't written again" {
   publish(".", ann_and_bob())
   expect publish(".", ann_and_bob().confirm(0)) fails io.Error { reason: :full, .. }
 }
+
+test "a running order that can't be written doesn't cost anyone their note" {
+  publish(".", ann_and_bob())
+  Fs.denied = ["./running-order.txt"]
+  moved = ann_and_bob().sign_up(request("Cy", "Grey", "9-9:20"))
+  expect publish(".", moved) fails io.Error { reason: :denied, .. }
+  expect io.list_names("notes") == ["0900-cy.txt", "0920-ann.txt", "0940-bob.txt"]
+}
+
+test "a folder among the notes is passed over" {
+  io.make_folders("notes/2027-sent.txt")
+  publish(".", ann_and_bob())
+  expect io.list_names("notes") == ["0900-ann.txt", "0920-bob.txt", "2027-sent.txt"]
+}
