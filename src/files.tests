@@ -97,3 +97,34 @@ test "a folder among the notes is passed over" {
   publish(".", ann_and_bob())
   expect io.list_names("notes") == ["0900-ann.txt", "0920-bob.txt", "2027-sent.txt"]
 }
+
+test "whichever file can't be used, that's reported, and the others are put right" {
+  publish(".", ann_and_bob())
+  io.save("notes/2027-plans.txt", "Book the room")
+
+  // A new note waits for an old one that may promise its slot.
+  (unusable, waiting) = each(
+    ("running-order.txt", ""),
+    ("notes", "0900-cy.txt 0920-ann.txt 0940-bob.txt"),
+    ("notes/0900-ann.txt", "0900-cy.txt"),
+    ("notes/0920-bob.txt", "0920-ann.txt"),
+    ("notes/0900-cy.txt", "0900-cy.txt"),
+    ("notes/0920-ann.txt", "0920-ann.txt"),
+    ("notes/0940-bob.txt", "0940-bob.txt"),
+    ("notes/2027-plans.txt", ""),
+  )
+  Fs.denied = ["./{unusable}"]
+  moved = ann_and_bob().sign_up(request("Cy", "Grey", "9-9:20"))
+  expect publish(".", moved) fails io.Error { reason: :denied, .. }
+
+  Fs.denied = []
+  listed = if unusable == "running-order.txt" { ann_and_bob() } else { moved }
+  expect io.read_text("running-order.txt") == printouts.running_order(listed)
+  for note in printouts.notes(moved) {
+    expect io.exists("notes/{note.file_name}") == not waiting.contains(note.file_name)
+  }
+
+  for name in ["0900-ann.txt", "0920-bob.txt"] {
+    expect io.exists("notes/{name}") == "notes/{name}".starts_with(unusable)
+  }
+}
