@@ -3,7 +3,7 @@
 import io
 import json
 import ./day { Day }
-import ./printouts
+import ./printouts { Note }
 
 fn day_file(folder: Path) -> Path { "{folder}/day.json" }
 
@@ -59,22 +59,46 @@ pub fn publish(folder: Path, current: Day, earlier_notes: Set<Text> = Set()) {
 
   claim never uses files except [files.read, io.make_folders, io.save, io.remove]
 
+  // The notes and the running order don't wait for each other.
+  var failure: io.Error? = none
+  publish_notes(folder, printouts.notes(current), earlier_notes) catch e { failure = e }
+  save_if_changed("{folder}/running-order.txt", printouts.running_order(current))
+  if failure is some(e) { fail e }
+}
+
+// Goes on past a file that can't be used, and fails at the end.
+fn publish_notes(folder: Path, notes: [Note], earlier_notes: Set<Text>) {
   notes_folder: Path = "{folder}/notes"
-  notes = printouts.notes(current)
   wanted = Set.of(notes.map(note => note.file_name))
   io.make_folders(notes_folder)
 
-  // Old notes go first, so that even after a crash no two notes promise the same slot.
+  // Old notes go first, and one that may still be there holds back the new note for its time. So
+  // even after a crash or a failure, no two notes promise the same slot.
+  var failures = List<io.Error>(), held_times = Set<Text>()
   for name in io.list_names(notes_folder) {
     if wanted.has(name) or not printouts.is_note_name(name) { continue }
-    path = note_file(folder, name)
-    if earlier_notes.has(name) or printouts.is_note(name, io.read(path)) { io.remove(path) }
+    remove_if_note(folder, name, earlier_notes) catch e {
+      failures.push(e)
+      held_times.add(printouts.time_in(name))
+    }
   }
 
-  save_if_changed("{folder}/running-order.txt", printouts.running_order(current))
   for note in notes {
-    save_if_changed(note_file(folder, note.file_name), note.text)
+    if held_times.has(printouts.time_in(note.file_name)) { continue }
+    save_if_changed(note_file(folder, note.file_name), note.text) catch e { failures.push(e) }
   }
+
+  if failures.first() is some(e) { fail e }
+}
+
+fn remove_if_note(folder: Path, name: Str, earlier_notes: Set<Text>) {
+  path = note_file(folder, name)
+  if earlier_notes.has(name) { return io.remove(path) }
+  contents = io.read(path) catch io.Error { reason: :is_folder | :not_file | :missing, .. } {
+    return
+  }
+
+  if printouts.is_note(name, contents) { io.remove(path) }
 }
 
 fn save_if_changed(path: Path, text: Str) {

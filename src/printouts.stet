@@ -87,6 +87,9 @@ fn file_name(time: Str, person: Str) -> Text {
   "{time.replace(":", "")}-{name.first_bytes(max_name_bytes)}.txt"
 }
 
+// Returns the part of a note's file name that gives its time.
+pub fn time_in(name: Str) -> Str { name.cut('-').0 }
+
 pub fn is_note_name(name: Str) -> Bool {
   (time, rest) = name.cut('-')
   time.size == 4
