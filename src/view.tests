@@ -125,6 +125,16 @@ test "a change that couldn't be saved and was given up isn't saved with the next
   expect files.load(".") == ann_and_bob().confirm(1)
 }
 
+test "a cancellation whose save failed at its very end isn't found by the next run" {
+  var desk = Desk.new(ann_and_bob().confirm(0))
+  files.save(".", desk.app.current())
+
+  Fs.failing_changes = [5]  // This is the sync that follows the rename.
+  expect desk.press("xy").contains("Couldn't save")
+  _ = desk.press(escape)
+  expect files.load(".").map(found => summary(found)) == "Ann 09:00 confirmed, Bob 09:20"
+}
+
 test "notes that can't be written are flagged until they have been" {
   var desk = Desk.new(ann_and_bob())
   Fs.denied = ["./notes/0940-cy.txt"]
