@@ -153,6 +153,12 @@ fn bookings_after_restart(program: HostProcess) -> Text {
   summary(saved)
 }
 
+// The coordinator was told that the change wasn't saved, with no warning that it might have been.
+fn is_refused(program: HostProcess) -> Bool {
+  shown = screen(program)
+  shown.contains("Couldn't save") and not shown.contains("day.json may have a change")
+}
+
 // Bob's signup moves Ann, and `accept` answers its preview under faults.
 fn check_chain(accept: fn(HostProcess)) {
   program = start_with_ann()
@@ -160,9 +166,10 @@ fn check_chain(accept: fn(HostProcess)) {
   accept(program)
 
   was_announced = program.terminal_output().contains("Bob has 09:00")
+  was_refused = is_refused(program)
   bookings = bookings_after_restart(program)
   if bookings.contains("Bob") {
-    expect bookings == "Ann 09:20, Bob 09:00"
+    expect bookings == "Ann 09:20, Bob 09:00" and not was_refused
   } else {
     expect bookings == "Ann 09:00" and not was_announced
   }

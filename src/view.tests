@@ -199,6 +199,24 @@ test "whatever was written over the notes, a change leaves just the day's own" (
   for note in notes { expect io.read_text("notes/{note.file_name}") == note.text }
 }
 
+test "wherever a save fails, the folder has the day that's shown, or the screen warns of it" {
+  var desk = Desk.new(ann_and_bob())
+  files.save(".", ann_and_bob())
+
+  keeps_failing = each(false, true)
+  Fs.failing_changes = [each(0..8)]
+  if keeps_failing { Fs.failing_changes = Fs.failing_changes + List.filled(20, 0) }
+  _ = desk.press(each(Accepted.all).typed)
+  if desk.press(escape).contains("day.json may have a change that wasn't made") {
+    expect keeps_failing
+  } else {
+    expect files.load(".") == desk.app.day
+  }
+
+  Fs.failing_changes = []
+  expect not desk.press("w").contains("day.json") and files.load(".") == desk.app.day
+}
+
 test "an open slot can't be confirmed or canceled" {
   var desk = Desk.new(ann_and_bob())
   _ = desk.press("{down}{down}cyxy")
