@@ -45,6 +45,8 @@ pub unique type App {
   pub readonly problem: Text = "",
   // What the last change did.
   pub readonly notice: Text = "",
+  // A save failed, and day.json may have its change instead of `day`.
+  pub readonly is_record_in_doubt: Bool = false,
   // Why the running order and the notes are behind the saved day, if they are.
   pub readonly publishing_failure: Text? = none,
   // The names that the notes had before each change that hasn't been published yet.
@@ -66,6 +68,19 @@ pub unique type App {
     @folder == old @folder
       and (@day == old @day or any files.save(_, saved) returned _ { @day == saved })
       and every files.save(folder, saved) returned _ { folder == @folder and @day == saved }
+  }
+  // After a save fails, the kept day is found in the folder or saved again, or else there's a
+  // warning.
+  claim every pub method {
+    not files.save failed _
+      or @day is none
+      or @is_record_in_doubt
+      or last files.save returned _
+      or (last files.load(@folder) returned found and found == @day)
+  }
+  // Only a save that succeeds ends that warning.
+  claim every pub method {
+    not old @is_record_in_doubt or @is_record_in_doubt or files.save returned _
   }
 
 pub spec fn may_keep(current: Day?, preview: Preview?, next: Day) -> Bool {
@@ -246,7 +261,7 @@ fn App.keep_preview(edit self, preview: Preview) {
   proved require may_keep(@day, @preview, preview.after)
 
   @keep(preview.after, preview.outcome(@current()))
-  if @preview is not none { return }  // It wasn't saved.
+  if @preview is not none { return @restore_record() }  // It wasn't saved.
   match preview.change {
     :signup(index) | :revision(index) => @select(index)
     :confirmation(_) | :cancellation(_) => {}
@@ -284,9 +299,21 @@ fn App.keep(edit self, after: Day, notice: Str) {
     @earlier_notes.extend(printouts.notes(was).map(note => note.file_name))
   }
 
-  @day = after
+  (@day, @is_record_in_doubt) = (after, false)
   (@form, @preview, @problem, @notice) = (none, none, "", notice)
   @publish()
+}
+
+// A save that fails may still have replaced day.json, so this puts the kept day back.
+pub fn App.restore_record(edit self) {
+  claim before files.save(folder, saved) { folder == old @folder and old @day == saved }
+
+  // Most failures, such as a full disk, leave the file as it was.
+  if not @is_record_in_doubt and (files.load(@folder) catch _ { none }) == @current() { return }
+
+  @is_record_in_doubt = true
+  files.save(@folder, @current()) catch _ { return }
+  @is_record_in_doubt = false
 }
 
 pub fn App.publish(edit self) {

@@ -12,9 +12,8 @@ import ./app { App }
 import ./files
 import ./view
 
-// A day is saved and published only through the two functions whose claims say which day that may
-// be.
-claim never uses files.save except [App.keep]
+// A day is saved and published only through the functions whose claims say which day that may be.
+claim never uses files.save except [App.keep, App.restore_record]
 claim never uses files.publish except [App.publish]
 claim never uses files except [lock, files.load, files.save, files.publish]
 
@@ -69,6 +68,13 @@ fn main() -> u8 {
   var app = App.new(folder, saved)
   ending = run_on_screen(edit app) catch e {
     return io.report(1, "headshots: can't use the terminal: {e}")
+  }
+
+  if app.is_record_in_doubt {
+    return io.report(
+      1,
+      "headshots: day.json may have a change that wasn't made, so check it next time",
+    )
   }
 
   if app.publishing_failure is some(reason) {

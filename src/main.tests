@@ -1,7 +1,7 @@
 // These tests run the real main on a simulated machine, with a terminal.
 import extra/tui
 import server/scenarios {
-  HostProcess, becomes_true, read_file, run_command, start_command, write_file,
+  HostProcess, becomes_true, main_host, read_file, run_command, start_command, write_file,
 }
 import ./day { Day }
 import ./printouts
@@ -127,6 +127,18 @@ test "quitting with notes that are out of date isn't a success" with scenarios {
     expect program.wait_for_exit(5s) == 1
     expect program.terminal_output()
       .contains("headshots: the running order and notes are out of date")
+  })
+}
+
+test "quitting while day.json may have a change that wasn't made isn't a success" with scenarios {
+  scenarios.run(main, autostart: false, () => {
+    program = start_with_ann()
+    main_host().edit_disk(disk => disk.syncs_before_failure = 1)
+    press(program, "xy", "Couldn't save")
+    press(program, "\x1b", "w write files")
+    program.type_text("q")
+    expect program.wait_for_exit(5s) == 1
+    expect program.terminal_output().contains("headshots: day.json may have a change")
   })
 }
 

@@ -33,6 +33,13 @@ pub fn show(edit app: App) {
     ui.spacer()
   }
 
+  if app.is_record_in_doubt {
+    ui.text(
+      "A save failed, and day.json may have a change that wasn't made.",
+      style: ui.theme().error,
+    )
+  }
+
   if app.publishing_failure is some(reason) {
     ui.text(
       "The day is saved, but its running order and notes are out of date: {reason}",
@@ -57,7 +64,9 @@ fn main_keys(edit app: App) {
   }
 
   if ui.is_pressed(:char('d'), help: "change the day") { app.start_replanning() }
-  if app.publishing_failure is not none and ui.is_pressed(:char('w'), help: "write notes") {
+  has_files_to_write = app.is_record_in_doubt or app.publishing_failure is not none
+  if has_files_to_write and ui.is_pressed(:char('w'), help: "write files") {
+    if app.is_record_in_doubt { app.restore_record() }
     app.publish()
   }
 

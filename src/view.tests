@@ -125,6 +125,13 @@ test "a change that couldn't be saved and was given up isn't saved with the next
   expect files.load(".") == ann_and_bob().confirm(1)
 }
 
+test "a full disk leaves day.json as it was, so there's no warning about it" {
+  var desk = Desk.new(ann_and_bob())
+  files.save(".", ann_and_bob())
+  Fs.free_bytes = 0
+  expect desk.press("xy").contains("Couldn't save") and not desk.press(escape).contains("day.json")
+}
+
 test "a cancellation whose save failed at its very end isn't found by the next run" {
   var desk = Desk.new(ann_and_bob().confirm(0))
   files.save(".", desk.app.current())
@@ -207,6 +214,7 @@ test "wherever a save fails, the folder has the day that's shown, or the screen 
   Fs.failing_changes = [each(0..8)]
   if keeps_failing { Fs.failing_changes = Fs.failing_changes + List.filled(20, 0) }
   _ = desk.press(each(Accepted.all).typed)
+  _ = desk.press(escape)  // A preview may have a form behind it.
   if desk.press(escape).contains("day.json may have a change that wasn't made") {
     expect keeps_failing
   } else {
