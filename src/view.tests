@@ -288,6 +288,39 @@ test "a long chain scrolls in its preview, and everyone in it is named afterward
   expect desk.press("f").contains("Person 14.")
 }
 
+// Each person can come an hour later, so a newcomer at midnight moves them all.
+fn queue_of(people: Int) -> Day {
+  var queue = Day.new(ann_and_bob().heading, layout_of(60, [("0-24", "Grey")]))
+  for hour in 0..people {
+    queue =
+      queue.sign_up(request("Alexandra-Smith-{hour.zero_pad(2)}", "Grey", "{hour}-{hour + 2}"))
+  }
+
+  queue
+}
+
+// Scrolls through the notice, and returns all that was shown below the running order.
+fn Desk.read_notice(edit self) -> Text {
+  var seen = ""
+  for key in ["\t", down, down, down, down, down, down, "\t"] {
+    seen.add(@press(key).cut_text("╯").1 else panic("the running order has a border"))
+  }
+
+  seen
+}
+
+test "the last of twenty people who moved can be found in the notice" {
+  var desk = Desk.new(queue_of(20))
+  _ = desk.press("aCy\r\r0-1\rf")
+  expect desk.read_notice().contains("Alexandra-Smith-19.")
+}
+
+test "a new room means a new note for everyone, and not just whoever moves" {
+  var desk = Desk.new(ann_and_bob().confirm(0))
+  expect desk.press("d\r{clear}Room 5\r\r{clear}9-9:20 Grey, 9:40-10 Grey\ry")
+    .contains("Send new notes to everyone.")
+}
+
 // Whole entries as well as single keys, since random letters would never fill in a form.
 table Keys     | typed: Str {
   early_signup | "aCy\r\r9-9:20\r"
