@@ -321,6 +321,32 @@ test "a new room means a new note for everyone, and not just whoever moves" {
     .contains("Send new notes to everyone.")
 }
 
+type QueueSize = Int where 2 <= it <= 23
+
+test "the notice names everyone whose note has changed" (people: QueueSize) {
+  before = queue_of(people)
+  var desk = Desk.new(before)
+  _ = desk.press(
+    each(
+      "aCy\r\r0-1\rf",
+      "e\r\r{clear}1-2\ry",
+      "cy",
+      "d\r\r\r{clear}1-24 Grey\ry",
+      "d\r\r{clear}30\r\ry",
+      "d\r{clear}Room 5\r\r\ry",
+      "d Ltd\r\r\r\ry",
+    )
+  )
+  notice = desk.read_notice()
+  after = desk.app.current()
+  expect after != before
+  sent = printouts.notes(before)
+  changed = printouts.notes(after).map(note => not sent.has(note))
+  for i, booking in after.bookings {
+    expect changed[i] == (notice.contains("everyone") or notice.contains(booking.request.name))
+  }
+}
+
 // Whole entries as well as single keys, since random letters would never fill in a form.
 table Keys     | typed: Str {
   early_signup | "aCy\r\r9-9:20\r"
