@@ -279,6 +279,7 @@ fn Preview.outcome(self, before: Day) -> Text {
     :new_plan => "The day is changed."
   }
 
+  if explain.changes_every_note(before, @after) { return "{done} Send new notes to everyone." }
   if @moves.is_empty() { return done }
   "{done} Send new notes to {@moves.map(move => move.name).join(", ")}."
 }

@@ -113,11 +113,7 @@ fn plan_summary(before: Day, after: Day) {
   headline(
     "The day will have {slots} of {after.layout.slot_minutes.with_noun("minute", "minutes")}."
   )
-  changes_every_note =
-    after.heading != before.heading or after.layout.slot_minutes != before.layout.slot_minutes
-  if changes_every_note and not before.bookings.is_empty() {
-    warning("This changes everyone's note.")
-  }
+  if explain.changes_every_note(before, after) { warning("This changes everyone's note.") }
 }
 
 fn placement(after: Day, index: Size) {

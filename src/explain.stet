@@ -51,6 +51,12 @@ fn places_in_chain(found: [Move], freed: Minute?) -> Map<Minute, Int> {
   places
 }
 
+// Every note has the heading, and the time at which its slot ends.
+pub fn changes_every_note(before: Day, after: Day) -> Bool {
+  not before.bookings.is_empty()
+    and (after.heading != before.heading or after.layout.slot_minutes != before.layout.slot_minutes)
+}
+
 // Returns the time of another booking under the same name, which may be the same person's.
 pub fn namesake(current: Day, index: Size) -> Minute? {
   key = unicode.name_key(current.bookings[index].request.name)

@@ -15,6 +15,8 @@ const columns = [
   ui.TableColumn { title: "Free", width: :weighted(4) },
 ]
 
+const notice_rows = 3
+
 // These only tell one block from the next.
 const backdrop_colors: [Color; 3] = [:cyan, :magenta, :blue]
 
@@ -47,7 +49,7 @@ pub fn show(edit app: App) {
     )
   }
 
-  ui.column(height: :at_most(3), () => ui.text(app.notice))
+  notice(app.notice)
 
   // While a dialog is open, these keys do nothing, and it lists its own.
   if app.form is none and app.preview is none { main_keys(edit app) } else { ui.label("") }
@@ -82,6 +84,21 @@ fn header(day: Day) {
     ],
     wraps: false,
   )
+}
+
+// A long notice scrolls. That's named by its text, so the next one starts at its top.
+fn notice(text: Str) {
+  ui.with_size(height: :fit, (width, _) => {
+    if tui.wrap([Run { text }], width).size <= notice_rows { return ui.text(text) }
+    ui.scroll(text, height: :fixed(notice_rows), () => ui.text(text))
+    hint = if ui.has_focus(text) {
+      "↑↓ scroll, and Tab goes back."
+    } else {
+      "Press Tab to read on."
+    }
+
+    ui.label(hint, style: ui.theme().muted)
+  })
 }
 
 fn running_order(day: Day, selected: Size) -> Size {

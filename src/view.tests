@@ -315,6 +315,14 @@ test "the last of twenty people who moved can be found in the notice" {
   expect desk.read_notice().contains("Alexandra-Smith-19.")
 }
 
+test "the arrows select a slot again after a long notice is replaced" {
+  var desk = Desk.new(queue_of(20))
+  expect desk.press("aCy\r\r0-1\rf").contains("Press Tab")
+  expect desk.press("\t{down}cy").contains("Cy has 00:00, and is confirmed.")
+  _ = desk.press(down)
+  expect desk.app.selected == 1
+}
+
 test "a new room means a new note for everyone, and not just whoever moves" {
   var desk = Desk.new(ann_and_bob().confirm(0))
   expect desk.press("d\r{clear}Room 5\r\r{clear}9-9:20 Grey, 9:40-10 Grey\ry")
