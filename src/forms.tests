@@ -44,3 +44,11 @@ test "a day's form reads back as that day" {
   expect DayForm { ..form, blocks: form.blocks.lower_ascii() }.layout(["Grey"]).backdrops()
     == ["Grey", "white"]
 }
+
+fn reads_back(layout: Layout) -> Bool {
+  DayForm.of(Day.new(ann_and_bob().heading, layout)).layout() == layout
+}
+
+test "a backdrop whose name begins with AM or PM reads back" {
+  expect reads_back(read_layout("60", "9am-11am AM grey, 1pm-2pm PM white"))
+}
