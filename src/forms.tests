@@ -52,3 +52,9 @@ fn reads_back(layout: Layout) -> Bool {
 test "a backdrop whose name begins with AM or PM reads back" {
   expect reads_back(read_layout("60", "9am-11am AM grey, 1pm-2pm PM white"))
 }
+
+test "any backdrop that can be typed reads back, in any period" (period: times.Period, rest: Text) {
+  first = each("", "am ", "PM ", "a.m. ", "P.M ", "to ", "- ", ":30 ", "12 ")
+  typed = read_layout("1", "9am-11am {first}{rest}") catch _ { return }
+  expect reads_back(Layout.new(1, [Block { period, backdrop: typed.blocks[0].backdrop }]))
+}
