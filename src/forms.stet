@@ -19,8 +19,15 @@ pub fn DayForm.of(current: Day) -> DayForm {
     title: current.heading.title,
     details: current.heading.details,
     slot_minutes: "{current.layout.slot_minutes}",
-    blocks: current.layout.blocks.map(block => "{block.period.text()} {block.backdrop}").join(", "),
+    blocks: current.layout.blocks.map(block_text).join(", "),
   }
+}
+
+// A backdrop such as "PM white" would be read as part of a period that has no am or pm of its own.
+fn block_text(block: Block) -> Text {
+  plain = "{block.period.text()} {block.backdrop}"
+  is_clear = (read_block(plain) == block) catch _ { false }
+  if is_clear { plain } else { "{block.period.twelve_hour_text()} {block.backdrop}" }
 }
 
 pub fn DayForm.heading(self) -> Heading {

@@ -26,6 +26,16 @@ pub fn clock(minute: Minute) -> Text { "{(minute / 60).zero_pad(2)}:{(minute % 6
 
 pub fn Period.text(self) -> Text { "{clock(@start)}-{clock(@end)}" }
 
+pub fn Period.twelve_hour_text(self) -> Text {
+  "{twelve_hour_clock(@start)}-{twelve_hour_clock(@end)}"
+}
+
+fn twelve_hour_clock(minute: Minute) -> Text {
+  hour = minute / 60
+  half = if 12 <= hour < 24 { "pm" } else { "am" }
+  "{(hour + 11) % 12 + 1}:{(minute % 60).zero_pad(2)}{half}"
+}
+
 // Writes periods in a way that `parse_periods` reads back.
 pub fn list_periods(periods: [Period]) -> Text {
   periods.map(period => if period == all_day { "all day" } else { period.text() }).join(", ")
