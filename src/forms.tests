@@ -58,3 +58,12 @@ test "any backdrop that can be typed reads back, in any period" (period: times.P
   typed = read_layout("1", "9am-11am {first}{rest}") catch _ { return }
   expect reads_back(Layout.new(1, [Block { period, backdrop: typed.blocks[0].backdrop }]))
 }
+
+test "p.m. isn't taken for part of a backdrop's name" {
+  expect layout_problem("60", "1-3 p.m. Grey") == `In "1-3 p.m.", put am or pm on both times.`
+}
+
+test "free times can be pasted from a calendar" {
+  form = PersonForm { name: "Cy", free: "9:00\u{202f}AM\u{2009}–\u{2009}10:00\u{202f}AM" }
+  expect times.list_periods(form.request(ann_and_bob().layout).free) == "09:00-10:00"
+}
