@@ -67,3 +67,16 @@ test "free times can be pasted from a calendar" {
   form = PersonForm { name: "Cy", free: "9:00\u{202f}AM\u{2009}–\u{2009}10:00\u{202f}AM" }
   expect times.list_periods(form.request(ann_and_bob().layout).free) == "09:00-10:00"
 }
+
+type Hour = Int where 1 <= it <= 11
+
+test "however am and pm are written, both forms read the same period" (first: Hour, last: Hour) {
+  (am, pm) = each(("am", "pm"), ("AM", "PM"), ("a.m.", "p.m."), ("A.M", "P.M"), ("am.", "pm."))
+  gap = each("", " ", "\t", "\u{a0}", "\u{202f}")
+  typed = "{first}{gap}{am}{gap}-{gap}{last}:30{gap}{pm}"
+  meant = times.Period { start: first * 60, end: (last + 12) * 60 + 30 }
+  layout = read_layout("1", "{typed} Grey")
+  expect layout.blocks == [Block { period: meant, backdrop: "Grey" }]
+  expect PersonForm { name: "Cy", free: typed }.request(layout).free == [meant]
+  expect layout_problem("1", "1-{last}:30{gap}{pm} Grey").ends_with("put am or pm on both times.")
+}
