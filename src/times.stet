@@ -1,4 +1,5 @@
 // Times and periods within the one day, and how people type them.
+import unicode
 
 pub const minutes_per_day = 24 * 60
 
@@ -45,10 +46,9 @@ pub fn list_periods(periods: [Period]) -> Text {
 pub fn parse_periods(typed: Str) -> List<Period> {
   var periods = List<Period>()
   for part in typed.replace("\n", ",").split(',') {
-    if part.is_blank() { continue }
-    periods.push(
-      if part.trim().equals_no_case_ascii("all day") { all_day } else { parse_period(part) }
-    )
+    words = unicode.words(part).join(" ")
+    if words.is_empty() { continue }
+    periods.push(if words.equals_no_case_ascii("all day") { all_day } else { parse_period(words) })
   }
 
   periods
@@ -72,7 +72,8 @@ pub fn parse_period(typed: Str) -> Period {
 // `has_half` says whether it was written with am or pm.
 type TypedTime { minute: Minute, has_half: Bool }
 
-fn parse_time(text: Str) -> TypedTime? {
+fn parse_time(typed: Str) -> TypedTime? {
+  text = typed.replace(".m", "m").replace("m.", "m")  // As in p.m.
   before_half = text.strip_suffix("am") else text.strip_suffix("pm")
   (hour_text, minute_text) = (before_half else text).trim().cut(':')
   if hour_text.size > 2 or (minute_text is some(digits) and digits.size != 2) { return none }
