@@ -7,6 +7,8 @@ import ./printouts { Note }
 
 fn day_file(folder: Path) -> Path { "{folder}/day.json" }
 
+fn order_file(folder: Path) -> Path { "{folder}/running-order.txt" }
+
 fn note_file(folder: Path, name: Str) -> Path { "{folder}/notes/{name}" }
 
 // Returns none if no day has been saved there. A Day that breaks a rule can't be read.
@@ -45,7 +47,16 @@ pub fn save(folder: Path, current: Day) {
 // be notes, however they've been edited.
 pub fn publish(folder: Path, current: Day, earlier_notes: Set<Text> = Set()) {
   claim if succeeds {
-    save_if_changed(text: printouts.running_order(current)) returned _
+    save_if_changed(order_file(folder), printouts.running_order(current)) returned _
+      and publish_notes(folder, printouts.notes(current), _) returned _
+  }
+
+  // Nothing else is written, so this never touches day.json.
+  claim before save_if_changed(path, text) {
+    (path == order_file(folder) and text == printouts.running_order(current))
+      or any note in printouts.notes(current) {
+        path == note_file(folder, note.file_name) and text == note.text
+      }
   }
 
   // A file is deleted only if it's known to be a note, or has just been read and found to be one.
@@ -57,17 +68,23 @@ pub fn publish(folder: Path, current: Day, earlier_notes: Set<Text> = Set()) {
     }
   }
 
-  claim never uses files except [files.read, io.make_folders, io.save, io.remove]
+  claim never uses files except [files.read, io.make_folders, save_if_changed, io.remove]
 
   // The notes and the running order don't wait for each other.
   var failure: io.Error? = none
   publish_notes(folder, printouts.notes(current), earlier_notes) catch e { failure = e }
-  save_if_changed("{folder}/running-order.txt", printouts.running_order(current))
+  save_if_changed(order_file(folder), printouts.running_order(current))
   if failure is some(e) { fail e }
 }
 
 // Goes on past a file that can't be used, and fails at the end.
 fn publish_notes(folder: Path, notes: [Note], earlier_notes: Set<Text>) {
+  claim if succeeds {
+    every note in notes {
+      save_if_changed(note_file(folder, note.file_name), note.text) returned _
+    }
+  }
+
   notes_folder: Path = "{folder}/notes"
   wanted = Set.of(notes.map(note => note.file_name))
   io.make_folders(notes_folder)
@@ -76,6 +93,8 @@ fn publish_notes(folder: Path, notes: [Note], earlier_notes: Set<Text>) {
   // even after a crash or a failure, no two notes promise the same slot.
   var failures = List<io.Error>(), held_times = Set<Text>()
   for name in io.list_names(notes_folder) {
+    invariant held_times.is_empty() or not failures.is_empty()
+
     if wanted.has(name) or not printouts.is_note_name(name) { continue }
     remove_if_note(folder, name, earlier_notes) catch e {
       failures.push(e)
@@ -83,7 +102,14 @@ fn publish_notes(folder: Path, notes: [Note], earlier_notes: Set<Text>) {
     }
   }
 
-  for note in notes {
+  for i, note in notes {
+    invariant held_times.is_empty() or not failures.is_empty()
+    invariant if failures.is_empty() {
+      every done in notes[..i] {
+        save_if_changed(note_file(folder, done.file_name), done.text) returned _
+      }
+    }
+
     if held_times.has(printouts.time_in(note.file_name)) { continue }
     save_if_changed(note_file(folder, note.file_name), note.text) catch e { failures.push(e) }
   }
@@ -102,6 +128,11 @@ fn remove_if_note(folder: Path, name: Str, earlier_notes: Set<Text>) {
 }
 
 fn save_if_changed(path: Path, text: Str) {
+  claim before io.save(saved, written, _) { saved == path and written == text.bytes }
+  claim if succeeds {
+    io.save returned _ or (last io.read(path) returned found and found == text.bytes)
+  }
+
   existing = io.read(path) catch io.Error { reason: :missing, .. } { return io.save(path, text) }
   if existing != text.bytes { io.save(path, text) }
 }

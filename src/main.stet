@@ -41,6 +41,8 @@ fn run_on_screen(edit app: App) -> ui.Ending {
 }
 
 fn lock(folder: Path) -> io.Lock {
+  claim never uses files except [io.make_folders, io.lock]
+
   io.make_folders(folder)
   io.lock("{folder}/", wait: 0s)
 }

@@ -71,6 +71,8 @@ spec fn is_line_for(line: [Text], booking: Booking, slot_minutes: SlotMinutes) -
 }
 
 pub fn notes(current: Day) -> List<Note> {
+  claim result.size == current.bookings.size
+
   current.bookings.map(booking => Note {
     file_name: file_name(clock(booking.start), booking.request.name),
     text: note_text(current, booking),
