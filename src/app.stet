@@ -131,15 +131,21 @@ pub fn App.selected_booking(self) -> Size? {
 }
 
 pub fn App.start_editing(edit self, index: Size) {
+  claim @form is some(:person(_, editing)) and editing == index
+
   form = PersonForm.of(@current().bookings[index].request, @current().layout)
   @form = :person(form, editing: index)
 }
 
 pub fn App.start_confirming(edit self, index: Size) {
+  claim @preview is some(shown) and shown.change == :confirmation(index)
+
   @preview = Preview { change: :confirmation(index), after: @current().confirm(index) }
 }
 
 pub fn App.start_canceling(edit self, index: Size) {
+  claim @preview is some(shown) and shown.change == :cancellation(index)
+
   @preview = Preview { change: :cancellation(index), after: @current().cancel(index) }
 }
 
@@ -150,6 +156,17 @@ pub fn App.go_back(edit self) {
 }
 
 pub fn App.submit(edit self) {
+  // Whatever preview there is for the open form is the one that's shown.
+  claim if old @day is some(current) and old @form is some(submitted) {
+    match submitted {
+      :day(form) => if preview_plan(current, form) returns found { @preview == found }
+      :person(form, none) => if preview_signup(current, form) returns found { @preview == found }
+      :person(form, some(index)) => if preview_revision(current, index, form) returns found {
+        @preview == found
+      }
+    }
+  }
+
   @problem.clear()
   {
     match @form else panic("only an open form is submitted") {
