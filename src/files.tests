@@ -1,6 +1,8 @@
 import system { FakeDisk }
+import ./day { Heading, Request }
+import ./layout { Block, Layout, Name, SlotMinutes }
 import ./samples { ann_and_bob, request }
-import ./times { Minute }
+import ./times { Minute, Period }
 
 with Fs, Disk, FileInfo, FileControl = FakeDisk.new()
 
@@ -8,6 +10,23 @@ test "a day reads back as it was saved" {
   expect load(".") is none
   save(".", ann_and_bob().confirm(1))
   expect load(".") == ann_and_bob().confirm(1)
+}
+
+test "any day reads back as it was saved" (
+  heading: Heading,
+  slot_minutes: SlotMinutes,
+  backdrop: Name,
+  people: List<(Name, List<Period>, Bool)>,
+) {
+  var current =
+    Day.new(heading, Layout.new(slot_minutes, [Block { period: times.all_day, backdrop }]))
+  for (name, free, is_confirmed) in people {
+    current = current.sign_up(Request { name, backdrop, free }) catch _ { continue }
+    if is_confirmed { current = current.confirm(current.bookings.size - 1) }
+  }
+
+  save(".", current)
+  expect load(".") == current
 }
 
 // Changes the saved day by hand, and returns what's then wrong with it.
