@@ -3,7 +3,11 @@
 ## Open questions about the spec
 - **Is "flexible" the same as "not confirmed"?** The spec moves "only those who said they were flexible", and also turns a person away only if no rearrangement of "the unconfirmed ones" would help. Both hold only if those are the same people, so here they are: each signup ends with a choice between flexible and confirmed, which has no default.
 - **Can a confirmation be taken back?** The spec says that confirmed appointments never move, so it can't. The way out is to cancel the appointment and sign the person up again.
-- **Does a new slot length move a confirmed appointment?** Here it doesn't, as long as the start is the same and the whole slot is still in the person's free times. The preview warns that everyone's note changes.
+- **Does a new slot length move a confirmed appointment?** Here it doesn't, as long as the start is the same and the whole slot is still in the person's free times. The preview warns that everyone's note changes. The same goes for a new date or place, which is only text. The alternative is to refuse these once anyone is confirmed.
+- **Should "1-3" mean the afternoon?** Here it's 01:00-03:00, so someone who gives "9-10, 1-3" can be turned away while 13:00 is open, and a block "1-3 Grey" is at night. The alternative is to refuse an early hour that has no am, pm or leading zero.
+- **Must a change to the day move the fewest people?** Here it needn't. If one person has to displace a bystander, another bystander may be moved who could have stayed. The preview lists them all. The alternative is a search for the cheapest arrangement, with a new proof.
+- **May a new day be set up in a folder that has notes but no `day.json`?** Here it may, with no warning, and that replaces the running order and deletes the notes. If `day.json` was lost, those were the last record. The alternative is to refuse such a folder.
+- **Should a missing comma between blocks be refused?** Here a backdrop can have any name, so "9-11 Grey 13-16 White" is one block. The alternative is to refuse a name that has a period in it.
 
 ## Rules that must always hold
 1. Nobody is placed outside the times that they said they were free.
@@ -21,10 +25,11 @@
 - Slots run from the start of each block. Spare minutes at its end aren't used, and the form refuses a block that's shorter than one slot. In an edited `day.json`, such a block just has no slots.
 - The day runs from 00:00 to 24:00, with no time zone. A time without am or pm is on the 24-hour clock, and a period has am or pm on both times or on neither.
 - A slot may span two free periods that touch.
-- Backdrops whose names differ only in case are the same backdrop. A backdrop's name can't have a comma.
+- Backdrops whose names differ only in case are the same backdrop. A backdrop's name can't have a comma. Neither is checked in an edited `day.json`, whose blocks `d` may then refuse.
 - Two people may have the same name. The preview warns of it.
 - Someone who's turned away isn't recorded, and there's no waiting list.
-- A change that can't be saved isn't made on screen, and can be tried again. If the disk failed at the very end of the save, the next run may still find that change, whole.
-- If the day is saved but the running order or a note can't be written, the screen says so until `w`, the next change or the next run writes them. Quitting in that state exits with 1.
-- The running order and the notes are overwritten if they're edited by hand. An old note is deleted, and other files in notes/ are left alone.
-- `day.json` is read only at the start, and only one copy of the program can have a folder open.
+- A change that can't be saved isn't made on screen, and can be tried again. If the save got as far as replacing `day.json`, the day on screen is saved again. If that fails too, the screen says so until `w` or the next change saves it, and quitting in that state exits with 1. A first setup that couldn't be saved isn't taken back.
+- If the day is saved but the running order or a note can't be written, the screen says so until `w`, the next change or the next run writes them. Quitting in that state exits with 1. The other files are still written, except that a new note waits for an old one with the same time that can't be read or deleted.
+- The running order and the notes are overwritten if they're edited by hand. An old note is deleted even if it was edited, unless the program stops before it can do so. Other files in notes/ are left alone, including a copy of a note under another name.
+- After a change, the notice names everyone whose note changed. It lasts until the next change, and isn't saved.
+- `day.json` is read only at the start, so the next change overwrites any edit made since. Only one copy of the program can have a folder open.
