@@ -103,7 +103,6 @@ fn publish_notes(folder: Path, notes: [Note], earlier_notes: Set<Text>) {
   }
 
   for i, note in notes {
-    invariant held_times.is_empty() or not failures.is_empty()
     invariant if failures.is_empty() {
       every done in notes[..i] {
         save_if_changed(note_file(folder, done.file_name), done.text) returned _

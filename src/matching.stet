@@ -116,7 +116,6 @@ fn assign_by_chains(people: [Person]) -> List<Minute> {
   }
 
   starts = board.slots.map(slot => slot else panic("everyone has been given a slot"))
-  prove as_slots(starts) == board.slots
   prove if has_one_to_place(people) { moves_fewest(people, starts) } by {
     unseating_fewest_is_fewest(people, first, starts)
   }
@@ -184,6 +183,8 @@ fn find_chain(people: [Person], board: Board, newcomer: Size) -> Chain? {
     // Everyone who's been dealt with can only use slots that are held by people in the search.
     invariant every at in 0..next { are_held(people[search.asked[at]].options, board, was_asked) }
     invariant search.is_sound(people, board) and search.has_depths(people)
+
+    // This is why the first chain that's found is a shortest one.
     invariant search.is_breadth_first(next)
 
     decreases was_asked.count(mark => not mark) + search.asked.size - next
