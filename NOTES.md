@@ -1,11 +1,7 @@
 # Notes
 
 ## Open questions about the spec
-- **Is "flexible" the same as "not confirmed"?** The spec moves "only those who said they were flexible", and also turns a person away only if no rearrangement of "the unconfirmed ones" would help. Both hold only if those are the same people, so here they are: each signup ends with a choice between flexible and confirmed, which has no default.
-- **Can a confirmation be taken back?** The spec says that confirmed appointments never move, so it can't. The way out is to cancel the appointment and sign the person up again.
-- **Does a new slot length move a confirmed appointment?** Here it doesn't, as long as the start is the same and the whole slot is still in the person's free times. The preview warns that everyone's note changes. The same goes for a new date or place, which is only text. The alternative is to refuse these once anyone is confirmed.
 - **Should "1-3" mean the afternoon?** Here it's 01:00-03:00, so someone who gives "9-10, 1-3" can be turned away while 13:00 is open, and a block "1-3 Grey" is at night. The alternative is to refuse an early hour that has no am, pm or leading zero.
-- **Must a change to the day move the fewest people?** Here it needn't. If one person has to displace a bystander, another bystander may be moved who could have stayed. The preview lists them all. The alternative is a search for the cheapest arrangement, with a new proof.
 - **May a new day be set up in a folder that has notes but no `day.json`?** Here it may, with no warning, and that replaces the running order and deletes the notes. If `day.json` was lost, those were the last record. The alternative is to refuse such a folder.
 - **Should a missing comma between blocks be refused?** Here a backdrop can have any name, so "9-11 Grey 13-16 White" is one block. The alternative is to refuse a name that has a period in it.
 
@@ -19,9 +15,12 @@
 7. No appointment changes until its preview is accepted, and what's saved is what the preview showed.
 
 ## Other rules
+- Flexible means not confirmed. Each signup ends with a choice between the two, which has no default.
+- Only canceling undoes a confirmation.
+- A confirmation promises the start time. The date and place may change, and so may the slot length if the whole slot is still in the person's free times. The preview warns that everyone's note changes.
 - A signup or an edit moves as few people as possible. A newcomer who needs no moves gets the earliest open slot that suits them.
 - An edited person keeps their slot if it still suits them. If there's no room for the edit, they keep their old appointment.
-- A change to the day is refused if anyone would lose their appointment. If those whose slots no longer suit them can all be placed without moving anyone else, nobody else moves. Otherwise it doesn't always move the fewest.
+- A change to the day is refused if anyone would lose their appointment. If those whose slots no longer suit them can all be placed without moving anyone else, nobody else moves. Otherwise it needn't move the fewest.
 - Slots run from the start of each block. Spare minutes at its end aren't used, and the form refuses a block that's shorter than one slot. In an edited `day.json`, such a block just has no slots.
 - The day runs from 00:00 to 24:00, with no time zone. A time without am or pm is on the 24-hour clock, and a period has am or pm on both times or on neither.
 - A slot may span two free periods that touch.
@@ -32,4 +31,5 @@
 - If the day is saved but the running order or a note can't be written, the screen says so until `w`, the next change or the next run writes them. Quitting in that state exits with 1. The other files are still written, except that a new note waits for an old one with the same time that can't be read or deleted.
 - The running order and the notes are overwritten if they're edited by hand. An old note is deleted even if it was edited, unless the program stops before it can do so. Other files in notes/ are left alone, including a copy of a note under another name.
 - After a change, the notice names everyone whose note changed. It lasts until the next change, and isn't saved.
+- Editing `day.json` by hand isn't supported, beyond the checks that are made as it's read.
 - `day.json` is read only at the start, so the next change overwrites any edit made since. Only one copy of the program can have a folder open.
