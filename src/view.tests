@@ -9,6 +9,7 @@ with Fs, Disk, FileInfo, FileControl = FakeDisk.new()
 
 const escape = "\x1b"
 const clear = "\x15"  // Ctrl-U
+const up = "\x1b[A"
 const down = "\x1b[B"
 
 type Desk { app: App, session: ui.Session }
@@ -96,6 +97,39 @@ test "a signup needs a name and free times" {
   expect desk.press("a\r\r\r").contains("Enter a name.")
   expect desk.press("\tCy\r\r\r").contains("Enter when Cy is free")
   expect desk.press("1-3pm\r").contains("put am or pm on both times")
+}
+
+test "someone who's free 1-3 is asked which half of the day, and isn't turned away" {
+  var desk = Desk.new(none)
+  _ = desk.press("Acme\r\r30\r9-10 Grey, 13-15 Grey\raAnn\r\r9-10\rcaBob\r\r9-10\rc")
+  before = copy Fs.files
+  refusal = desk.press("aCy\r\r9-10, 1-3\r")
+  expect refusal.contains(`"1-3"`) and not refusal.contains("No room")
+  expect refusal.contains("Name Cy") and refusal.contains("Free 9-10, 1-3")
+  expect desk.booked() == "Ann 09:00 confirmed, Bob 09:30 confirmed" and Fs.files == before
+
+  preview = desk.press("{clear}9-10, 1pm-3pm\r")
+  expect preview.contains("Cy gets 13:00") and preview.contains("Nobody has to move.")
+}
+
+test "a block of 1-4 isn't put at night" {
+  var desk = Desk.new(none)
+  refusal = desk.press("Acme\r\r30\r9-12 Grey, 1-4 White\r")
+  expect refusal.contains(`"1-4" could be`) and refusal.contains("Blocks 9-12 Grey, 1-4 White")
+  expect Fs.files.is_empty()
+  expect desk.press("{clear}9-12 Grey, 13-16 White\r").contains("0 of 12 slots booked")
+}
+
+test "an early morning needs a zero or am, and is filled in so that it's accepted" {
+  var desk = Desk.new(none)
+  expect desk.press("Acme\r\r30\r6:30-8 Grey\r").contains(`"6:30-8" could be`)
+  expect desk.press("{clear}06:30-8 Grey\r").contains("0 of 3 slots booked")
+  _ = desk.press("aAnn\r\r6am-7am\rfaBob\r\r7-8\rf{up}")
+  expect desk.booked() == "Ann 06:30, Bob 07:00" and desk.app.selected_booking() == 0
+
+  before = desk.app.day
+  expect desk.press(each("e\r\r\r", "d\r\r\r\r")).contains("Nobody has to move.")
+  expect not desk.press("y").contains("Preview") and desk.app.day == before
 }
 
 test "a name that's already booked gets a warning, and isn't turned away" {
