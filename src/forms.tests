@@ -80,3 +80,30 @@ test "however am and pm are written, both forms read the same period" (first: Ho
   expect PersonForm { name: "Cy", free: typed }.request(layout).free == [meant]
   expect layout_problem("1", "1-{last}:30{gap}{pm} Grey").ends_with("put am or pm on both times.")
 }
+
+fn read_free(free: Str) -> List<times.Period> {
+  PersonForm { name: "Cy", free }.request(layout_of(60, [("9-10", "Grey")])).free
+}
+
+test "in both forms, a start that could be afternoon or night is refused, and no other is" {
+  (minute, minute_text) = each((0, ""), (0, ":00"), (59, ":59"))
+  dash = each("-", " – ", " to ")
+  for hour in 0..24 {
+    for end in hour + 1..=24 {
+      for hour_text in ["{hour}", hour.zero_pad(2)] {
+        typed = "{hour_text}{minute_text}{dash}{end}"
+        if hour_text is "1" | "2" | "3" | "4" | "5" | "6" {
+          message = layout_problem("1", "{typed} Grey")
+          expect message.starts_with("\"{typed}\"")
+            and message.contains("afternoon like 13-15")
+            and message.contains("early morning like 01-03")
+          expect read_free("9-10, {typed}") fails Problem(problem) and problem.message == message
+        } else {
+          meant = times.Period { start: hour * 60 + minute, end: end * 60 }
+          expect read_layout("1", "{typed} Grey").blocks[0].period == meant
+          expect read_free(typed) == [meant]
+        }
+      }
+    }
+  }
+}
