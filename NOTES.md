@@ -1,7 +1,6 @@
 # Notes
 
 ## Open questions about the spec
-- **Should "1-3" mean the afternoon?** Here it's 01:00-03:00, so someone who gives "9-10, 1-3" can be turned away while 13:00 is open, and a block "1-3 Grey" is at night. The alternative is to refuse an early hour that has no am, pm or leading zero.
 - **May a new day be set up in a folder that has notes but no `day.json`?** Here it may, with no warning, and that replaces the running order and deletes the notes. If `day.json` was lost, those were the last record. The alternative is to refuse such a folder.
 - **Should a missing comma between blocks be refused?** Here a backdrop can have any name, so "9-11 Grey 13-16 White" is one block. The alternative is to refuse a name that has a period in it.
 
@@ -13,6 +12,8 @@
 5. A person is turned away only when no rearrangement of the unconfirmed people would make room.
 6. Nobody loses their appointment to make room for someone else.
 7. No appointment changes until its preview is accepted, and what's saved is what the preview showed.
+8. A refused form changes no appointment and no file, and stays open with all that was typed.
+9. Every day that the program has saved still opens as it was, and whatever `e` and `d` fill in for it is accepted, with the same meaning.
 
 ## Other rules
 - Flexible means not confirmed. Each signup ends with a choice between the two, which has no default.
@@ -22,7 +23,7 @@
 - An edited person keeps their slot if it still suits them. If there's no room for the edit, they keep their old appointment.
 - A change to the day is refused if anyone would lose their appointment. If those whose slots no longer suit them can all be placed without moving anyone else, nobody else moves. Otherwise it needn't move the fewest.
 - Slots run from the start of each block. Spare minutes at its end aren't used, and the form refuses a block that's shorter than one slot. In an edited `day.json`, such a block just has no slots.
-- The day runs from 00:00 to 24:00, with no time zone. A time without am or pm is on the 24-hour clock, and a period has am or pm on both times or on neither.
+- The day runs from 00:00 to 24:00, with no time zone. A time without am or pm is on the 24-hour clock, unless README.md's limit on early hours refuses it. A period has am or pm on both times or on neither.
 - A slot may span two free periods that touch.
 - Backdrops whose names differ only in case are the same backdrop. A backdrop's name can't have a comma. Neither is checked in an edited `day.json`, whose blocks `d` may then refuse.
 - Two people may have the same name. The preview warns of it.

@@ -21,7 +21,7 @@ test "a swap lists both people once, and leaves out whoever stays" {
 }
 
 test "a refusal says why, and what's still open" {
-  expect refusal(ann_and_bob(), request("Cy", "White", "1-3"))
+  expect refusal(ann_and_bob(), request("Cy", "White", "01-03"))
     == "No room for Cy. No White slot fits in 01:00-03:00. White is open 11:00-11:40."
 
   cy = request("Cy", "Grey", "9-9:20")

@@ -68,8 +68,8 @@ fn read_block(typed: Str) -> Block {
   words = unicode.words(typed)
   for count in reverse 1..=min(words.size, max_period_words) {
     period = times.parse_period(words[..count].join(" ")) catch mistake {
-      if mistake is :backwards(_) | :unclear_half(_) { fail Problem { message: mistake.message() } }
-      continue
+      if mistake is :not_a_period(_) | :not_a_time(_) { continue }
+      fail Problem { message: mistake.message() }
     }
 
     backdrop = read_name(words[count..].join(" "), "a backdrop for {period.text()}")

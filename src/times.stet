@@ -12,13 +12,19 @@ pub data Period { start: Minute, end: Minute } where start < end
 
 pub const all_day = Period { start: 0, end: minutes_per_day }
 
-pub type Mistake = not_a_period(Text) | not_a_time(Text) | unclear_half(Text) | backwards(Text)
+pub type Mistake =
+  | not_a_period(Text)
+  | not_a_time(Text)
+  | unclear_half(Text)
+  | unclear_start(Text)
+  | backwards(Text)
 
 pub fn Mistake.message(self) -> Text {
   match self {
     :not_a_period(typed) => "\"{typed}\" isn't a period such as 9:30-11."
     :not_a_time(typed) => "\"{typed}\" isn't a time such as 9, 14:30 or 2:30pm."
     :unclear_half(typed) => "In \"{typed}\", put am or pm on both times."
+    :unclear_start(typed) => "\"{typed}\" could be am or pm. Write the afternoon like 13-15 or 1pm-3pm, and the early morning like 01-03 or 1am-3am."
     :backwards(typed) => "\"{typed}\" has to end after it starts. For 2pm, write 14 or 2pm."
   }
 }
@@ -63,14 +69,20 @@ pub fn parse_period(typed: Str) -> Period {
 
   // Read literally, "1-3pm" would offer someone's whole morning, so it isn't guessed at.
   if start.has_half != end.has_half { fail Mistake.unclear_half(shown) }
+  if start.may_be_afternoon { fail Mistake.unclear_start(shown) }
 
   end_minute = if end.has_half and end.minute == 0 { minutes_per_day } else { end.minute }
   if end_minute <= start.minute { fail Mistake.backwards(shown) }
   Period { start: start.minute, end: end_minute }
 }
 
-// `has_half` says whether it was written with am or pm.
-type TypedTime { minute: Minute, has_half: Bool }
+type TypedTime {
+  minute: Minute,
+  // It was written with am or pm.
+  has_half: Bool,
+  // It's early on the 24-hour clock, but was written as people write the afternoon, such as 2:30.
+  may_be_afternoon: Bool,
+}
 
 fn parse_time(typed: Str) -> TypedTime? {
   text = typed.replace(".m", "m").replace("m.", "m")  // As in p.m.
@@ -82,10 +94,12 @@ fn parse_time(typed: Str) -> TypedTime? {
   minute = try (minute_text else "00").parse_digits(10)
   if minute > 59 { return none }
 
-  if before_half is not none {
+  has_half = before_half is not none
+  if has_half {
     if not 1 <= hour <= 12 { return none }
     hour = hour % 12 + if text.ends_with("pm") { 12 } else { 0 }
   }
 
-  TypedTime { minute: try Minute.of(hour * 60 + minute), has_half: before_half is not none }
+  may_be_afternoon = not has_half and hour_text.size == 1 and 1 <= hour <= 6
+  TypedTime { minute: try Minute.of(hour * 60 + minute), has_half, may_be_afternoon }
 }

@@ -312,7 +312,7 @@ test "a form lists its keys in every field" {
 test "a long chain scrolls in its preview, and everyone in it is named afterward" {
   var full = Day.new(ann_and_bob().heading, layout_of(60, [("0-24", "Grey")]))
   for hour in 0..15 {
-    full = full.sign_up(request("Person {hour}", "Grey", "{hour}-{hour + 2}"))
+    full = full.sign_up(request("Person {hour}", "Grey", "{hour.zero_pad(2)}-{hour + 2}"))
   }
 
   var desk = Desk.new(full)
@@ -326,8 +326,9 @@ test "a long chain scrolls in its preview, and everyone in it is named afterward
 fn queue_of(people: Int) -> Day {
   var queue = Day.new(ann_and_bob().heading, layout_of(60, [("0-24", "Grey")]))
   for hour in 0..people {
-    queue =
-      queue.sign_up(request("Alexandra-Smith-{hour.zero_pad(2)}", "Grey", "{hour}-{hour + 2}"))
+    queue = queue.sign_up(
+      request("Alexandra-Smith-{hour.zero_pad(2)}", "Grey", "{hour.zero_pad(2)}-{hour + 2}")
+    )
   }
 
   queue
@@ -371,9 +372,9 @@ test "the notice names everyone whose note has changed" (people: QueueSize) {
   _ = desk.press(
     each(
       "aCy\r\r0-1\rf",
-      "e\r\r{clear}1-2\ry",
+      "e\r\r{clear}01-2\ry",
       "cy",
-      "d\r\r\r{clear}1-24 Grey\ry",
+      "d\r\r\r{clear}01-24 Grey\ry",
       "d\r\r{clear}30\r\ry",
       "d\r{clear}Room 5\r\r\ry",
       "d Ltd\r\r\r\ry",
