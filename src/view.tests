@@ -132,6 +132,35 @@ test "an early morning needs a zero or am, and is filled in so that it's accepte
   expect not desk.press("y").contains("Preview") and desk.app.day == before
 }
 
+test "a missing comma doesn't swallow a block" {
+  typed = each(
+    "9-11 Grey 13-16 White",
+    "9-11 Grey 1-4 White",
+    "9-11 Grey 12-3 White",
+    "9-11 Grey; 1 pm to 4 pm White",
+  )
+  var desk = Desk.new(none)
+  refusal = desk.press("Acme\r\r30\r{typed}\r")
+  expect refusal.contains("Put a comma between blocks.") and refusal.contains("\"{typed}\"")
+  expect refusal.contains("Company Acme") and refusal.contains("Blocks {typed}")
+  expect Fs.files.is_empty()
+
+  expect desk.press("{clear}9-11 Grey 2, 11-12 Blue-grey\r").contains("0 of 6 slots booked")
+  expect desk.app.current().layout.backdrops() == ["Grey 2", "Blue-grey"]
+}
+
+test "a saved backdrop can have a period in its name, and a new one can't" {
+  saved = Day.new(ann_and_bob().heading, layout_of(30, [("9-11", "Studio 1-2")]))
+  files.save(".", saved.sign_up(request("Ann", "Studio 1-2", "9-11")))
+  var desk = Desk.new(files.load("."))
+  expect desk.press("d\r{clear}Room 5\r\r\ry").contains("Acme Room 5")
+  expect desk.booked() == "Ann 09:00"
+
+  before = copy Fs.files
+  expect desk.press("d\r\r\r, 13-14 Studio 3-4\r").contains(`blocks. "13-14 Studio 3-4"`)
+  expect desk.app.preview is none and Fs.files == before
+}
+
 test "a name that's already booked gets a warning, and isn't turned away" {
   var desk = Desk.new(ann_and_bob())
   expect desk.press("aANN\r\r9-10\r").contains("Someone with this name already has 09:00.")
