@@ -107,3 +107,31 @@ test "in both forms, a start that could be afternoon or night is refused, and no
     }
   }
 }
+
+// Each way that a period may be written, whether or not it's clear and runs forward.
+fn spellings_of(period: times.Period) -> List<Text> {
+  twelve_hour = period.twelve_hour_text()
+  [
+    period.text(),
+    twelve_hour,
+    twelve_hour.replace("am", " A.M.").replace("pm", "\u{202f}PM"),
+    twelve_hour.replace("am", "").replace("pm", ""),
+    "{period.start / 60}-{period.end / 60 % 12 + 1}pm",
+    "{period.end / 60}-{period.start / 60}",
+  ]
+}
+
+test "a period anywhere in a backdrop's name is taken for a missing comma" (period: times.Period) {
+  (before, after) = each(("Grey ", " White"), ("Light grey 2; ", ""), ("", " Off white"))
+  dash = each("-", " – ", " TO ")
+  for spelling in spellings_of(period) {
+    block = "9-11 {before}{spelling.replace("-", dash)}{after}"
+    expect layout_problem("30", "7-8 Blue, {block}")
+      .starts_with("Put a comma between blocks. \"{block}\"")
+  }
+}
+
+test "numbers and dashes that aren't a period can be in a backdrop's name" {
+  name = each("Grey 2", "Blue-grey", "Grey - 2", "2 to go", "Roll 25-30", "A1-2", "1 2", "9am grey")
+  expect read_layout("30", "9-11 {name}").blocks[0].backdrop == name
+}

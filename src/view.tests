@@ -1,9 +1,13 @@
 // A Session runs the view with no terminal.
 import io
 import system { FakeDisk }
+import unicode
+import ./day { Request }
 import ./files
+import ./layout { Block, Layout }
 import ./printouts
 import ./samples { ann_and_bob, layout_of, request, summary }
+import ./times { Period }
 
 with Fs, Disk, FileInfo, FileControl = FakeDisk.new()
 
@@ -159,6 +163,32 @@ test "a saved backdrop can have a period in its name, and a new one can't" {
   before = copy Fs.files
   expect desk.press("d\r\r\r, 13-14 Studio 3-4\r").contains(`blocks. "13-14 Studio 3-4"`)
   expect desk.app.preview is none and Fs.files == before
+}
+
+test "whatever e and d fill in for a saved day is accepted, and means that day" (
+  period: Period,
+  free: List<Period>,
+  rest: Name,
+  is_booked: Bool,
+) {
+  // Any words without a comma could once be saved as a backdrop's name.
+  first = each("Grey", "Studio 1-2", "pm 13-16", "1 pm to 4 pm")
+  backdrop: Name = unicode.words("{first} {rest.replace(",", "")}").join(" ")
+  var saved = Day.new(ann_and_bob().heading, Layout.new(period.end - period.start, [
+    Block { period, backdrop },
+  ]))
+  if is_booked {
+    saved = saved.sign_up(Request { name: "Ann", backdrop, free: free + [period] })
+  }
+
+  files.save(".", saved)
+  var desk = Desk.new(files.load("."))
+  _ = desk.press("d\r\r\r\r")
+  expect desk.app.preview is some(plan) and plan.after == saved
+  if is_booked {
+    _ = desk.press("ye\r\r\r")
+    expect desk.app.preview is some(revision) and revision.after == saved
+  }
 }
 
 test "a name that's already booked gets a warning, and isn't turned away" {
