@@ -2,7 +2,6 @@
 
 ## Open questions about the spec
 - **May a new day be set up in a folder that has notes but no `day.json`?** Here it may, with no warning, and that replaces the running order and deletes the notes. If `day.json` was lost, those were the last record. The alternative is to refuse such a folder.
-- **Should a missing comma between blocks be refused?** Here a backdrop can have any name, so "9-11 Grey 13-16 White" is one block. The alternative is to refuse a name that has a period in it.
 
 ## Rules that must always hold
 1. Nobody is placed outside the times that they said they were free.
@@ -26,6 +25,7 @@
 - The day runs from 00:00 to 24:00, with no time zone. A time without am or pm is on the 24-hour clock, unless README.md's limit on early hours refuses it. A period has am or pm on both times or on neither.
 - A slot may span two free periods that touch.
 - Backdrops whose names differ only in case are the same backdrop. A backdrop's name can't have a comma. Neither is checked in an edited `day.json`, whose blocks `d` may then refuse.
+- Only whole words count as a period in a backdrop's name, and only with times that are on the clock. So "Grey (13-16)" and "Roll 25-30" are names.
 - Two people may have the same name. The preview warns of it.
 - Someone who's turned away isn't recorded, and there's no waiting list.
 - A change that can't be saved isn't made on screen, and can be tried again. If the save got as far as replacing `day.json`, the day on screen is saved again. If that fails too, the screen says so until `w` or the next change saves it, and quitting in that state exits with 1. A first setup that couldn't be saved isn't taken back.

@@ -185,7 +185,7 @@ pub fn App.submit(edit self) {
 fn preview_plan(before: Day, form: DayForm) -> Preview {
   claim if succeeds { result.follows(before) }
   claim if form.heading() returns typed_heading
-      and form.layout(chosen_backdrops(before)) returns typed {
+      and form.layout(chosen_backdrops(before), before.layout.backdrops()) returns typed {
     if before.replan(typed_heading, typed) returns found {
       succeeds and result.after == found
     } else {
@@ -194,7 +194,7 @@ fn preview_plan(before: Day, form: DayForm) -> Preview {
   }
 
   heading = form.heading()
-  layout = form.layout(chosen_backdrops(before))
+  layout = form.layout(chosen_backdrops(before), before.layout.backdrops())
   after = before.replan(heading, layout) catch refusal {
     fail Problem { message: explain.left_out(before.bookings[refusal.index], layout) }
   }

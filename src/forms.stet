@@ -35,17 +35,26 @@ pub fn DayForm.heading(self) -> Heading {
 }
 
 // A backdrop that's typed in two ways, such as Grey and grey, is one backdrop. Those that people
-// have already `chosen` keep their spelling.
-pub fn DayForm.layout(self, chosen: [Name] = []) -> Layout {
+// have already `chosen` keep their spelling. Only one that's already `saved` may have a period in
+// its name.
+pub fn DayForm.layout(self, chosen: [Name] = [], saved: [Name] = []) -> Layout {
   slot_minutes = read_slot_minutes(@slot_minutes)
     else fail Problem { message: "A slot has to be from 1 to 1440 minutes long." }
 
+  saved_keys = Set.of(saved.map(name => unicode.name_key(name)))
   var spellings = Map.of(chosen, name => (unicode.name_key(name), name))
   var blocks = List<Block>()
   for part in @blocks.replace("\n", ",").split(',') {
     if part.is_blank() { continue }
     block = read_block(part)
-    backdrop = spellings.get_or_insert(unicode.name_key(block.backdrop), block.backdrop)
+    key = unicode.name_key(block.backdrop)
+    if not saved_keys.has(key) and has_period(block.backdrop) {
+      fail Problem {
+        message: "Put a comma between blocks. \"{part.trim()}\" has more than one period.",
+      }
+    }
+
+    backdrop = spellings.get_or_insert(key, block.backdrop)
     blocks.push(Block { period: block.period, backdrop })
   }
 
@@ -68,8 +77,8 @@ fn read_block(typed: Str) -> Block {
   words = unicode.words(typed)
   for count in reverse 1..=min(words.size, max_period_words) {
     period = times.parse_period(words[..count].join(" ")) catch mistake {
-      if mistake is :not_a_period(_) | :not_a_time(_) { continue }
-      fail Problem { message: mistake.message() }
+      if mistake.is_like_a_period() { fail Problem { message: mistake.message() } }
+      continue
     }
 
     backdrop = read_name(words[count..].join(" "), "a backdrop for {period.text()}")
@@ -77,6 +86,18 @@ fn read_block(typed: Str) -> Block {
   }
 
   fail Problem { message: "\"{typed.trim()}\" isn't a block such as 9-12:30 Grey." }
+}
+
+// Whether any run of words is written like a period, even an unclear or backwards one.
+fn has_period(name: Str) -> Bool {
+  words = unicode.words(name)
+  for start in 0..words.size {
+    for end in start + 1..=min(words.size, start + max_period_words) {
+      if times.is_like_a_period(words[start..end].join(" ")) { return true }
+    }
+  }
+
+  false
 }
 
 const max_period_words = 5  // As in "9 am to 12 pm".

@@ -131,6 +131,14 @@ test "a period anywhere in a backdrop's name is taken for a missing comma" (peri
   }
 }
 
+test "a saved name is allowed in any block and in any case, but not as part of a new one" {
+  form = DayForm { slot_minutes: "30", blocks: "9-11 STUDIO 1-2, 13-14 studio 1-2" }
+  expect form.layout(saved: ["Studio 1-2"]).backdrops() == ["STUDIO 1-2"]
+  expect DayForm { ..form, blocks: "9-11 Studio 1-2 13-16 White" }.layout(saved: [
+    "Studio 1-2",
+  ]) fails Problem { .. }
+}
+
 test "numbers and dashes that aren't a period can be in a backdrop's name" {
   name = each("Grey 2", "Blue-grey", "Grey - 2", "2 to go", "Roll 25-30", "A1-2", "1 2", "9am grey")
   expect read_layout("30", "9-11 {name}").blocks[0].backdrop == name

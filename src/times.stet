@@ -29,6 +29,14 @@ pub fn Mistake.message(self) -> Text {
   }
 }
 
+// Whether what was typed is two times with a dash or "to" between them, even though it's refused.
+pub fn Mistake.is_like_a_period(self) -> Bool {
+  match self {
+    :not_a_period(_) | :not_a_time(_) => false
+    :unclear_half(_) | :unclear_start(_) | :backwards(_) => true
+  }
+}
+
 pub fn clock(minute: Minute) -> Text { "{(minute / 60).zero_pad(2)}:{(minute % 60).zero_pad(2)}" }
 
 pub fn Period.text(self) -> Text { "{clock(@start)}-{clock(@end)}" }
@@ -74,6 +82,11 @@ pub fn parse_period(typed: Str) -> Period {
   end_minute = if end.has_half and end.minute == 0 { minutes_per_day } else { end.minute }
   if end_minute <= start.minute { fail Mistake.backwards(shown) }
   Period { start: start.minute, end: end_minute }
+}
+
+pub fn is_like_a_period(typed: Str) -> Bool {
+  _ = parse_period(typed) catch mistake { return mistake.is_like_a_period() }
+  true
 }
 
 type TypedTime {
