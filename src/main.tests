@@ -1,7 +1,8 @@
 // These tests run the real main on a simulated machine, with a terminal.
 import extra/tui
 import server/scenarios {
-  HostProcess, becomes_true, main_host, read_file, run_command, start_command, write_file,
+  HostProcess, becomes_true, main_host, read_file, remove_file, run_command, start_command,
+  write_file,
 }
 import ./day { Day }
 import ./printouts
@@ -93,6 +94,48 @@ test "a file that isn't a day is left alone" with scenarios {
     expect program.wait_for_exit(5s) == 1
       and program.terminal_output().contains("isn't a valid day")
     expect read_file("acme/day.json") == "shopping list"
+  })
+}
+
+fn expect_lost_day() {
+  program = start_command("acme", has_terminal: true)
+  expect program.wait_for_exit(5s) == 1
+  output = program.terminal_output()
+  expect output.contains("day.json is missing") and not output.contains("Set up the day")
+  expect output.contains("Put day.json back, or use another folder.")
+}
+
+test "a folder that has lost its day.json is left alone until that's put back" with scenarios {
+  printed: List<Text> = ["running-order.txt", "notes/0900-ann.txt", "notes/0930-bob.txt"]
+  only_one = each(none, some("running-order.txt"), some("notes/0900-ann.txt"))
+  scenarios.run(main, autostart: false, () => {
+    program = start("Set up the day")
+    press(program, "Acme\r\r30\r9-10 Grey\raAnn\r\r9-10\rfaBob\r\r9-10\rf", "Bob has 09:30")
+    quit(program)
+    record = read_file("acme/day.json") else panic("the day wasn't saved")
+    remove_file("acme/day.json")
+    for name in printed {
+      if only_one is some(kept) and name != kept { remove_file("acme/{name}") }
+    }
+
+    before = main_host().edit_disk(disk => copy disk.files)
+    expect_lost_day()
+    expect main_host().edit_disk(disk => disk.files == before)
+
+    write_file("acme/day.json", record)
+    quit(start("2 of 2 slots booked"))
+  })
+}
+
+test "other files don't stand in the way of a new day" with scenarios {
+  scenarios.run(main, autostart: false, () => {
+    write_file("acme/invoice.txt", "Paid")
+    write_file("acme/notes/2027-plans.txt", "Milk, eggs")
+    program = start("Set up the day")
+    press(program, "Acme\r\r30\r9-10 Grey\r", "0 of 2 slots booked")
+    quit(program)
+    expect read_file("acme/invoice.txt") == "Paid"
+    expect read_file("acme/notes/2027-plans.txt") == "Milk, eggs"
   })
 }
 
