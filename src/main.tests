@@ -6,7 +6,7 @@ import server/scenarios {
 }
 import ./day { Day }
 import ./printouts
-import ./samples { summary }
+import ./samples { ann_and_bob, summary }
 
 fn screen(program: HostProcess) -> Text {
   var pane = tui.Pane.new(80, 24, 0)
@@ -136,6 +136,35 @@ test "other files don't stand in the way of a new day" with scenarios {
     quit(program)
     expect read_file("acme/invoice.txt") == "Paid"
     expect read_file("acme/notes/2027-plans.txt") == "Milk, eggs"
+  })
+}
+
+// What a folder with no day.json may hold. Each of these files is given the text of Ann's note.
+table Leftover | path: Str                          | is_record: Bool {
+  order        | "running-order.txt"                | true
+  note         | "notes/0900-ann.txt"               | true
+  order_copy   | "running-order (old).txt"          | false
+  note_copy    | "notes/0900-ann (sent).txt"        | false
+  earlier_name | "notes/0800-ann.txt"               | false
+  filed_note   | "notes/0700-sent.txt/0900-ann.txt" | false
+  stray_note   | "0900-ann.txt"                     | false
+}
+
+test "with no day.json, a folder is refused just if it has a record of a day, and loses nothing" (
+  leftovers: List<Leftover>,
+) with scenarios {
+  text = printouts.notes(ann_and_bob())[0].text
+  scenarios.run(main, autostart: false, () => {
+    for leftover in leftovers { write_file("acme/{leftover.path}", text) }
+    if leftovers.any(leftover => leftover.is_record) {
+      expect_lost_day()
+    } else {
+      program = start("Set up the day")
+      press(program, "Acme\r\r30\r9-10 Grey\r", "0 of 2 slots booked")
+      quit(program)
+    }
+
+    for leftover in leftovers { expect read_file("acme/{leftover.path}") == text }
   })
 }
 
