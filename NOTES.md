@@ -1,7 +1,7 @@
 # Notes
 
 ## Open questions about the spec
-- **May a new day be set up in a folder that has notes but no `day.json`?** Here it may, with no warning, and that replaces the running order and deletes the notes. If `day.json` was lost, those were the last record. The alternative is to refuse such a folder.
+- **Should a file that can't be read stop a new day?** If `day.json` is missing, and notes/ or a file in it that's named like a note can't be read, it may be the last record of a day. So the folder is refused, and the message names that file. The alternative is to count it among the other files, and risk deleting a real note once it can be read again.
 
 ## Rules that must always hold
 1. Nobody is placed outside the times that they said they were free.
@@ -11,7 +11,7 @@
 5. A person is turned away only when no rearrangement of the unconfirmed people would make room.
 6. Nobody loses their appointment to make room for someone else.
 7. No appointment changes until its preview is accepted, and what's saved is what the preview showed.
-8. A refused form changes no appointment and no file, and stays open with all that was typed.
+8. A refused form or folder changes no appointment and no file. The form stays open, with all that was typed.
 9. Every day that the program has saved still opens as it was, and whatever `e` and `d` fill in for it is accepted, with the same meaning.
 
 ## Other rules

@@ -9,6 +9,8 @@ fn day_file(folder: Path) -> Path { "{folder}/day.json" }
 
 fn order_file(folder: Path) -> Path { "{folder}/running-order.txt" }
 
+fn notes_folder(folder: Path) -> Path { "{folder}/notes" }
+
 fn note_file(folder: Path, name: Str) -> Path { "{folder}/notes/{name}" }
 
 // Returns none if no day has been saved there. A Day that breaks a rule can't be read.
@@ -29,6 +31,23 @@ pub fn load(folder: Path) -> Day? {
 
   saved = io.read(day_file(folder)) catch io.Error { reason: :missing, .. } { return none }
   json.decode_saved<Day>(saved)
+}
+
+// Whether the folder has a running order or a note. It fails if a file that may be one can't be
+// read.
+pub fn has_printouts(folder: Path) -> Bool {
+  claim if succeeds and not result { io.exists(order_file(folder)) returned false }
+  claim never uses files except [files.read]
+
+  if io.exists(order_file(folder)) { return true }
+  names = io.list_names(notes_folder(folder)) catch io.Error {
+    reason: :missing | :not_folder,
+    ..,
+  } {
+    return false
+  }
+
+  names.any(name => printouts.is_note_name(name) and holds_note(folder, name))
 }
 
 pub fn save(folder: Path, current: Day) {
@@ -85,14 +104,13 @@ fn publish_notes(folder: Path, notes: [Note], earlier_notes: Set<Text>) {
     }
   }
 
-  notes_folder: Path = "{folder}/notes"
   wanted = Set.of(notes.map(note => note.file_name))
-  io.make_folders(notes_folder)
+  io.make_folders(notes_folder(folder))
 
   // Old notes go first, and one that may still be there holds back the new note for its time. So
   // even after a crash or a failure, no two notes promise the same slot.
   var failures = List<io.Error>(), held_times = Set<Text>()
-  for name in io.list_names(notes_folder) {
+  for name in io.list_names(notes_folder(folder)) {
     invariant held_times.is_empty() or not failures.is_empty()
 
     if wanted.has(name) or not printouts.is_note_name(name) { continue }
@@ -117,13 +135,16 @@ fn publish_notes(folder: Path, notes: [Note], earlier_notes: Set<Text>) {
 }
 
 fn remove_if_note(folder: Path, name: Str, earlier_notes: Set<Text>) {
+  if earlier_notes.has(name) or holds_note(folder, name) { io.remove(note_file(folder, name)) }
+}
+
+fn holds_note(folder: Path, name: Str) -> Bool {
   path = note_file(folder, name)
-  if earlier_notes.has(name) { return io.remove(path) }
   contents = io.read(path) catch io.Error { reason: :is_folder | :not_file | :missing, .. } {
-    return
+    return false
   }
 
-  if printouts.is_note(name, contents) { io.remove(path) }
+  printouts.is_note(name, contents)
 }
 
 fn save_if_changed(path: Path, text: Str) {

@@ -15,10 +15,15 @@ import ./view
 // A day is saved and published only through the functions whose claims say which day that may be.
 claim never uses files.save except [App.keep, App.restore_record]
 claim never uses files.publish except [App.publish]
-claim never uses files except [lock, files.load, files.save, files.publish]
+claim never uses files except [lock, files.load, files.has_printouts, files.save, files.publish]
 
 // The interface starts from the day that the folder has.
 claim before App.new(folder, saved) { last files.load(folder) returned loaded and loaded == saved }
+
+// A new day is never offered where it would wipe what's left of an old one.
+claim before App.new(folder, saved) {
+  saved is not none or last files.has_printouts(folder) returned false
+}
 
 // Signs people up for a portrait day, which is kept in FOLDER.
 data Options { folder: cli.File }
@@ -47,6 +52,13 @@ fn lock(folder: Path) -> io.Lock {
   io.lock("{folder}/", wait: 0s)
 }
 
+fn report_lost_day(reason: Str) -> u8 {
+  io.report(
+    1,
+    "headshots: day.json is missing, and {system.unquoted_line(reason)}. Put day.json back, or use another folder.",
+  )
+}
+
 fn main() -> u8 {
   options = cli.read<Options>("headshots") catch e { return cli.report(e) }
   folder = options.folder.path()
@@ -64,6 +76,16 @@ fn main() -> u8 {
     return match e {
       io.Error(reason) => io.report(1, "headshots: can't read the day: {reason}")
       json.Error(reason) => io.report(1, "headshots: day.json isn't a valid day: {reason}")
+    }
+  }
+
+  if saved is none {
+    is_lost = files.has_printouts(folder) catch e {
+      return report_lost_day("the folder can't be checked for notes: {e}")
+    }
+
+    if is_lost {
+      return report_lost_day("a new day would wipe this folder's running order or notes")
     }
   }
 

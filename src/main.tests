@@ -168,6 +168,15 @@ test "with no day.json, a folder is refused just if it has a record of a day, an
   })
 }
 
+test "with no day.json, a note that can't be read isn't taken for another file" with scenarios {
+  unreadable = each("acme/notes", "acme/notes/0900-ann.txt")
+  scenarios.run(main, autostart: false, () => {
+    write_file("acme/notes/0900-ann.txt", printouts.notes(ann_and_bob())[0].text)
+    main_host().edit_disk(disk => disk.denied = [unreadable])
+    expect_lost_day()
+  })
+}
+
 test "it stops if the folder or the day can't be opened" with scenarios {
   (file, message) =
     each(("acme", "can't use the folder"), ("acme/day.json/x", "can't read the day"))
