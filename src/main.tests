@@ -303,3 +303,17 @@ test "whatever fails, a confirmation that was announced is kept" with scenarios 
     }
   })
 }
+
+test "whatever fails in the first setup, the next run doesn't refuse the folder" with scenarios {
+  scenarios.run(main, autostart: false, () => {
+    program = start("Set up the day")
+    press(program, "Acme\r\r20\r9-10 Grey", "9-10 Grey")
+    simulate(() => answer(program, "\r"))
+
+    program.signal(:kill)
+    _ = program.wait_for_exit(5s)
+    _ = start(
+      if read_file("acme/day.json") is none { "Set up the day" } else { "0 of 3 slots booked" }
+    )
+  })
+}

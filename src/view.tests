@@ -318,6 +318,23 @@ test "wherever a save fails, the folder has the day that's shown, or the screen 
   expect not desk.press("w").contains("day.json") and files.load(".") == desk.app.day
 }
 
+test "a failed first setup, and then a power cut, never leave printouts without day.json" {
+  notes_is = each("missing", "a folder", "a file")
+  if notes_is == "a folder" { io.make_folders("notes") }
+  if notes_is == "a file" { io.save("notes", "Book the room") }
+
+  var desk = Desk.new(none)
+  Fs.failing_changes = [each(0..8)]
+  _ = desk.press("Acme\r\r20\r9-10 Grey\r")
+
+  // The setup is tried again, or else the next run opens whatever it left.
+  left = files.load(".")
+  Fs.power_loss_after = each(0..14)
+  if each(false, true) { _ = desk.press("\r") } else { _ = Desk.new(left) }
+  Disk.restart(each(0..12))
+  expect files.load(".") is not none or not files.has_printouts(".")
+}
+
 test "an open slot can't be confirmed or canceled" {
   var desk = Desk.new(ann_and_bob())
   _ = desk.press("{down}{down}cyxy")
