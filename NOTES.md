@@ -13,6 +13,7 @@
 7. No appointment changes until its preview is accepted, and what's saved is what the preview showed.
 8. A refused form or folder changes no appointment and no file. The form stays open, with all that was typed.
 9. Every day that the program has saved still opens as it was, and whatever `e` and `d` fill in for it is accepted, with the same meaning.
+10. A crash or a failed save during the first setup never leaves a folder that's refused for its missing `day.json`.
 
 ## Other rules
 - Flexible means not confirmed. Each signup ends with a choice between the two, which has no default.

@@ -87,11 +87,15 @@ pub fn publish(folder: Path, current: Day, earlier_notes: Set<Text> = Set()) {
     }
   }
 
-  claim never uses files except [files.read, io.make_folders, save_if_changed, io.remove]
+  claim never uses files except [files.read, io.make_folders, io.sync, save_if_changed, io.remove]
 
   // The notes and the running order don't wait for each other.
   var failure: io.Error? = none
   publish_notes(folder, printouts.notes(current), earlier_notes) catch e { failure = e }
+
+  // A first save that failed may have left day.json unsynced, and the running order mustn't outlast
+  // it in a power cut. For the notes, making their folder does this sync.
+  if not io.exists(order_file(folder)) { io.sync(folder) }
   save_if_changed(order_file(folder), printouts.running_order(current))
   if failure is some(e) { fail e }
 }

@@ -4,6 +4,7 @@ import system { FakeDisk }
 import unicode
 import ./day { Request }
 import ./files
+import ./forms { DayForm }
 import ./layout { Block, Layout }
 import ./printouts
 import ./samples { ann_and_bob, layout_of, request, summary }
@@ -323,14 +324,15 @@ test "a failed first setup, and then a power cut, never leave printouts without 
   if notes_is == "a folder" { io.make_folders("notes") }
   if notes_is == "a file" { io.save("notes", "Book the room") }
 
-  var desk = Desk.new(none)
+  var app = App.new(".", none)
+  app.form = :day(DayForm { title: "Acme", slot_minutes: "20", blocks: "9-10 Grey" })
   Fs.failing_changes = [each(0..8)]
-  _ = desk.press("Acme\r\r20\r9-10 Grey\r")
+  app.submit()
 
   // The setup is tried again, or else the next run opens whatever it left.
   left = files.load(".")
   Fs.power_loss_after = each(0..14)
-  if each(false, true) { _ = desk.press("\r") } else { _ = Desk.new(left) }
+  if app.day is none and each(false, true) { app.submit() } else { _ = App.new(".", left) }
   Disk.restart(each(0..12))
   expect files.load(".") is not none or not files.has_printouts(".")
 }
