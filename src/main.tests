@@ -287,7 +287,43 @@ test "whatever else fails, a chain is made whole or not at all, and the notes ag
   })
 }
 
-// This writes fewer files, so one test can mix all the kinds of fault.
+// This pairs a disk error with the other kinds. stet says that it misses some single faults, which
+// the two tests above try.
+test "under mixed faults, a chain is made whole or not at all, and the notes agree" with scenarios {
+  scenarios.run(main, autostart: false, () => {
+    check_chain(program => simulate(() => answer(program, "f")))
+  })
+}
+
+// A search only samples the pairs of faults. So here the disk error is given, at each step of the
+// save and a little past it, and the search finds each place to stop. The save's last step comes
+// after day.json is replaced, so those runs stop while the kept day is being put back.
+test "after a disk error and then a crash or a power cut, a chain is made whole or not at all"
+    with scenarios {
+  failing_step = each(0..8)
+  scenarios.run(main, autostart: false, () => {
+    check_chain(program => {
+      main_host().edit_disk(disk => disk.failing_changes = [failing_step])
+      simulate(only: [:crash, :power_loss], () => answer(program, "f"))
+      has_met_error =
+        main_host().edit_disk(disk => replace(edit disk.failing_changes, []).is_empty())
+      expect has_met_error or program.exit_code() is not none
+    })
+  })
+}
+
+test "a chain that was taken back after a failed save doesn't return with a power cut"
+    with scenarios {
+  scenarios.run(main, autostart: false, () => {
+    check_chain(program => {
+      main_host().edit_disk(disk => disk.failing_changes = [5])  // The sync after the rename
+      answer(program, "f")
+      expect is_refused(program)
+      main_host().power_loss()
+    })
+  })
+}
+
 test "whatever fails, a confirmation that was announced is kept" with scenarios {
   scenarios.run(main, autostart: false, () => {
     program = start_with_ann()
