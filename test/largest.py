@@ -18,8 +18,8 @@ def period(start, end):
     return {"start": start, "end": end}
 
 
-def save_day(folder, first_minute, frees):
-    """Saves a day of Grey from first_minute on, with one person in each slot from there."""
+def save_day(folder, first_minute, frees, blocks=None):
+    """Saves a day with one person in each slot from first_minute on. By default it's all Grey."""
     block = {"period": period(first_minute, MINUTES), "backdrop": "Grey"}
     bookings = [
         {
@@ -31,7 +31,7 @@ def save_day(folder, first_minute, frees):
     ]
     day = {
         "heading": {"title": "Acme", "details": ""},
-        "layout": {"slot_minutes": 1, "blocks": [block]},
+        "layout": {"slot_minutes": 1, "blocks": blocks or [block]},
         "bookings": bookings,
     }
     os.mkdir(folder)
@@ -92,3 +92,15 @@ assert run("full", steps) == list(range(MINUTES))
 save_day("replan", 720, [period(0, MINUTES)] * 720)
 steps = [("d\r\r\r\x150-12 Grey\r", "flexible people move"), ("y", "The day is changed")]
 assert sorted(run("replan", steps)) == list(range(720))
+
+# Each minute is a block, whose backdrop has a name that's only allowed because it's already saved.
+blocks = [{"period": period(i, i + 1), "backdrop": f"Studio 1-2 set {i}"} for i in range(MINUTES)]
+save_day("blocks", 0, [], blocks)
+assert run("blocks", [("d\r\r\r\r", "Nobody has to move"), ("y", "The day is changed")]) == []
+
+# The first day loses its record and its running order, and so is refused for its notes.
+os.remove("chain/day.json")
+os.remove("chain/running-order.txt")
+refusal = subprocess.run([os.environ["PROGRAM"], "chain"], capture_output=True, timeout=120)
+assert refusal.returncode == 1 and b"day.json is missing" in refusal.stderr
+assert os.listdir("chain") == ["notes"] and sorted(os.listdir("chain/notes")) == notes
