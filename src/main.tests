@@ -1,4 +1,5 @@
 // These tests run the real main on a simulated machine, with a terminal.
+import sim
 import extra/tui
 import server/scenarios {
   HostProcess, becomes_true, main_host, read_file, remove_file, run_command, start_command,
@@ -304,6 +305,7 @@ test "after a disk error and then a crash or a power cut, a chain is made whole 
   scenarios.run(main, autostart: false, () => {
     check_chain(program => {
       main_host().edit_disk(disk => disk.failing_changes = [failing_step])
+      sim.set_max_delay(1ms)  // The save has to reach that step while `answer` waits.
       simulate(only: [:crash, :power_loss], () => answer(program, "f"))
       has_met_error =
         main_host().edit_disk(disk => replace(edit disk.failing_changes, []).is_empty())
