@@ -5,7 +5,7 @@ import ./layout { Layout, Line, Name, Slot, SlotMinutes }
 import ./matching
 import ./times { Minute, Period, minutes_per_day }
 
-part proofs/day
+part waiting, proofs/day
 
 // What's printed at the top of the running order and of each note.
 pub data Heading { title: Name, details: Line }
@@ -24,6 +24,8 @@ pub type Day {
   pub readonly heading: Heading,
   pub readonly layout: Layout,
   pub readonly bookings: List<Booking>,
+  // Those for whom there's no room, with the first in line first.
+  pub readonly waiting: List<Request> = [],
 }
   claim every booking in @bookings {
     is_free(booking.request.free, booking.start, @layout.slot_minutes)
@@ -97,6 +99,7 @@ pub fn Day.new(heading: Heading, layout: Layout) -> Day { Day { heading, layout,
 // Returns the day with the newcomer as its last booking, and still flexible.
 pub fn Day.sign_up(self, request: Request) -> Day {
   claim if succeeds { result.adds(self, request) and result.heading == @heading }
+  claim if succeeds { result.waiting == @waiting }
   claim if fails {
     every other: Day { not other.adds(self, request) }
   }
@@ -116,7 +119,7 @@ pub fn Day.sign_up(self, request: Request) -> Day {
   newcomer = Entry { request, start: none, is_confirmed: false }
   entries = @entries() + [newcomer]
   proof moves_agree(self, entries)
-  arrange(@heading, @layout, entries)
+  arrange(@heading, @layout, entries, @waiting)
 }
 
 // This day has the slots and the people of `before`, and one more person.
@@ -132,7 +135,9 @@ pub spec fn Day.adds(self, before: Day, request: Request) -> Bool {
 pub fn Day.revise(self, index: Size, request: Request) -> Day {
   require index < @bookings.size
   claim if succeeds {
-    result.revises(self, index, request) and result.heading == @heading
+    result.revises(self, index, request)
+      and result.heading == @heading
+      and result.waiting == @waiting
   }
 
   claim if fails {
@@ -156,7 +161,7 @@ pub fn Day.revise(self, index: Size, request: Request) -> Day {
   var entries = @entries()
   entries[index].request = request
   proof moves_agree(self, entries)
-  arrange(@heading, @layout, entries)
+  arrange(@heading, @layout, entries, @waiting)
 }
 
 // This day has the slots and the people of `before`, one of whom now has this request.
@@ -171,6 +176,7 @@ pub spec fn Day.revises(self, before: Day, index: Size, request: Request) -> Boo
 // Returns the day with the same people in new slots.
 pub fn Day.replan(self, heading: Heading, layout: Layout) -> Day {
   claim if succeeds { result.replans(self, layout) and result.heading == heading }
+  claim if succeeds { result.waiting == @waiting }
   claim if fails {
     every other: Day { not other.replans(self, layout) }
   }
@@ -183,7 +189,7 @@ pub fn Day.replan(self, heading: Heading, layout: Layout) -> Day {
     }
   }
 
-  arrange(heading, layout, @entries())
+  arrange(heading, layout, @entries(), @waiting)
 }
 
 // This day has the people of `before`, in this layout.
@@ -292,8 +298,9 @@ spec fn has_one_to_place(layout: Layout, entries: [Entry]) -> Bool {
 }
 
 // Every change that can move someone goes through here.
-fn arrange(heading: Heading, layout: Layout, entries: [Entry]) -> Day {
+fn arrange(heading: Heading, layout: Layout, entries: [Entry], waiting: [Request]) -> Day {
   claim if succeeds { result.seats(layout, entries) and result.heading == heading }
+  claim if succeeds { result.waiting == waiting }
   claim if fails {
     every other: Day { not other.seats(layout, entries) }
   }
@@ -346,7 +353,7 @@ fn arrange(heading: Heading, layout: Layout, entries: [Entry]) -> Day {
     }
   }
 
-  Day { heading, layout, bookings }
+  Day { heading, layout, bookings, waiting }
 }
 
 // Returns the day with this booking fixed at its time for good.
@@ -362,6 +369,7 @@ pub fn Day.confirm(self, index: Size) -> Day {
 pub spec fn Day.confirms(self, before: Day, index: Size) -> Bool {
   @heading == before.heading
     and @layout == before.layout
+    and @waiting == before.waiting
     and index < before.bookings.size
     and @bookings == before.bookings.with_item_at(index, Booking {
       ..before.bookings[index],
@@ -382,6 +390,7 @@ pub fn Day.cancel(self, index: Size) -> Day {
 pub spec fn Day.cancels(self, before: Day, index: Size) -> Bool {
   @heading == before.heading
     and @layout == before.layout
+    and @waiting == before.waiting
     and index < before.bookings.size
     and @bookings == before.bookings.without(index)
 }

@@ -1,7 +1,7 @@
 import system { FakeDisk }
 import ./day { Heading, Request }
 import ./layout { Block, Layout, Name, SlotMinutes }
-import ./samples { ann_and_bob, request }
+import ./samples { ann_and_bob, request, summary }
 import ./times { Minute, Period }
 
 with Fs, Disk, FileInfo, FileControl = FakeDisk.new()
@@ -21,12 +21,30 @@ test "any day reads back as it was saved" (
   var current =
     Day.new(heading, Layout.new(slot_minutes, [Block { period: times.all_day, backdrop }]))
   for (name, free, is_confirmed) in people {
-    current = current.sign_up(Request { name, backdrop, free }) catch _ { continue }
+    person = Request { name, backdrop, free }
+    current = current.sign_up(person) catch _ {
+      current = current.add_waiting(person)
+      continue
+    }
+
     if is_confirmed { current = current.confirm(current.bookings.size - 1) }
   }
 
   save(".", current)
   expect load(".") == current
+}
+
+test "a day that was saved before there was a waiting list has nobody waiting" {
+  io.save(
+    "day.json",
+    `{"heading":{"title":"Acme","details":""},"layout":{"slot_minutes":20,"blocks":[`
+      + `{"period":{"start":540,"end":600},"backdrop":"Grey"}]},"bookings":[{"request":`
+      + `{"name":"Ann","backdrop":"Grey","free":[{"start":540,"end":580}]},`
+      + `"start":540,"is_confirmed":true}]}`,
+  )
+  expect load(".") is some(found)
+    and summary(found) == "Ann 09:00 confirmed"
+    and found.waiting.is_empty()
 }
 
 // Changes the saved day by hand, and returns what's then wrong with it.

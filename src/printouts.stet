@@ -1,6 +1,6 @@
 // The text of the running order, and of each person's note.
 import unicode
-import ./day { Booking, Day }
+import ./day { Booking, Day, Request }
 import ./layout { Slot, SlotMinutes }
 import ./times { Period, clock }
 
@@ -18,10 +18,21 @@ fn heading(current: Day) -> Text {
   "{current.heading.title}\n{current.heading.details}"
 }
 
-// Lists every slot in order, with a line to mark each break.
+// Lists every slot in order, with a line to mark each break, and then anyone who's waiting.
 pub fn running_order(current: Day) -> Text {
   titles: List<List<Text>> = [["Time", "Backdrop", "Name", "Status"]]
-  "Running order for {heading(current)}\n\n{unicode.format_table(titles + lines(current), [])}"
+  slots = unicode.format_table(titles + lines(current), [])
+  "Running order for {heading(current)}\n\n{slots}{waiting_list(current.waiting)}"
+}
+
+fn waiting_list(waiting: [Request]) -> Text {
+  if waiting.is_empty() { return "" }
+  var cells: List<List<Text>> = [["No.", "Name", "Backdrop", "Free"]]
+  for position, request in waiting {
+    cells.push(["{position + 1}", request.name, request.backdrop, times.list_periods(request.free)])
+  }
+
+  "\nWaiting list\n\n{unicode.format_table(cells, [])}"
 }
 
 // Returns the cells of each line of the running order. Only a booking's line has all four.

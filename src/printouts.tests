@@ -18,6 +18,22 @@ test "the running order has every slot and break, in order of time" {
     """
 }
 
+test "the running order ends with those who are waiting, and they get no notes" {
+  current = ann_and_bob()
+    .add_waiting(request("Zed Young", "White", "14-15, 9-9:20"))
+    .add_waiting(request("Cy", "Brick", "all day"))
+  expect notes(current) == notes(ann_and_bob())
+  expect running_order(current) == running_order(ann_and_bob()) + """
+
+    Waiting list
+
+    No.  Name       Backdrop  Free
+    1    Zed Young  White     14:00-15:00, 09:00-09:20
+    2    Cy         Brick     all day
+
+    """
+}
+
 test "a note has one person's appointment, and says whether it can move" {
   [ann, bob] = notes(ann_and_bob().confirm(1)) else panic("there should be two notes")
   expect ann.file_name == "0900-ann.txt" and ann.text == """
