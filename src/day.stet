@@ -353,7 +353,7 @@ fn arrange(heading: Heading, layout: Layout, entries: [Entry], waiting: [Request
     }
   }
 
-  Day { heading, layout, bookings, waiting }
+  Day { heading, layout: copy layout, bookings, waiting }
 }
 
 // Returns the day with this booking fixed at its time for good.

@@ -1,4 +1,4 @@
-import ./samples { ann_and_bob, empty_day, layout_of, request, summary }
+import ./samples { ann_and_bob, empty_day, grey_day, layout_of, request, summary, three_waiting }
 
 test "a newcomer gets the earliest open slot that suits them, and nobody moves" {
   expect summary(ann_and_bob().sign_up(request("Cy", "Grey", "all day")))
@@ -79,4 +79,20 @@ test "a confirmed person keeps their start in a longer slot, if they're free for
   day = ann_and_bob().confirm(0).cancel(1)
   expect summary(day.replan(day.heading, layout_of(40, [("8:20-12", "Grey")]))) == summary(day)
   expect day.replan(day.heading, layout_of(41, [("9-12", "Grey")])) fails NoRoom { index: 0 }
+}
+
+test "an earlier person who needs a chain is seated before a later one who needs none" {
+  expect three_waiting().seat_waiting() == three_waiting()
+  expect summary(three_waiting().cancel(1).seat_waiting())
+    == "Ann 09:20, Cy 09:40 confirmed, Eve 09:00, Dee waiting, Fay waiting"
+}
+
+test "someone who was just seated moves for the next in line" {
+  day = grey_day("9-9:40", [], [("Ann", "9-10"), ("Bob", "9-9:20"), ("Cy", "9-10")])
+  expect summary(day.seat_waiting()) == "Ann 09:20, Bob 09:00, Cy waiting"
+}
+
+test "two people who asked for just the same thing are still two people" {
+  day = grey_day("9-10", [], [("Ann", "9-9:20"), ("Bob", "14-15"), ("Ann", "9-9:20")])
+  expect summary(day.seat_waiting()) == "Ann 09:00, Bob waiting, Ann waiting"
 }

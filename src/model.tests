@@ -141,3 +141,42 @@ test "a day agrees with a full search" (first_plan: Plan, queue: List<Wish>, ste
     (plan, sitters, current) = (next_plan, wanted, after)
   }
 }
+
+test "seating from the list agrees with a full search" (
+  plan: Plan,
+  booked: List<(Wish, Bool)>,
+  line: List<Wish>,
+) {
+  var listed = Day.new(heading, plan.layout()), sitters = List<Sitter>()
+  for (wish, is_confirmed) in booked {
+    listed = listed.sign_up(wish.request()) catch _ { continue }
+    if is_confirmed { listed = listed.confirm(sitters.size) }
+    sitters.push(Sitter { wish, hour: none, is_confirmed })
+  }
+
+  for i, booking in listed.bookings { sitters[i].hour = booking.start / 60 }
+
+  // The list is seated afresh as it grows, which shows what its last person adds.
+  var left = List<Request>()
+  for wish in line {
+    listed = listed.add_waiting(wish.request())
+    newcomer = Sitter { wish, hour: none, is_confirmed: false }
+    best = fewest_moves(plan, sitters + [newcomer], [])
+    earliest = earliest_open_hour(plan, sitters, wish)
+    if best is none { left.push(wish.request()) } else { sitters.push(newcomer) }
+
+    after = listed.seat_waiting()
+    expect after.waiting == left and after.bookings.size == sitters.size
+    var moved = 0
+    for i, booking in after.bookings {
+      hour = booking.start / 60
+      expect booking.request == sitters[i].wish.request() and plan.allows(sitters[i], hour)
+      expect booking.is_confirmed == sitters[i].is_confirmed
+      if sitters[i].hour is some(was) and was != hour { moved += 1 }
+      sitters[i].hour = hour
+    }
+
+    expect moved == (best else 0)
+    if best == 0 { expect sitters[sitters.size - 1].hour == earliest }
+  }
+}

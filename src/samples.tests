@@ -27,12 +27,31 @@ pub fn ann_and_bob() -> Day {
   empty_day().sign_up(request("Ann", "Grey", "9-9:40")).sign_up(request("Bob", "Grey", "9:20-10"))
 }
 
-// Such as "Ann 09:00, Bob 09:20 confirmed".
+// A day of 20-minute Grey slots. Each person has a name and free times, and is flexible if booked.
+pub fn grey_day(block: Str, booked: [(Name, Str)], waiting: [(Name, Str)]) -> Day {
+  var day = Day.new(empty_day().heading, layout_of(20, [(block, "Grey")]))
+  for (name, free) in booked { day = day.sign_up(request(name, "Grey", free)) }
+  for (name, free) in waiting { day = day.add_waiting(request(name, "Grey", free)) }
+  day
+}
+
+// If Bob cancels, Fay could have his 9:20, but Eve is ahead of her and needs Ann to move there.
+pub fn three_waiting() -> Day {
+  grey_day("9-10", booked: [("Ann", "9-9:40"), ("Bob", "9-10"), ("Cy", "9-10")], waiting: [
+    ("Dee", "9:40-10"),
+    ("Eve", "9-9:20"),
+    ("Fay", "9:20-9:40"),
+  ])
+    .confirm(1)
+    .confirm(2)
+}
+
+// Such as "Ann 09:00, Bob 09:20 confirmed, Cy waiting".
 pub fn summary(day: Day) -> Text {
-  day.bookings
-    .map(booking => {
-      status = if booking.is_confirmed { " confirmed" } else { "" }
-      "{booking.request.name} {times.clock(booking.start)}{status}"
-    })
-    .join(", ")
+  booked = day.bookings.map(booking => {
+    status = if booking.is_confirmed { " confirmed" } else { "" }
+    "{booking.request.name} {times.clock(booking.start)}{status}"
+  })
+
+  (booked + day.waiting.map(person => "{person.name} waiting")).join(", ")
 }

@@ -15,3 +15,28 @@ pub spec fn Day.relists(self, before: Day, waiting: [Request]) -> Bool {
     and @bookings == before.bookings
     and @waiting == waiting
 }
+
+// Goes down the list, and signs up each person for whom there's room. Their bookings come after the
+// others, in the order of the list.
+pub fn Day.seat_waiting(self) -> Day {
+  var current = Day { ..self, waiting: [] }, left = List<Request>()
+
+  // A slot that can't be freed for one person can't be freed for a later one. So however long the
+  // list is, no more searches fail than there are slots.
+  var locked = Set<Minute>()
+  for request in @waiting {
+    starts = suitable_starts(@layout, request)
+    if starts.all(start => locked.has(start)) {
+      left.push(request)
+      continue
+    }
+
+    current = current.sign_up(request) catch _ {
+      locked.extend(starts)
+      left.push(request)
+      continue
+    }
+  }
+
+  Day { ..current, waiting: left }
+}
