@@ -1,11 +1,11 @@
 // The state of the interface, and what the coordinator can do to it.
-import ./day { Day }
+import ./day { Booking, Day }
 import ./explain { Move }
 import ./files
 import ./forms { DayForm, PersonForm, Problem }
 import ./layout { Name }
 import ./printouts
-import ./times
+import ./times { Minute }
 
 // `editing` is the position of the booking that's being changed, or none for a newcomer.
 pub type Form = day(DayForm) | person(PersonForm, editing: Size?)
@@ -13,9 +13,23 @@ pub type Form = day(DayForm) | person(PersonForm, editing: Size?)
 // A case's number is the position of the booking that it's about.
 pub type Change = signup(Size) | revision(Size) | confirmation(Size) | cancellation(Size) | new_plan
 
-// A change that waits for the coordinator's answer. `after` is the very day that accepting it
-// keeps.
-pub data Preview { change: Change, after: Day, moves: List<Move> = [] }
+// A change that waits for the coordinator's answer. `changed` has just that change, with nobody
+// seated from the list yet. `after` is the very day that accepting it keeps.
+pub data Preview { change: Change, changed: Day, after: Day, moves: List<Move> }
+
+// Previews a change that can't make room for anyone who's waiting.
+fn Preview.alone(change: Change, changed: Day, moves: [Move] = []) -> Preview {
+  Preview { change, changed, after: changed, moves }
+}
+
+// Previews a change and the seating that follows it. Its moves are those since `before`.
+fn Preview.with_seating(change: Change, before: Day, changed: Day, freed: Minute?) -> Preview {
+  after = changed.seat_waiting()
+  Preview { change, changed, after, moves: explain.moves(before, after, freed) }
+}
+
+// Returns the bookings of those who come off the waiting list.
+pub fn Preview.seated(self) -> [Booking] { @after.bookings[@changed.bookings.size..] }
 
 // The preview makes the change that it names to this day, and its list of moves is exact.
 pub spec fn Preview.follows(self, before: Day) -> Bool {
@@ -140,13 +154,14 @@ pub fn App.start_editing(edit self, index: Size) {
 pub fn App.start_confirming(edit self, index: Size) {
   claim @preview is some(shown) and shown.change == :confirmation(index)
 
-  @preview = Preview { change: :confirmation(index), after: @current().confirm(index) }
+  @preview = Preview.alone(:confirmation(index), @current().confirm(index))
 }
 
 pub fn App.start_canceling(edit self, index: Size) {
   claim @preview is some(shown) and shown.change == :cancellation(index)
 
-  @preview = Preview { change: :cancellation(index), after: @current().cancel(index) }
+  rest = @current().cancel(index)
+  @preview = Preview.with_seating(:cancellation(index), rest, rest, none)
 }
 
 // Closes the preview if there is one, and otherwise the form.
@@ -187,7 +202,7 @@ fn preview_plan(before: Day, form: DayForm) -> Preview {
   claim if form.heading() returns typed_heading
       and form.layout(chosen_backdrops(before), before.layout.backdrops()) returns typed {
     if before.replan(typed_heading, typed) returns found {
-      succeeds and result.after == found
+      succeeds and result.changed == found
     } else {
       fails
     }
@@ -195,11 +210,11 @@ fn preview_plan(before: Day, form: DayForm) -> Preview {
 
   heading = form.heading()
   layout = form.layout(chosen_backdrops(before), before.layout.backdrops())
-  after = before.replan(heading, layout) catch refusal {
+  changed = before.replan(heading, layout) catch refusal {
     fail Problem { message: explain.left_out(before.bookings[refusal.index], layout) }
   }
 
-  Preview { change: :new_plan, after, moves: explain.moves(before, after, none) }
+  Preview.with_seating(:new_plan, before, changed, none)
 }
 
 fn chosen_backdrops(current: Day) -> List<Name> {
@@ -218,25 +233,21 @@ fn preview_signup(before: Day, form: PersonForm) -> Preview {
   }
 
   index = before.bookings.size
-  Preview {
-    change: :signup(index),
-    after,
-    moves: explain.moves(before, after, after.bookings[index].start),
-  }
+  Preview.alone(:signup(index), after, explain.moves(before, after, after.bookings[index].start))
 }
 
 fn preview_revision(before: Day, index: Size, form: PersonForm) -> Preview {
   claim if succeeds { result.follows(before) }
   claim if form.request(before.layout) returns typed {
     if before.revise(index, typed) returns found {
-      succeeds and result.after == found
+      succeeds and result.changed == found
     } else {
       fails
     }
   }
 
   request = form.request(before.layout)
-  after = before.revise(index, request) catch _ {
+  changed = before.revise(index, request) catch _ {
     was = before.bookings[index]
     fail Problem {
       message: if was.is_confirmed {
@@ -247,11 +258,7 @@ fn preview_revision(before: Day, index: Size, form: PersonForm) -> Preview {
     }
   }
 
-  Preview {
-    change: :revision(index),
-    after,
-    moves: explain.moves(before, after, before.bookings[index].start),
-  }
+  Preview.with_seating(:revision(index), before, changed, before.bookings[index].start)
 }
 
 pub fn App.accept(edit self) {
@@ -287,7 +294,7 @@ fn App.keep_preview(edit self, preview: Preview) {
 }
 
 fn Preview.outcome(self, before: Day) -> Text {
-  done = match @change {
+  var done = match @change {
     :signup(index) | :revision(index) | :confirmation(index) => {
       booking = @after.bookings[index]
       "{booking.request.name} has {times.clock(booking.start)}, and is {booking.status()}."
@@ -296,9 +303,18 @@ fn Preview.outcome(self, before: Day) -> Text {
     :new_plan => "The day is changed."
   }
 
-  if explain.changes_every_note(before, @after) { return "{done} Send new notes to everyone." }
-  if @moves.is_empty() { return done }
-  "{done} Send new notes to {@moves.map(move => move.name).join(", ")}."
+  seated = @seated().map(booking => booking.request.name)
+  if not seated.is_empty() {
+    done.add(" Seated {seated.join(", ")} from the waiting list.")
+  }
+
+  names = (seated + @moves.map(move => move.name)).join(", ")
+  if explain.changes_every_note(before, @after) {
+    including = if seated.is_empty() { "" } else { ", including {names}" }
+    return "{done} Send new notes to everyone{including}."
+  }
+
+  if names.is_empty() { done } else { "{done} Send new notes to {names}." }
 }
 
 // Every change to the day goes through here. One that can't be saved isn't made, and its dialog

@@ -70,7 +70,7 @@ fn preview_dialog(edit app: App, preview: Preview) {
   match preview.change {
     :signup(index) => dialog(edit app, "Preview", (edit state) => {
       placement(preview.after, index)
-      move_list(preview.moves)
+      new_times(preview)
       hint(
         "Someone who's flexible may be moved within their free times later. A confirmed appointment never moves."
       )
@@ -81,12 +81,12 @@ fn preview_dialog(edit app: App, preview: Preview) {
     })
     :revision(index) => dialog(edit app, "Preview", (edit state) => {
       placement(preview.after, index)
-      move_list(preview.moves)
+      new_times(preview)
       if ui.is_pressed(:char('y'), help: "save") { state.accept() }
     })
     :new_plan => dialog(edit app, "Preview", (edit state) => {
       plan_summary(state.current(), preview.after)
-      move_list(preview.moves)
+      new_times(preview)
       if ui.is_pressed(:char('y'), help: "save") { state.accept() }
     })
     :confirmation(index) => dialog(edit app, "Confirm", (edit state) => {
@@ -101,7 +101,13 @@ fn preview_dialog(edit app: App, preview: Preview) {
         headline(
           "Cancel {booking.request.name}'s {booking.status()} appointment at {clock(booking.start)}?"
         )
-        hint("Their note is deleted, and nobody else moves.")
+        if preview.seated().is_empty() {
+          hint("Their note is deleted, and nobody else moves.")
+        } else {
+          hint("Their note is deleted.")
+          new_times(preview)
+        }
+
         if ui.is_pressed(:char('y'), help: "cancel it") { state.accept() }
       })
     }
@@ -128,20 +134,40 @@ fn placement(after: Day, index: Size) {
   })
 }
 
-fn move_list(moves: [Move]) {
-  if moves.is_empty() { return ui.text("Nobody has to move.") }
+// Those who are seated and those who move share one list, so the arrows scroll through them all.
+fn new_times(preview: Preview) {
+  seated = preview.seated()
+  count = seated.size + preview.moves.size
   ui.column(() => {
-    ui.text("{moves.size.with_noun("flexible person moves", "flexible people move")}:")
-    ui.scroll_list("moves", moves.size, height: :fixed(min(moves.size, 8)), i => {
-      move = moves[i]
-      arrow = Run {
-        text: "  {clock(move.from)} → {clock(move.to)}  ",
-        style: Style { color: :yellow },
+    ui.text(new_times_title(seated.size, preview.moves.size))
+    if count == 0 { return }
+    ui.scroll_list("new times", count, height: :fixed(min(count, 8)), i => {
+      if seated.get(i) is some(booking) {
+        time_line("seat at {clock(booking.start)}", booking.request.name)
+      } else {
+        move = preview.moves[i - seated.size]
+        time_line("{clock(move.from)} → {clock(move.to)}", move.name)
       }
-
-      ui.styled_text([arrow, Run { text: move.name }], wraps: false)
     })
   })
+}
+
+fn new_times_title(seated: Size, moved: Size) -> Text {
+  seating = "{seated.with_noun("person comes", "people come")} off the waiting list"
+  moving = moved.with_noun("flexible person moves", "flexible people move")
+  match (seated, moved) {
+    (0, 0) => "Nobody has to move."
+    (0, _) => "{moving}:"
+    (_, 0) => "Nobody has to move. {seating}:"
+    else => "{seating}, and {moving}:"
+  }
+}
+
+fn time_line(time: Str, name: Str) {
+  ui.styled_text(
+    [Run { text: "  {time}  ", style: Style { color: :yellow } }, Run { text: name }],
+    wraps: false,
+  )
 }
 
 // Returns true when the form is submitted.
