@@ -7,11 +7,22 @@ import ./layout { Name }
 import ./printouts
 import ./times { Minute }
 
-// `editing` is the position of the booking that's being changed, or none for a newcomer.
-pub type Form = day(DayForm) | person(PersonForm, editing: Size?)
+pub type Form = day(DayForm) | person(PersonForm, Subject)
 
-// A case's number is the position of the booking that it's about.
-pub type Change = signup(Size) | revision(Size) | confirmation(Size) | cancellation(Size) | new_plan
+// Who a form is about. A newcomer who has been turned away is offered the waiting list.
+pub type Subject = newcomer | turned_away | booked(index: Size)
+
+// An `index` is in the bookings, and a `position` is in the waiting list.
+pub type Change =
+  | signup(index: Size)
+  | revision(index: Size)
+  | confirmation(index: Size)
+  | cancellation(index: Size)
+  | new_plan
+  | joining(position: Size)
+
+// A signup's form has no mistake, but there's no room for it.
+type TurnedAway { message: Text }
 
 // A change that waits for the coordinator's answer. `changed` has just that change, with nobody
 // seated from the list yet. `after` is the very day that accepting it keeps.
@@ -43,6 +54,9 @@ pub spec fn Preview.follows(self, before: Day) -> Bool {
     :new_plan => @after.replans(before, @after.layout) and explain.are_moves(@moves, before, @after)
     :confirmation(index) => @after.confirms(before, index) and @moves.is_empty()
     :cancellation(index) => @after.cancels(before, index) and @moves.is_empty()
+    :joining(position) => position == before.waiting.size < @after.waiting.size
+      and @after.relists(before, before.waiting + [@after.waiting[position]])
+      and @moves.is_empty()
   }
 }
 
@@ -133,7 +147,7 @@ pub fn App.current(self) -> read Day {
   @day else panic("only the form that sets up the day is offered until there is one")
 }
 
-pub fn App.start_signup(edit self) { @form = :person(PersonForm {}, editing: none) }
+pub fn App.start_signup(edit self) { @form = :person(PersonForm {}, :newcomer) }
 
 pub fn App.start_replanning(edit self) { @form = :day(DayForm.of(@current())) }
 
@@ -145,10 +159,10 @@ pub fn App.selected_booking(self) -> Size? {
 }
 
 pub fn App.start_editing(edit self, index: Size) {
-  claim @form is some(:person(_, editing)) and editing == index
+  claim @form is some(:person(_, subject)) and subject == :booked(index)
 
   form = PersonForm.of(@current().bookings[index].request, @current().layout)
-  @form = :person(form, editing: index)
+  @form = :person(form, :booked(index))
 }
 
 pub fn App.start_confirming(edit self, index: Size) {
@@ -175,8 +189,10 @@ pub fn App.submit(edit self) {
   claim if old @day is some(current) and old @form is some(submitted) {
     match submitted {
       :day(form) => if preview_plan(current, form) returns found { @preview == found }
-      :person(form, none) => if preview_signup(current, form) returns found { @preview == found }
-      :person(form, some(index)) => if preview_revision(current, index, form) returns found {
+      :person(form, :newcomer | :turned_away) => if preview_signup(current, form) returns found {
+        @preview == found
+      }
+      :person(form, :booked(index)) => if preview_revision(current, index, form) returns found {
         @preview == found
       }
     }
@@ -187,11 +203,32 @@ pub fn App.submit(edit self) {
     match @form else panic("only an open form is submitted") {
       :day(form) if @day is not none => @preview = preview_plan(@current(), form)
       :day(form) => @keep(Day.new(form.heading(), form.layout()), "The day is set up.")
-      :person(form, none) => @preview = preview_signup(@current(), form)
-      :person(form, some(index)) => @preview = preview_revision(@current(), index, form)
+      :person(form, :newcomer | :turned_away) => @preview = preview_signup(@current(), form)
+      :person(form, :booked(index)) => @preview = preview_revision(@current(), index, form)
     }
-  } catch problem {
+  } catch e {
+    match e {
+      Problem(problem) => @problem = problem.message
+      TurnedAway(refusal) => {
+        @problem = refusal.message
+        if edit @form is some(:person(_, subject)) { subject = :turned_away }
+      }
+    }
+  }
+}
+
+pub fn App.start_joining(edit self) {
+  claim if old @day is some(current)
+      and old @form is some(:person(typed, _))
+      and preview_joining(current, typed) returns found {
+    @preview == found
+  }
+
+  some(:person(form, :turned_away)) = @form else panic("only someone who's turned away may join")
+  @problem.clear()
+  @preview = preview_joining(@current(), form) catch problem {
     @problem = problem.message
+    return
   }
 }
 
@@ -229,11 +266,18 @@ fn preview_signup(before: Day, form: PersonForm) -> Preview {
 
   request = form.request(before.layout)
   after = before.sign_up(request) catch _ {
-    fail Problem { message: explain.refusal(before, request) }
+    fail TurnedAway { message: explain.refusal(before, request) }
   }
 
   index = before.bookings.size
   Preview.alone(:signup(index), after, explain.moves(before, after, after.bookings[index].start))
+}
+
+// The form may have been retyped since it was refused. If it now fits, this is an ordinary signup.
+fn preview_joining(before: Day, form: PersonForm) -> Preview {
+  preview_signup(before, form) catch TurnedAway(_) {
+    Preview.alone(:joining(before.waiting.size), before.add_waiting(form.request(before.layout)))
+  }
 }
 
 fn preview_revision(before: Day, index: Size, form: PersonForm) -> Preview {
@@ -288,7 +332,7 @@ fn App.keep_preview(edit self, preview: Preview) {
   if @preview is not none { return @restore_record() }  // It wasn't saved.
   match preview.change {
     :signup(index) | :revision(index) => @select(index)
-    :confirmation(_) | :cancellation(_) => {}
+    :confirmation(_) | :cancellation(_) | :joining(_) => {}
     :new_plan => @selected = 0
   }
 }
@@ -301,6 +345,7 @@ fn Preview.outcome(self, before: Day) -> Text {
     }
     :cancellation(index) => "Canceled {before.bookings[index].request.name}'s appointment."
     :new_plan => "The day is changed."
+    :joining(position) => "{@after.waiting[position].name} is waiting, as number {position + 1}."
   }
 
   seated = @seated().map(booking => booking.request.name)

@@ -2,7 +2,7 @@
 import extra/term_ui as ui
 import extra/tui { Run, Style }
 import ./app { App, Preview }
-import ./day { Day }
+import ./day { Day, Request }
 import ./explain { Move }
 import ./forms { DayForm, PersonForm }
 import ./times { clock }
@@ -17,9 +17,9 @@ pub fn show(edit app: App) {
     some(:day(_)) => dialog(edit app, "Set up the day", (edit state) => {
       if edit state.form is some(:day(form)) and day_fields(edit form) { state.submit() }
     })
-    some(:person(_, editing)) => dialog(
+    some(:person(_, subject)) => dialog(
       edit app,
-      if editing is none { "Sign up" } else { "Edit" },
+      if subject is :newcomer | :turned_away { "Sign up" } else { "Edit" },
       (edit state) => {
         current = state.current()
         if edit state.form is some(:person(form, _)) and person_fields(edit form, current) {
@@ -35,6 +35,7 @@ fn dialog(edit app: App, title: Str, content: fn(edit App)) {
   ui.dialog(title, title, width: width, gap: 1, () => {
     content(edit app)
     if not app.problem.is_empty() { ui.text(app.problem, style: ui.theme().error) }
+    if app.preview is none and app.form is some(:person(_, :turned_away)) { joining_key(edit app) }
     if app.day is none {
       if ui.is_pressed(:escape, help: "quit") { ui.quit() }
     } else if ui.is_pressed(:escape, help: "back") {
@@ -46,6 +47,12 @@ fn dialog(edit app: App, title: Str, content: fn(edit App)) {
       ui.key_help()
     })
   })
+}
+
+// An input would take a plain letter, or Ctrl-W. The form's row of keys has no room for this one.
+fn joining_key(edit app: App) {
+  key_hint("ctrl-t", "join the waiting list")
+  if ui.is_pressed(:char('t'), mods: :ctrl) { app.start_joining() }
 }
 
 // `key_help` leaves out the keys that an input handles itself.
@@ -69,7 +76,7 @@ fn key_hint(key: Str, action: Str) {
 fn preview_dialog(edit app: App, preview: Preview) {
   match preview.change {
     :signup(index) => dialog(edit app, "Preview", (edit state) => {
-      placement(preview.after, index)
+      placement(preview, index)
       new_times(preview)
       hint(
         "Someone who's flexible may be moved within their free times later. A confirmed appointment never moves."
@@ -80,13 +87,19 @@ fn preview_dialog(edit app: App, preview: Preview) {
       if ui.is_pressed(:char('c'), help: "book and confirm") { state.accept_and_confirm() }
     })
     :revision(index) => dialog(edit app, "Preview", (edit state) => {
-      placement(preview.after, index)
+      placement(preview, index)
       new_times(preview)
       if ui.is_pressed(:char('y'), help: "save") { state.accept() }
     })
     :new_plan => dialog(edit app, "Preview", (edit state) => {
       plan_summary(state.current(), preview.after)
       new_times(preview)
+      if ui.is_pressed(:char('y'), help: "save") { state.accept() }
+    })
+    :joining(position) => dialog(edit app, "Preview", (edit state) => {
+      request = preview.changed.waiting[position]
+      outcome = "{request.name} joins the waiting list as number {position + 1}"
+      person_summary(preview, outcome, request, position: position)
       if ui.is_pressed(:char('y'), help: "save") { state.accept() }
     })
     :confirmation(index) => dialog(edit app, "Confirm", (edit state) => {
@@ -122,14 +135,30 @@ fn plan_summary(before: Day, after: Day) {
   if explain.changes_every_note(before, after) { warning("This changes everyone's note.") }
 }
 
-fn placement(after: Day, index: Size) {
-  booking = after.bookings[index]
-  request = booking.request
+fn placement(preview: Preview, index: Size) {
+  booking = preview.after.bookings[index]
+  outcome = "{booking.request.name} gets {clock(booking.start)}"
+  person_summary(preview, outcome, booking.request, index: index)
+}
+
+// The person has either an `index` in the bookings or a `position` in the waiting list.
+fn person_summary(
+  preview: Preview,
+  outcome: Str,
+  request: Request,
+  index: Size? = none,
+  position: Size? = none,
+) {
+  booked = preview.changed.bookings.map(booking => booking.request)
   ui.column(() => {
-    headline("{request.name} gets {clock(booking.start)}, with the {request.backdrop} backdrop.")
+    headline("{outcome}, with the {request.backdrop} backdrop.")
     hint("Free {times.list_periods(request.free)}")
-    if explain.namesake(after, index) is some(start) {
-      warning("Someone with this name already has {clock(start)}.")
+    if explain.namesake(request.name, booked, index) is some(other) {
+      warning("Someone with this name already has {clock(preview.after.bookings[other].start)}.")
+    }
+
+    if explain.namesake(request.name, preview.changed.waiting, position) is some(other) {
+      warning("Someone with this name is waiting, as number {other + 1}.")
     }
   })
 }

@@ -57,11 +57,12 @@ pub fn changes_every_note(before: Day, after: Day) -> Bool {
     and (after.heading != before.heading or after.layout.slot_minutes != before.layout.slot_minutes)
 }
 
-// Returns the time of another booking under the same name, which may be the same person's.
-pub fn namesake(current: Day, index: Size) -> Minute? {
-  key = unicode.name_key(current.bookings[index].request.name)
-  for position, other in current.bookings {
-    if position != index and unicode.name_key(other.request.name) == key { return other.start }
+// Returns the position of a request under this name, which may be the same person's. It passes over
+// their `own`.
+pub fn namesake(name: Name, requests: [Request], own: Size?) -> Size? {
+  key = unicode.name_key(name)
+  for position, other in requests {
+    if own != position and unicode.name_key(other.name) == key { return position }
   }
 
   none

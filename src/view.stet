@@ -105,8 +105,9 @@ fn running_order(day: Day, selected: Size) -> Size {
   rows = day.rows()
   backdrops = day.layout.backdrops()
   confirmed = day.bookings.count(booking => booking.is_confirmed)
-  title =
+  var title =
     "{day.bookings.size} of {rows.size.with_noun("slot", "slots")} booked, {confirmed} confirmed"
+  if not day.waiting.is_empty() { title.add(", {day.waiting.size} waiting") }
 
   var now_selected = selected
   ui.panel(title, height: :fill, () => {

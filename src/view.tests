@@ -14,6 +14,7 @@ with Fs, Disk, FileInfo, FileControl = FakeDisk.new()
 
 const escape = "\x1b"
 const clear = "\x15"  // Ctrl-U
+const join = "\x14"   // Ctrl-T
 const up = "\x1b[A"
 const down = "\x1b[B"
 
@@ -466,6 +467,67 @@ test "the notice names everyone whose note has changed" (people: QueueSize) {
   for i, booking in after.bookings {
     expect changed[i] == (notice.contains("everyone") or notice.contains(booking.request.name))
   }
+}
+
+fn ann_confirmed(waiting: [(Name, Str)] = []) -> Day {
+  grey_day("9-10", [("Ann", "9-10")], waiting).confirm(0)
+}
+
+test "those who are turned away can join the list, which lasts to the next run" {
+  var desk = Desk.new(ann_confirmed())
+  expect not desk.press("").contains("waiting")
+  refusal = desk.press("aBob\r\r9-9:20\r")
+  expect refusal.contains("No room for Bob.") and refusal.contains("ctrl-t join the waiting list")
+  preview = desk.press(join)
+  expect preview.contains("Bob joins the waiting list as number 1")
+    and not preview.contains("Someone")
+  expect desk.press("y").contains("Bob is waiting, as number 1.")
+  expect desk.press("aCy\r\r14-15\r{join}").contains("Cy joins the waiting list as number 2")
+  expect desk.press("yaDee\r\r9-10\rf").contains("Dee has 09:20")
+  mistake = desk.press("aEve\r\r1-3\r{join}")
+  expect mistake.contains(`"1-3" could be`) and not mistake.contains("join")
+  _ = desk.press(escape)
+
+  if each(false, true) { desk = Desk.new(files.load(".")) }
+  expect desk.press("").contains("1 confirmed, 2 waiting")
+  expect desk.booked() == "Ann 09:00 confirmed, Dee 09:20, Bob waiting, Cy waiting"
+  expect single_spaced(io.read_text("running-order.txt"))
+    .ends_with("1 Bob Grey 09:00-09:20\n2 Cy Grey 14:00-15:00")
+  expect io.list_names("notes") == ["0900-ann.txt", "0920-dee.txt"]
+}
+
+test "the key to join goes by what the form says now" {
+  var desk = Desk.new(ann_confirmed())
+  before = copy Fs.files
+  _ = desk.press("aBob\r\r9-9:20\r")
+  expect desk.press("{clear}1-3{join}").contains(`"1-3" could be`) and desk.app.preview is none
+  expect desk.press("{clear}13-15{join}").contains("Free 13:00-15:00")
+  expect desk.press(escape).contains("Free 13-15") and Fs.files == before
+
+  preview = desk.press("\r\r{clear}9-10{join}")  // A form reopens at its first field.
+  expect preview.contains("Bob gets 09:20") and preview.contains("f book as flexible")
+  _ = desk.press("yc")
+  expect desk.booked() == "Ann 09:00 confirmed, Bob 09:20 confirmed"
+}
+
+test "the key to join works in every field" {
+  var desk = Desk.new(ann_confirmed())
+  expect desk.press("aBob\r\r9-9:20\r" + "\t".repeat(each(0..3))).contains("ctrl-t join")
+  expect desk.press(join).contains("Bob joins")
+}
+
+test "someone who's booked isn't offered the list when their edit has no room" {
+  var desk = Desk.new(each(ann_and_bob(), ann_and_bob().confirm(0)))
+  expect not desk.press("e\r\r{clear}14-15\r{join}").contains("join")
+  expect not desk.app.problem.is_empty() and desk.app.preview is none
+}
+
+test "the warning about a shared name covers booked and waiting people alike" {
+  var desk = Desk.new(ann_and_bob().add_waiting(request("Cy", "Grey", "14-15")))
+  (name, warning) = each(("BOB", "already has 09:20."), ("cy", "is waiting, as number 1."))
+  keys = each("a{name}\r\r9-10\r", "a{name}\r\r14-15\r{join}", "e{clear}{name}\r\r\r")
+  preview = desk.press(keys)
+  expect preview.contains("Someone with this name {warning}") and preview.count("this name") == 1
 }
 
 test "a cancellation seats the first person who fits, in the same preview and save" {
