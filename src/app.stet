@@ -20,6 +20,7 @@ pub type Change =
   | cancellation(index: Size)
   | new_plan
   | joining(position: Size)
+  | removal(position: Size)
 
 // A signup's form has no mistake, but there's no room for it.
 type TurnedAway { message: Text }
@@ -57,6 +58,9 @@ pub spec fn Preview.follows(self, before: Day) -> Bool {
     :joining(position) => position == before.waiting.size < @after.waiting.size
       and @after.relists(before, before.waiting + [@after.waiting[position]])
       and @moves.is_empty()
+    :removal(position) => position < before.waiting.size
+      and @after.relists(before, before.waiting.without(position))
+      and @moves.is_empty()
   }
 }
 
@@ -66,6 +70,8 @@ pub unique type App {
   pub readonly day: Day?,
   // A row of the running order, which has one for each slot.
   pub selected: Size = 0,
+  // A row of the waiting list, while that's shown in place of the running order.
+  pub selected_waiting: Size? = none,
   // A form stays here during its preview, so that going back finds it as it was typed.
   pub form: Form? = none,
   pub readonly preview: Preview? = none,
@@ -176,6 +182,12 @@ pub fn App.start_canceling(edit self, index: Size) {
 
   rest = @current().cancel(index)
   @preview = Preview.with_seating(:cancellation(index), rest, rest, none)
+}
+
+pub fn App.start_removing(edit self, position: Size) {
+  claim @preview is some(shown) and shown.change == :removal(position)
+
+  @preview = Preview.alone(:removal(position), @current().remove_waiting(position))
 }
 
 // Closes the preview if there is one, and otherwise the form.
@@ -332,7 +344,7 @@ fn App.keep_preview(edit self, preview: Preview) {
   if @preview is not none { return @restore_record() }  // It wasn't saved.
   match preview.change {
     :signup(index) | :revision(index) => @select(index)
-    :confirmation(_) | :cancellation(_) | :joining(_) => {}
+    :confirmation(_) | :cancellation(_) | :joining(_) | :removal(_) => {}
     :new_plan => @selected = 0
   }
 }
@@ -346,6 +358,7 @@ fn Preview.outcome(self, before: Day) -> Text {
     :cancellation(index) => "Canceled {before.bookings[index].request.name}'s appointment."
     :new_plan => "The day is changed."
     :joining(position) => "{@after.waiting[position].name} is waiting, as number {position + 1}."
+    :removal(position) => "Took {before.waiting[position].name} off the waiting list."
   }
 
   seated = @seated().map(booking => booking.request.name)

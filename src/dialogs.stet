@@ -124,6 +124,12 @@ fn preview_dialog(edit app: App, preview: Preview) {
         if ui.is_pressed(:char('y'), help: "cancel it") { state.accept() }
       })
     }
+    :removal(position) => dialog(edit app, "Take off the list", (edit state) => {
+      name = state.current().waiting[position].name
+      headline("Take {name}, number {position + 1}, off the waiting list?")
+      hint("They lose their place in line.")
+      if ui.is_pressed(:char('y'), help: "take off") { state.accept() }
+    })
   }
 }
 

@@ -2,7 +2,7 @@
 import extra/term_ui as ui
 import extra/tui { Color, Run, Style }
 import ./app { App }
-import ./day { Day, Row }
+import ./day { Day, Request, Row }
 import ./dialogs
 import ./layout { Name }
 import ./times
@@ -12,6 +12,13 @@ const columns = [
   ui.TableColumn { title: "Backdrop", width: :weighted(2) },
   ui.TableColumn { title: "Name", width: :weighted(4) },
   ui.TableColumn { title: "Status", width: :fixed(9) },
+  ui.TableColumn { title: "Free", width: :weighted(4) },
+]
+
+const waiting_columns = [
+  ui.TableColumn { title: "No.", width: :fixed(5) },
+  ui.TableColumn { title: "Name", width: :weighted(3) },
+  ui.TableColumn { title: "Backdrop", width: :weighted(3) },
   ui.TableColumn { title: "Free", width: :weighted(4) },
 ]
 
@@ -30,7 +37,11 @@ pub fn show(edit app: App) {
 
   if app.day is some(day) {
     header(day)
-    app.selected = running_order(day, app.selected)
+    if app.selected_waiting is some(position) {
+      app.selected_waiting = waiting_list(day, position)
+    } else {
+      app.selected = running_order(day, app.selected)
+    }
   } else {
     ui.spacer()
   }
@@ -57,6 +68,23 @@ pub fn show(edit app: App) {
 }
 
 fn main_keys(edit app: App) {
+  if app.selected_waiting is some(position) {
+    waiting_keys(edit app, position)
+  } else {
+    running_order_keys(edit app)
+  }
+
+  has_files_to_write = app.is_record_in_doubt or app.publishing_failure is not none
+  if has_files_to_write and ui.is_pressed(:char('w'), help: "write files") {
+    if app.is_record_in_doubt { app.restore_record() }
+    app.publish()
+  }
+
+  if ui.is_pressed(:char('q'), help: "quit") { ui.quit() }
+  ui.key_help()
+}
+
+fn running_order_keys(edit app: App) {
   if ui.is_pressed(:char('a'), help: "add") { app.start_signup() }
   if app.selected_booking() is some(index) {
     if ui.is_pressed(:char('e'), help: "edit") { app.start_editing(index) }
@@ -66,14 +94,21 @@ fn main_keys(edit app: App) {
   }
 
   if ui.is_pressed(:char('d'), help: "change the day") { app.start_replanning() }
-  has_files_to_write = app.is_record_in_doubt or app.publishing_failure is not none
-  if has_files_to_write and ui.is_pressed(:char('w'), help: "write files") {
-    if app.is_record_in_doubt { app.restore_record() }
-    app.publish()
+  if ui.is_pressed(:char('l'), help: if app.current().waiting.is_empty() { "" } else { "list" }) {
+    app.selected_waiting = 0
+    ui.focus("waiting")
+  }
+}
+
+fn waiting_keys(edit app: App, position: Size) {
+  if not app.current().waiting.is_empty() {
+    if ui.is_pressed(:char('x'), help: "take off") { app.start_removing(position) }
   }
 
-  if ui.is_pressed(:char('q'), help: "quit") { ui.quit() }
-  ui.key_help()
+  if ui.is_pressed(:escape, help: "back") {
+    app.selected_waiting = none
+    ui.focus("slots")
+  }
 }
 
 fn header(day: Day) {
@@ -136,5 +171,30 @@ fn slot_cell(day: Day, backdrops: [Name], row: Row, column: Size) {
       color: if held.is_confirmed { :green } else { :yellow },
     })
     (_, some(held)) => ui.label(times.list_periods(held.request.free))
+  }
+}
+
+fn waiting_list(day: Day, selected: Size) -> Size {
+  var now_selected = selected
+  title = if day.waiting.is_empty() { "Nobody is waiting" } else { "{day.waiting.size} waiting" }
+  ui.panel(title, height: :fill, () => {
+    now_selected = ui.table_list(
+      "waiting",
+      waiting_columns,
+      day.waiting.size,
+      selected,
+      (row, column) => { waiting_cell(day.waiting[row], row, column) },
+    )
+  })
+
+  now_selected
+}
+
+fn waiting_cell(request: Request, position: Size, column: Size) {
+  match column {
+    0 => ui.label("{position + 1}")
+    1 => ui.text(request.name)
+    2 => ui.text(request.backdrop)
+    else => ui.text(times.list_periods(request.free))
   }
 }

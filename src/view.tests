@@ -530,6 +530,65 @@ test "the warning about a shared name covers booked and waiting people alike" {
   expect preview.contains("Someone with this name {warning}") and preview.count("this name") == 1
 }
 
+test "the list shows who's waiting in order, and Esc goes back to the slots" {
+  var desk = Desk.new(three_waiting())
+  expect desk.press(down).contains("l list")
+  lines = desk.press("l").lines()
+  expect lines[3].contains("1 Dee Grey 09:40-10:00") and lines[4].contains("2 Eve Grey 09:00-09:20")
+  expect lines[5].contains("3 Fay Grey 09:20-09:40")
+  expect desk.press("cy{escape}").contains("3 of 3 slots booked")
+    and desk.app.day == three_waiting()
+  _ = desk.press(down)
+  expect desk.app.selected == 2
+}
+
+test "x takes the selected person off the list after a yes, down to the last" {
+  var desk = Desk.new(three_waiting())
+  expect desk.press("l{down}x").contains("Take Eve, number 2, off the waiting list?")
+  expect desk.press(escape).contains("2 Eve") and desk.app.day == three_waiting()
+
+  screen = desk.press("xy")
+  expect screen.contains("Took Eve off") and screen.contains("1 Dee") and screen.contains("2 Fay")
+  expect desk.press("xy").contains("Took Fay off") and desk.press("xy").contains("Took Dee off")
+  expect desk.press("xye").contains("Nobody is waiting") and desk.app.form is none
+  expect desk.app.current().bookings == three_waiting().bookings and files.load(".") == desk.app.day
+}
+
+test "a long list scrolls, and shows long free times whole" {
+  var long = ann_confirmed()
+  for number in 1..=60 {
+    long = long.add_waiting(request("Person {number}", "Grey", "11-12, 13-14, 15-16"))
+  }
+
+  var desk = Desk.new(long)
+  first = desk.press("l")
+  expect first.contains("15:00-16:00")
+    and first.contains("escape back")
+    and not first.contains("Person 60")
+  expect desk.press(down.repeat(59)).contains("60 Person 60")
+  expect desk.press("x").contains("Take Person 60")
+}
+
+test "the arrows are in the list as it opens, even from a long notice" {
+  var desk = Desk.new(
+    queue_of(20).add_waiting(request("Di", "Red", "9-10")).add_waiting(request("Ed", "Red", "9-10"))
+  )
+  _ = desk.press("aCy\r\r0-1\rf\tl{down}")
+  expect desk.app.selected_waiting == 1
+  _ = desk.press("\t{escape}")
+  _ = desk.press(down)
+  expect desk.app.selected == 1
+}
+
+test "all of the main screen's keys are listed at once" {
+  Fs.denied = ["./notes"]
+  var desk = Desk.new(three_waiting())
+  screen = desk.press("").replace("\n", " ")  // They wrap.
+  for help in ["a add", "c confirm", "l list", "w write files", "q quit"] {
+    expect screen.contains(help)
+  }
+}
+
 test "a cancellation seats the first person who fits, in the same preview and save" {
   files.save(".", three_waiting())
   var desk = Desk.new(three_waiting())

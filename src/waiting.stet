@@ -8,6 +8,16 @@ pub fn Day.add_waiting(self, request: Request) -> Day {
   Day { ..self, waiting: @waiting + [request] }
 }
 
+// Returns the day without this waiting person. Those behind them move up.
+pub fn Day.remove_waiting(self, position: Size) -> Day {
+  require position < @waiting.size
+  claim result.relists(self, @waiting.without(position))
+
+  var waiting = copy @waiting
+  _ = waiting.remove(position)
+  Day { ..self, waiting }
+}
+
 // This day is `before` with another waiting list.
 pub spec fn Day.relists(self, before: Day, waiting: [Request]) -> Bool {
   @heading == before.heading
