@@ -10,7 +10,7 @@ import ./times { Minute }
 pub type Form = day(DayForm) | person(PersonForm, Subject)
 
 // Who a form is about. A newcomer who has been turned away is offered the waiting list.
-pub type Subject = newcomer | turned_away | booked(index: Size)
+pub type Subject = newcomer | turned_away | booked(index: Size) | waiting(position: Size)
 
 // An `index` is in the bookings, and a `position` is in the waiting list.
 pub type Change =
@@ -20,6 +20,7 @@ pub type Change =
   | cancellation(index: Size)
   | new_plan
   | joining(position: Size)
+  | waiting_revision(position: Size)
   | removal(position: Size)
 
 // A signup's form has no mistake, but there's no room for it.
@@ -58,6 +59,12 @@ pub spec fn Preview.follows(self, before: Day) -> Bool {
     :joining(position) => position == before.waiting.size < @after.waiting.size
       and @after.relists(before, before.waiting + [@after.waiting[position]])
       and @moves.is_empty()
+    :waiting_revision(position) => position < before.waiting.size == @changed.waiting.size
+      and @changed.relists(
+        before,
+        before.waiting.with_item_at(position, @changed.waiting[position]),
+      )
+      and explain.are_moves(@moves, before, @after)
     :removal(position) => position < before.waiting.size
       and @after.relists(before, before.waiting.without(position))
       and @moves.is_empty()
@@ -171,6 +178,13 @@ pub fn App.start_editing(edit self, index: Size) {
   @form = :person(form, :booked(index))
 }
 
+pub fn App.start_editing_waiting(edit self, position: Size) {
+  claim @form is some(:person(_, subject)) and subject == :waiting(position)
+
+  form = PersonForm.of(@current().waiting[position], @current().layout)
+  @form = :person(form, :waiting(position))
+}
+
 pub fn App.start_confirming(edit self, index: Size) {
   claim @preview is some(shown) and shown.change == :confirmation(index)
 
@@ -207,6 +221,11 @@ pub fn App.submit(edit self) {
       :person(form, :booked(index)) => if preview_revision(current, index, form) returns found {
         @preview == found
       }
+      :person(form, :waiting(position)) => if preview_waiting_revision(
+        current, position, form,
+      ) returns found {
+        @preview == found
+      }
     }
   }
 
@@ -217,6 +236,9 @@ pub fn App.submit(edit self) {
       :day(form) => @keep(Day.new(form.heading(), form.layout()), "The day is set up.")
       :person(form, :newcomer | :turned_away) => @preview = preview_signup(@current(), form)
       :person(form, :booked(index)) => @preview = preview_revision(@current(), index, form)
+      :person(form, :waiting(position)) => {
+        @preview = preview_waiting_revision(@current(), position, form)
+      }
     }
   } catch e {
     match e {
@@ -317,6 +339,16 @@ fn preview_revision(before: Day, index: Size, form: PersonForm) -> Preview {
   Preview.with_seating(:revision(index), before, changed, before.bookings[index].start)
 }
 
+fn preview_waiting_revision(before: Day, position: Size, form: PersonForm) -> Preview {
+  claim if succeeds { result.follows(before) }
+  claim if form.request(before.layout) returns typed {
+    succeeds and result.changed == before.revise_waiting(position, typed)
+  }
+
+  changed = before.revise_waiting(position, form.request(before.layout))
+  Preview.with_seating(:waiting_revision(position), before, changed, none)
+}
+
 pub fn App.accept(edit self) {
   claim files.save failed _ or (old @preview is some(shown) and @day == shown.after)
 
@@ -344,7 +376,7 @@ fn App.keep_preview(edit self, preview: Preview) {
   if @preview is not none { return @restore_record() }  // It wasn't saved.
   match preview.change {
     :signup(index) | :revision(index) => @select(index)
-    :confirmation(_) | :cancellation(_) | :joining(_) | :removal(_) => {}
+    :confirmation(_) | :cancellation(_) | :joining(_) | :waiting_revision(_) | :removal(_) => {}
     :new_plan => @selected = 0
   }
 }
@@ -358,6 +390,7 @@ fn Preview.outcome(self, before: Day) -> Text {
     :cancellation(index) => "Canceled {before.bookings[index].request.name}'s appointment."
     :new_plan => "The day is changed."
     :joining(position) => "{@after.waiting[position].name} is waiting, as number {position + 1}."
+    :waiting_revision(position) => "Saved {@changed.waiting[position].name}'s details."
     :removal(position) => "Took {before.waiting[position].name} off the waiting list."
   }
 

@@ -102,6 +102,18 @@ fn preview_dialog(edit app: App, preview: Preview) {
       person_summary(preview, outcome, request, position: position)
       if ui.is_pressed(:char('y'), help: "save") { state.accept() }
     })
+    :waiting_revision(position) => dialog(edit app, "Preview", (edit state) => {
+      request = preview.changed.waiting[position]
+      outcome = if preview.seated().is_empty() {
+        "{request.name} is still waiting as number {position + 1}"
+      } else {
+        "Save {request.name}'s details"
+      }
+
+      person_summary(preview, outcome, request, position: position)
+      new_times(preview)
+      if ui.is_pressed(:char('y'), help: "save") { state.accept() }
+    })
     :confirmation(index) => dialog(edit app, "Confirm", (edit state) => {
       booking = preview.after.bookings[index]
       headline("Confirm {booking.request.name} at {clock(booking.start)}?")

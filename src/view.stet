@@ -102,6 +102,7 @@ fn running_order_keys(edit app: App) {
 
 fn waiting_keys(edit app: App, position: Size) {
   if not app.current().waiting.is_empty() {
+    if ui.is_pressed(:char('e'), help: "edit") { app.start_editing_waiting(position) }
     if ui.is_pressed(:char('x'), help: "take off") { app.start_removing(position) }
   }
 

@@ -554,6 +554,31 @@ test "x takes the selected person off the list after a yes, down to the last" {
   expect desk.app.current().bookings == three_waiting().bookings and files.load(".") == desk.app.day
 }
 
+test "a waiting person who's edited keeps their place, or is seated if they now fit" {
+  var desk = Desk.new(ann_confirmed([("Bob", "9-9:20"), ("Cy", "9-9:20"), ("Dee", "9-9:20")]))
+  expect desk.press("le{clear}Rob\r\r\r").contains("Rob is still waiting as number 1")
+  expect desk.press("y").contains("1 Rob Grey")
+
+  preview = desk.press("{down}e\r\r{clear}9-10\r")
+  expect preview.contains("seat at 09:20 Cy") and not preview.contains("this name")
+  _ = desk.press("y")
+  expect desk.booked() == "Ann 09:00 confirmed, Cy 09:20, Rob waiting, Dee waiting"
+  expect desk.app.notice.ends_with("Send new notes to Cy.") and io.exists("notes/0920-cy.txt")
+
+  expect desk.press("{up}xy").contains("1 Dee Grey")
+  _ = desk.press(escape)
+  signup = desk.press("aDee\r\r9-10\r")
+  expect signup.contains("Dee gets 09:40") and signup.contains("Someone with this name is waiting")
+}
+
+test "a waiting person's edit may need a chain, and warns of a shared name" {
+  var desk = Desk.new(ann_and_bob().add_waiting(request("Cy", "Grey", "14-15")))
+  expect desk.press("le\r\r{clear}1-3\r").contains(`"1-3" could be`)
+  preview = desk.press("{clear}9-9:20\t{clear}Bob\r\r\r")
+  expect preview.contains("seat at 09:00 Bob") and preview.contains("this name already has")
+  expect preview.contains("09:00 → 09:20 Ann") and preview.contains("09:20 → 09:40 Bob")
+}
+
 test "a long list scrolls, and shows long free times whole" {
   var long = ann_confirmed()
   for number in 1..=60 {

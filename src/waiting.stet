@@ -8,6 +8,16 @@ pub fn Day.add_waiting(self, request: Request) -> Day {
   Day { ..self, waiting: @waiting + [request] }
 }
 
+// Returns the day with one waiting person's request replaced. They keep their place.
+pub fn Day.revise_waiting(self, position: Size, request: Request) -> Day {
+  require position < @waiting.size
+  claim result.relists(self, @waiting.with_item_at(position, request))
+
+  var waiting = copy @waiting
+  waiting[position] = request
+  Day { ..self, waiting }
+}
+
 // Returns the day without this waiting person. Those behind them move up.
 pub fn Day.remove_waiting(self, position: Size) -> Day {
   require position < @waiting.size
