@@ -271,7 +271,7 @@ pub fn App.start_joining(edit self) {
 fn preview_plan(before: Day, form: DayForm) -> Preview {
   claim if succeeds { result.follows(before) }
   claim if form.heading() returns typed_heading
-      and form.layout(chosen_backdrops(before), before.layout.backdrops()) returns typed {
+      and form.layout(chosen_backdrops(before), saved_backdrops(before)) returns typed {
     if before.replan(typed_heading, typed) returns found {
       succeeds and result.changed == found
     } else {
@@ -280,7 +280,7 @@ fn preview_plan(before: Day, form: DayForm) -> Preview {
   }
 
   heading = form.heading()
-  layout = form.layout(chosen_backdrops(before), before.layout.backdrops())
+  layout = form.layout(chosen_backdrops(before), saved_backdrops(before))
   changed = before.replan(heading, layout) catch refusal {
     fail Problem { message: explain.left_out(before.bookings[refusal.index], layout) }
   }
@@ -288,8 +288,17 @@ fn preview_plan(before: Day, form: DayForm) -> Preview {
   Preview.with_seating(:new_plan, before, changed, none)
 }
 
+// A backdrop that returns takes its spelling from those who are waiting for it, and so matches.
 fn chosen_backdrops(current: Day) -> List<Name> {
-  current.bookings.map(booking => booking.request.backdrop)
+  awaited_backdrops(current) + current.bookings.map(booking => booking.request.backdrop)
+}
+
+fn saved_backdrops(current: Day) -> List<Name> {
+  awaited_backdrops(current) + current.layout.backdrops()
+}
+
+fn awaited_backdrops(current: Day) -> List<Name> {
+  current.waiting.map(request => request.backdrop)
 }
 
 fn preview_signup(before: Day, form: PersonForm) -> Preview {

@@ -222,7 +222,7 @@ fn person_fields(edit form: PersonForm, current: Day) -> Bool {
   if field("Name", edit form.name, "") { ui.focus("Backdrop") }
   ui.row(() => {
     field_label("Backdrop")
-    form.backdrop = backdrop_list(current, form.backdrop)
+    form.backdrop = backdrop_list(current, form)
   })
 
   is_submitted = field("Free", edit form.free, "such as 9-10:30, 2pm-4pm, or all day")
@@ -233,11 +233,19 @@ fn person_fields(edit form: PersonForm, current: Day) -> Bool {
   is_submitted
 }
 
-fn backdrop_list(current: Day, selected: Size) -> Size {
-  backdrops = current.layout.backdrops()
+fn backdrop_list(current: Day, form: PersonForm) -> Size {
+  backdrops = form.backdrops(current.layout)
+  selected = form.backdrop
   ui.list("Backdrop", backdrops.size, selected, height: :fixed(min(backdrops.size, 5)), i => {
     open = explain.open_periods(current, backdrops[i])
-    room = if open.is_empty() { "fully booked" } else { "open {times.list_periods(open)}" }
+    room = if form.lost_backdrop == backdrops[i] {
+      "not offered"
+    } else if open.is_empty() {
+      "fully booked"
+    } else {
+      "open {times.list_periods(open)}"
+    }
+
     ui.label("{if i == selected { "(•)" } else { "( )" }} {backdrops[i]}, {room}")
   })
 }

@@ -102,13 +102,25 @@ fn has_period(name: Str) -> Bool {
 
 const max_period_words = 5  // As in "9 am to 12 pm".
 
-// `backdrop` is a position in the layout's list of backdrops.
-pub data PersonForm { name: Text = "", backdrop: Size = 0, free: Text = "" }
+pub data PersonForm {
+  name: Text = "",
+  // A position in the list that `backdrops` returns.
+  backdrop: Size = 0,
+  free: Text = "",
+  // The backdrop that a waiting person asked for, if the day no longer has it.
+  lost_backdrop: Name? = none,
+}
 
 pub fn PersonForm.of(request: Request, layout: Layout) -> PersonForm {
-  backdrop =
-    layout.backdrops().find(request.backdrop) else panic("a booking's backdrop is in its layout")
-  PersonForm { name: request.name, backdrop, free: times.list_periods(request.free) }
+  offered = layout.backdrops()
+  form = PersonForm { name: request.name, free: times.list_periods(request.free) }
+  if offered.find(request.backdrop) is some(backdrop) { return PersonForm { ..form, backdrop } }
+  PersonForm { ..form, backdrop: offered.size, lost_backdrop: request.backdrop }
+}
+
+// Returns the backdrops that the form has to choose from.
+pub fn PersonForm.backdrops(self, layout: Layout) -> List<Name> {
+  if @lost_backdrop is some(lost) { layout.backdrops() + [lost] } else { layout.backdrops() }
 }
 
 pub fn PersonForm.request(self, layout: Layout) -> Request {
@@ -118,7 +130,7 @@ pub fn PersonForm.request(self, layout: Layout) -> Request {
     fail Problem { message: "Enter when {name} is free, or \"all day\"." }
   }
 
-  Request { name, backdrop: layout.backdrops()[@backdrop], free }
+  Request { name, backdrop: @backdrops(layout)[@backdrop], free }
 }
 
 fn read_name(typed: Str, wanted: Str) -> Name {

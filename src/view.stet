@@ -176,26 +176,29 @@ fn slot_cell(day: Day, backdrops: [Name], row: Row, column: Size) {
 }
 
 fn waiting_list(day: Day, selected: Size) -> Size {
-  var now_selected = selected
+  backdrops = day.layout.backdrops()
   title = if day.waiting.is_empty() { "Nobody is waiting" } else { "{day.waiting.size} waiting" }
+
+  var now_selected = selected
   ui.panel(title, height: :fill, () => {
     now_selected = ui.table_list(
       "waiting",
       waiting_columns,
       day.waiting.size,
       selected,
-      (row, column) => { waiting_cell(day.waiting[row], row, column) },
+      (row, column) => { waiting_cell(backdrops, day.waiting[row], row, column) },
     )
   })
 
   now_selected
 }
 
-fn waiting_cell(request: Request, position: Size, column: Size) {
+fn waiting_cell(backdrops: [Name], request: Request, position: Size, column: Size) {
   match column {
     0 => ui.label("{position + 1}")
     1 => ui.text(request.name)
-    2 => ui.text(request.backdrop)
+    2 if backdrops.has(request.backdrop) => ui.text(request.backdrop)
+    2 => ui.text("{request.backdrop} isn't offered", style: Style { color: :yellow })
     else => ui.text(times.list_periods(request.free))
   }
 }

@@ -579,6 +579,49 @@ test "a waiting person's edit may need a chain, and warns of a shared name" {
   expect preview.contains("09:00 → 09:20 Ann") and preview.contains("09:20 → 09:40 Bob")
 }
 
+// Ann waits for the second backdrop, which then goes.
+fn desk_without(backdrop: Name) -> Desk {
+  var desk =
+    Desk.new(Day.new(ann_and_bob().heading, layout_of(20, [("9-10", "Grey"), ("10-11", backdrop)])))
+  _ = desk.press("aAnn\r{down}\r11-12\r{join}yd\r\r\r{clear}9-12 Grey\ry")
+  Desk.new(files.load("."))
+}
+
+test "someone whose backdrop goes keeps waiting for it, and is seated when it returns" {
+  var desk = desk_without("White")
+  before = desk.app.day
+  expect desk.press("l").contains("1 Ann White isn't offered 11:00-12:00")
+  form = desk.press("e")
+  expect form.contains("( ) Grey, open") and form.contains("(•) White, not offered")
+  expect desk.press("\r\r\r").contains("Ann is still waiting as number 1, with the White backdrop.")
+  expect not desk.press("y").contains("Preview") and desk.app.day == before
+
+  _ = desk.press(escape)
+  returned = each("white", "White", "WHITE")
+  expect desk.press("d\r\r\r{clear}9-11 Grey, 11-12 {returned}\r").contains("seat at 11:00 Ann")
+  _ = desk.press("y")
+  expect desk.booked() == "Ann 11:00"
+}
+
+test "someone whose backdrop has gone can choose one of the day's own" {
+  var desk = desk_without("White")
+  _ = desk.press("le\r{up}\r\ry")
+  expect desk.booked() == "Ann 11:00" and desk.app.current().bookings[0].request.backdrop == "Grey"
+}
+
+test "a backdrop that returns with no room yet is offered again, and only once" {
+  var desk = desk_without("White")
+  expect desk.press("d\r\r\r, 13-14 WHITE\ryl").contains("1 Ann White 11:00-12:00")
+  form = desk.press("e")
+  expect form.contains("(•) White, open 13:00-14:00") and form.count("( )") == 1
+}
+
+test "a saved backdrop with a period in its name can return for someone who's waiting" {
+  var desk = desk_without("Studio 1-2")
+  _ = desk.press("d\r\r\r{clear}11-12 studio 1-2\ry")
+  expect desk.booked() == "Ann 11:00"
+}
+
 test "a long list scrolls, and shows long free times whole" {
   var long = ann_confirmed()
   for number in 1..=60 {
