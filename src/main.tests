@@ -7,7 +7,7 @@ import server/scenarios {
 }
 import ./day { Day }
 import ./printouts
-import ./samples { ann_and_bob, summary }
+import ./samples { ann_and_bob, summary, three_waiting }
 
 fn screen(program: HostProcess) -> Text {
   var pane = tui.Pane.new(80, 24, 0)
@@ -225,8 +225,15 @@ test "quitting while day.json may have a change that wasn't made isn't a success
 }
 
 fn notes_on_disk() -> List<Text> {
-  names: List<Text> = ["0900-ann.txt", "0900-bob.txt", "0920-ann.txt"]
-  names.filter(name => read_file("acme/notes/{name}") is not none)
+  paths = main_host().edit_disk(disk => disk.files.keys())
+  var names = List<Text>()
+  for path in paths.sorted() {
+    if path.strip_prefix("acme/notes/") is some(name) and printouts.is_note_name(name) {
+      names.push(name)
+    }
+  }
+
+  names
 }
 
 // Kills the program and runs it again. Returns the bookings that it then has, after checking that
@@ -236,7 +243,8 @@ fn bookings_after_restart(program: HostProcess) -> Text {
   _ = program.wait_for_exit(5s)
 
   // Even before the next run has tidied up, no two notes promise the same slot.
-  expect notes_on_disk().count(name => name.starts_with("0900")) <= 1
+  var promised = Set<Text>()
+  for name in notes_on_disk() { expect promised.add(printouts.time_in(name)) }
 
   quit(start("slots booked"))
   saved = json.decode_saved<Day>(read_file("acme/day.json") else panic("the day is lost"))
@@ -323,6 +331,38 @@ test "a chain that was taken back after a failed save doesn't return with a powe
       expect is_refused(program)
       main_host().power_loss()
     })
+  })
+}
+
+// Canceling Bob seats Eve and moves Ann, and `accept` answers its preview under faults.
+fn check_seating(accept: fn(HostProcess)) {
+  write_file("acme/day.json", json.encode(three_waiting()))
+  program = start("3 waiting")
+  press(program, "\x1b[Bx", "seat at 09:00")
+  accept(program)
+
+  was_announced = program.terminal_output().contains("Seated Eve")
+  was_refused = is_refused(program)
+  people = bookings_after_restart(program)
+  if people.contains("Bob") {
+    expect people == summary(three_waiting()) and not was_announced
+  } else {
+    expect people == "Ann 09:20, Cy 09:40 confirmed, Eve 09:00, Dee waiting, Fay waiting"
+    expect not was_refused
+  }
+}
+
+test "if the disk fails, a cancellation and its seating are made whole or not at all"
+    with scenarios {
+  scenarios.run(main, autostart: false, () => {
+    check_seating(program => simulate(only: [:error], () => answer(program, "y")))
+  })
+}
+
+test "whatever else fails, a cancellation and its seating are made whole or not at all"
+    with scenarios {
+  scenarios.run(main, autostart: false, () => {
+    check_seating(program => simulate(except: [:error], () => answer(program, "y")))
   })
 }
 
