@@ -803,24 +803,61 @@ fn expect_everyone_listed(current: Day, listing: Str) {
   }
 }
 
+fn Desk.type_and_check(edit self, typed: Str) {
+  var rest = typed
+  while not rest.is_empty() {
+    key = first_key(rest)
+    @press_and_check(key)
+    rest = rest[key.size..]
+  }
+
+  current = copy @app.current()
+  expect files.load(".") == current and io.list_names("notes").size == current.bookings.size
+  expect_everyone_listed(current, single_spaced(io.read_text("running-order.txt")))
+  if @app.form is none and @app.preview is none and @app.selected_waiting is none {
+    expect_everyone_listed(current, @press(""))
+  }
+}
+
 test "whatever is typed, only a previewed day is kept, and the files match it" (
   script: List<Keys>,
 ) {
   var desk = Desk.new(ann_and_bob())
   files.save(".", ann_and_bob())
-  for keys in script.first_items(25) {
-    var rest = keys.typed
-    while not rest.is_empty() {
-      key = first_key(rest)
-      desk.press_and_check(key)
-      rest = rest[key.size..]
-    }
+  for keys in script.first_items(25) { desk.type_and_check(keys.typed) }
+}
 
-    current = copy desk.app.current()
-    expect files.load(".") == current and io.list_names("notes").size == current.bookings.size
-    expect_everyone_listed(current, single_spaced(io.read_text("running-order.txt")))
-    if desk.app.form is none and desk.app.preview is none {
-      expect_everyone_listed(current, desk.press(""))
-    }
+// Each of these goes from the running order as far as a preview or a refusal. # is a new name.
+table Action         | typed: Str {
+  early_joiner       | "a#\r\r9-9:20\r\x14"
+  any_joiner         | "a#\r\r9-11\r\x14"
+  cancellation       | "x"
+  next_cancellation  | "\x1b[Bx"
+  freer_booking      | "e\r\r\x159-11\r"
+  freer_last_in_line | "l\x1b[Fe\r\r\x159-11\r"
+  removal            | "lx"
+  longer_day         | "d\r\r\r\x159-10:20 GREY\r"
+  shorter_day        | "d\r\r\r\x159-9:40 grey\r"
+  white_day          | "d\r\r\r\x158-9 White, 9-10 Grey\r"
+}
+
+test "whatever is done, nobody waits who could be seated, and nobody loses their place" (
+  script: List<Action>,
+) {
+  var desk = Desk.new(three_waiting())
+  files.save(".", three_waiting())
+  for step, action in script.first_items(10) {
+    var line = desk.app.current().waiting.map(person => person.name)
+    if line.is_empty() and action.typed.starts_with("l") { continue }
+    _ = desk.press(action.typed.replace("#", "P{step}"))
+    desk.type_and_check(if desk.app.preview?.change is some(:signup(_)) { "c" } else { "y" })
+    _ = desk.press(escape)
+
+    now = desk.app.current()
+    if action is :removal { _ = line.remove(0) }
+    line.retain(name => now.bookings.all(booking => booking.request.name != name))
+    if desk.app.notice.starts_with("P{step} is waiting") { line.push("P{step}") }
+    expect now.waiting.map(person => person.name) == line
+    for person in now.waiting { expect now.sign_up(person) fails day.NoRoom { .. } }
   }
 }
