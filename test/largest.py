@@ -18,7 +18,7 @@ def period(start, end):
     return {"start": start, "end": end}
 
 
-def save_day(folder, first_minute, frees, blocks=None):
+def save_day(folder, first_minute, frees, blocks=None, waiting=()):
     """Saves a day with one person in each slot from first_minute on. By default it's all Grey."""
     block = {"period": period(first_minute, MINUTES), "backdrop": "Grey"}
     bookings = [
@@ -34,6 +34,11 @@ def save_day(folder, first_minute, frees, blocks=None):
         "layout": {"slot_minutes": 1, "blocks": blocks or [block]},
         "bookings": bookings,
     }
+    if waiting:
+        day["waiting"] = [
+            {"name": f"Waiter {i}", "backdrop": "Grey", "free": [free]}
+            for i, free in enumerate(waiting)
+        ]
     os.mkdir(folder)
     with open(f"{folder}/day.json", "w") as file:
         json.dump(day, file)
@@ -97,6 +102,31 @@ assert sorted(run("replan", steps)) == list(range(720))
 blocks = [{"period": period(i, i + 1), "backdrop": f"Studio 1-2 set {i}"} for i in range(MINUTES)]
 save_day("blocks", 0, [], blocks)
 assert run("blocks", [("d\r\r\r\r", "Nobody has to move"), ("y", "The day is changed")]) == []
+
+# The day is full, and as many are waiting. One more joins, the first is seated, the second is edited
+# and the last is taken off.
+save_day("queue", 0, [period(0, MINUTES)] * MINUTES, waiting=[period(0, MINUTES)] * MINUTES)
+steps = [
+    ("aCy\r\rall day\r\x14", "as number 1441"),
+    ("y", "Cy is waiting"),
+    ("x", "seat at 00:00 Waiter 0"),
+    ("y", "Seated Waiter 0"),
+    ("le\r\r\r", "Waiter 1 is still waiting"),
+    ("y", "Saved Waiter 1"),
+    ("\x1b[Fxy", "Took Cy off"),
+]
+assert run("queue", steps) == list(range(1, MINUTES)) + [0]
+
+# A day of two slots grows to the whole day, and seats everyone.
+frees = [period(0, MINUTES)] * MINUTES
+save_day("growth", MINUTES - 2, frees[:2], waiting=frees[2:])
+steps = [("d\r\r\r\x150-24 Grey\r", "come off the waiting list"), ("y", "The day is changed")]
+assert run("growth", steps) == [MINUTES - 2, MINUTES - 1] + list(range(MINUTES - 2))
+
+# Nobody can use the slot that's freed, and each waits for a different one, so every search fails.
+frees = [period(0, 1)] + [period(1, MINUTES)] * (MINUTES - 1)
+save_day("stuck", 0, frees, waiting=[period(i, i + 1) for i in range(1, MINUTES)])
+assert run("stuck", [("x", "nobody else moves"), ("y", "Canceled")]) == list(range(1, MINUTES))
 
 # The first day loses its record and its running order, and so is refused for its notes.
 os.remove("chain/day.json")
