@@ -37,6 +37,8 @@ fn Preview.alone(change: Change, changed: Day, moves: [Move] = []) -> Preview {
 
 // Previews a change and the seating that follows it. Its moves are those since `before`.
 fn Preview.with_seating(change: Change, before: Day, changed: Day, freed: Minute?) -> Preview {
+  claim result.change == change and result.changed == changed and result.has_seating(before)
+
   after = changed.seat_waiting()
   Preview { change, changed, after, moves: explain.moves(before, after, freed) }
 }
@@ -44,32 +46,49 @@ fn Preview.with_seating(change: Change, before: Day, changed: Day, freed: Minute
 // Returns the bookings of those who come off the waiting list.
 pub fn Preview.seated(self) -> [Booking] { @after.bookings[@changed.bookings.size..] }
 
-// The preview makes the change that it names to this day, and its list of moves is exact.
+// The preview makes the change that it names to this day, and then seats whoever that may have made
+// room for. Its list of moves is exact.
 pub spec fn Preview.follows(self, before: Day) -> Bool {
   match @change {
     :signup(index) => index == before.bookings.size < @after.bookings.size
       and @after.adds(before, @after.bookings[index].request)
+      and @after.waiting == before.waiting
+      and @after == @changed
       and explain.are_moves(@moves, before, @after)
-    :revision(index) => index < @after.bookings.size
-      and @after.revises(before, index, @after.bookings[index].request)
-      and explain.are_moves(@moves, before, @after)
-    :new_plan => @after.replans(before, @after.layout) and explain.are_moves(@moves, before, @after)
-    :confirmation(index) => @after.confirms(before, index) and @moves.is_empty()
-    :cancellation(index) => @after.cancels(before, index) and @moves.is_empty()
+    :revision(index) => index < @changed.bookings.size
+      and @changed.revises(before, index, @changed.bookings[index].request)
+      and @changed.waiting == before.waiting
+      and @has_seating(before)
+    :new_plan => @changed.replans(before, @changed.layout)
+      and @changed.waiting == before.waiting
+      and @has_seating(before)
+    :confirmation(index) => @after.confirms(before, index) and @affects_nobody_else()
+    :cancellation(index) => @changed.cancels(before, index) and @has_seating(@changed)
     :joining(position) => position == before.waiting.size < @after.waiting.size
       and @after.relists(before, before.waiting + [@after.waiting[position]])
-      and @moves.is_empty()
+      and before.has_no_room_for(@after.waiting[position])
+      and @affects_nobody_else()
     :waiting_revision(position) => position < before.waiting.size == @changed.waiting.size
       and @changed.relists(
         before,
         before.waiting.with_item_at(position, @changed.waiting[position]),
       )
-      and explain.are_moves(@moves, before, @after)
+      and @has_seating(before)
     :removal(position) => position < before.waiting.size
       and @after.relists(before, before.waiting.without(position))
-      and @moves.is_empty()
+      and @affects_nobody_else()
   }
 }
+
+// Each waiting person has had their turn. If none was seated, that moved nobody.
+pub spec fn Preview.has_seating(self, before: Day) -> Bool {
+  @after.serves(@changed)
+    and @after.has_no_room_for_waiting()
+    and (@after.bookings.size > @changed.bookings.size or @after.bookings == @changed.bookings)
+    and explain.are_moves(@moves, before, @after)
+}
+
+pub spec fn Preview.affects_nobody_else(self) -> Bool { @after == @changed and @moves.is_empty() }
 
 // It can't be copied, so the interface can't put back an earlier day.
 pub unique type App {
@@ -125,8 +144,12 @@ pub unique type App {
   }
 
 pub spec fn may_keep(current: Day?, preview: Preview?, next: Day) -> Bool {
-  was = current else return next.bookings.is_empty()  // The first day needs no preview.
-  preview is some(shown) and shown.offers(next) and keeps_promises(was, shown.change, next)
+  // The first day needs no preview.
+  was = current else return next.bookings.is_empty() and next.waiting.is_empty()
+  preview is some(shown)
+    and shown.offers(next)
+    and keeps_promises(was, shown.change, next)
+    and strands_nobody(was, next)
 }
 
 // `next` is the previewed day, in which a newcomer may also have been confirmed.
@@ -143,6 +166,21 @@ pub spec fn keeps_promises(current: Day, change: Change, next: Day) -> Bool {
       or (next.bookings.get(position) is some(now)
         and (now.request == was.request or change == :revision(i))
         and (not was.is_confirmed or (now.is_confirmed and now.start == was.start)))
+  }
+}
+
+// Nobody comes to be waiting for whom there's room. Only an edited day.json can start out that way.
+pub spec fn strands_nobody(current: Day, next: Day) -> Bool {
+  next.has_no_room_for_waiting() or not current.has_no_room_for_waiting()
+}
+
+proof fn offered_day_may_be_kept(current: Day, shown: Preview, next: Day) {
+  require shown.follows(current), shown.offers(next)
+  claim keeps_promises(current, shown.change, next)
+  claim strands_nobody(current, next)
+
+  if shown.change is :signup(_) | :confirmation(_) | :joining(_) | :removal(_) {
+    day.no_room_appears(current, next)
   }
 }
 
@@ -318,6 +356,17 @@ fn preview_signup(before: Day, form: PersonForm) -> Preview {
 
 // The form may have been retyped since it was refused. If it now fits, this is an ordinary signup.
 fn preview_joining(before: Day, form: PersonForm) -> Preview {
+  claim if succeeds { result.follows(before) }
+  claim if form.request(before.layout) returns typed {
+    if before.sign_up(typed) returns found {
+      succeeds and result.after == found
+    } else {
+      succeeds and result.after.relists(before, before.waiting + [typed])
+    }
+  } else {
+    fails
+  }
+
   preview_signup(before, form) catch TurnedAway(_) {
     Preview.alone(:joining(before.waiting.size), before.add_waiting(form.request(before.layout)))
   }
@@ -362,6 +411,7 @@ pub fn App.accept(edit self) {
   claim files.save failed _ or (old @preview is some(shown) and @day == shown.after)
 
   preview = @preview else panic("only an open preview is accepted")
+  proof offered_day_may_be_kept(@current(), preview, preview.after)
   @keep_preview(preview)
 }
 
@@ -375,7 +425,9 @@ pub fn App.accept_and_confirm(edit self) {
 
   preview = @preview else panic("only an open preview is accepted")
   :signup(index) = preview.change else panic("only a signup is confirmed as it's accepted")
-  @keep_preview(Preview { ..preview, after: preview.after.confirm(index) })
+  after = preview.after.confirm(index)
+  proof offered_day_may_be_kept(@current(), preview, after)
+  @keep_preview(Preview { ..preview, after })
 }
 
 fn App.keep_preview(edit self, preview: Preview) {

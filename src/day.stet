@@ -5,7 +5,7 @@ import ./layout { Layout, Line, Name, Slot, SlotMinutes }
 import ./matching
 import ./times { Minute, Period, minutes_per_day }
 
-part waiting, proofs/day
+part waiting, proofs/day, proofs/waiting
 
 // What's printed at the top of the running order and of each note.
 pub data Heading { title: Name, details: Line }
