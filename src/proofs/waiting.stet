@@ -67,10 +67,6 @@ pub proof fn no_room_appears(before: Day, after: Day) {
     if before.needs(start) { after.needs(start) }
   }
 
-  prove every other: Day {
-    if other.includes(after) { other.includes(before) }
-  }
-
   prove every request: Request {
     every other: Day {
       if before.has_no_room_for(request) { not other.adds(after, request) }
@@ -89,15 +85,6 @@ proof fn one_is_left(first: Day, current: Day, position: Size, left: [Request]) 
     current.added_since(first),
     left + [first.waiting[position]],
   )
-
-  spec request = first.waiting[position]
-  prove every other: Day {
-    if other.adds_all(first, current.added_since(first) + [request]) {
-      other.adds(current, request)
-    }
-  }
-
-  prove first.has_no_room_for_all(current.added_since(first) + [request])
 }
 
 proof fn one_is_seated(first: Day, was: Day, current: Day, position: Size, left: [Request]) {
@@ -106,6 +93,4 @@ proof fn one_is_seated(first: Day, was: Day, current: Day, position: Size, left:
   require current.adds(was, first.waiting[position])
   claim current.adds_all(first, current.added_since(first))
   claim first.splits(first.waiting[..position + 1], current.added_since(first), left)
-
-  prove current.added_since(first) == was.added_since(first) + [first.waiting[position]]
 }
