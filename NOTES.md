@@ -1,7 +1,7 @@
 # Notes
 
 ## Open questions about the spec
-None.
+- Should `u` offer a flexible person another time, when no rearrangement frees the one that they had? The ticket brings people back at their old time, but rule 5 turns nobody away for whom there's room. For now rule 5 wins: the preview offers the slot that a signup would get, and warns that it isn't their old one.
 
 ## Rules that must always hold
 1. Nobody is placed outside the times that they said they were free.
@@ -17,6 +17,8 @@ None.
 11. Nobody is left waiting if some rearrangement of the unconfirmed people would make room for them.
 12. Nobody is seated from the waiting list at the cost of someone who's ahead of them on it.
 13. Nobody leaves the list except by being seated or taken off with `x`, and the rest keep their order.
+14. Whoever is brought back by `u` has the name, backdrop, free times and status that they had when they were canceled.
+15. One cancellation never brings a person back twice.
 
 ## Other rules
 - Flexible means not confirmed. Each signup ends with a choice between the two, which has no default.
@@ -37,10 +39,14 @@ None.
 - A waiting person who's edited keeps their place, or is seated if they now fit.
 - A waiting person whose backdrop goes keeps their place, and their edit form still has that backdrop. If it returns, in upper or lower case, it takes the spelling that they chose. Its name still counts as saved, so it may have a period in it.
 - Waiting people get no note. A day that was saved before there was a list opens with nobody waiting.
+- Only the last cancellation that was saved can be taken back. It stays on offer through other changes and refusals, until it's taken back, another is saved, or the program quits. Taking someone off the waiting list isn't a cancellation.
+- If someone else has the time that's being taken back, as few flexible people as possible move to free it. Whoever the cancellation seated keeps an appointment, and whoever it moved isn't moved back unless that's needed.
+- If that time can't be freed, or no longer suits the person, `u` is refused for someone who was confirmed. Someone who was flexible is placed as a signup would be, and is refused only if there's no room at all. A refusal gives their details, puts nobody on the list, and leaves the notice as it was.
+- If their backdrop has changed case since the cancellation, they come back with the day's spelling of it.
 - If `day.json` is missing, and notes/ or a file in it that's named like a note can't be read, the folder is refused, and the message names that file.
 - A change that can't be saved isn't made on screen, and can be tried again. If the save got as far as replacing `day.json`, the day on screen is saved again. If that fails too, the screen says so until `w` or the next change saves it, and quitting in that state exits with 1. A first setup that couldn't be saved isn't taken back.
 - If the day is saved but the running order or a note can't be written, the screen says so until `w`, the next change or the next run writes them. Quitting in that state exits with 1. The other files are still written, except that a new note waits for an old one with the same time that can't be read or deleted.
 - The running order and the notes are overwritten if they're edited by hand. An old note is deleted even if it was edited, unless the program stops before it can do so. Other files in notes/ are left alone, including a copy of a note under another name.
-- After a change, the notice names everyone whose note changed, including those who were seated from the list. It lasts until the next change, and isn't saved.
+- After a change, the notice names everyone whose note changed, including those who were seated from the list or brought back. It lasts until the next change, and isn't saved.
 - Editing `day.json` by hand isn't supported, beyond the checks that are made as it's read. If that leaves someone waiting who fits, the next cancellation, edit or change to the day seats them.
 - `day.json` is read only at the start, so the next change overwrites any edit made since. Only one copy of the program can have a folder open.
