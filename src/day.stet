@@ -5,7 +5,7 @@ import ./layout { Layout, Line, Name, Slot, SlotMinutes }
 import ./matching
 import ./times { Minute, Period, minutes_per_day }
 
-part waiting, proofs/day, proofs/waiting
+part waiting, undo, proofs/day, proofs/waiting
 
 // What's printed at the top of the running order and of each note.
 pub data Heading { title: Name, details: Line }
@@ -116,7 +116,7 @@ pub fn Day.sign_up(self, request: Request) -> Day {
     }
   }
 
-  newcomer = Entry { request, start: none, is_confirmed: false }
+  newcomer = Entry { request, start: none, is_confirmed: false, fixed_at: none }
   entries = @entries() + [newcomer]
   proof moves_agree(self, entries)
   arrange(@heading, @layout, entries, @waiting)
@@ -243,14 +243,16 @@ fn covers(free: [Period], start: Minute, minutes: SlotMinutes) -> Bool {
   true
 }
 
-// Someone who needs a slot. `start` is the one that they have now.
-type Entry { request: Request, start: Minute?, is_confirmed: Bool }
+// Someone who needs a slot. `start` is the one that they have now, and `fixed_at` is the only one
+// that they may be given, if they have no choice.
+type Entry { request: Request, start: Minute?, is_confirmed: Bool, fixed_at: Minute? }
 
 fn Day.entries(self) -> List<Entry> {
   @bookings.map(booking => Entry {
     request: booking.request,
     start: booking.start,
     is_confirmed: booking.is_confirmed,
+    fixed_at: if booking.is_confirmed { booking.start } else { none },
   })
 }
 
@@ -258,18 +260,18 @@ fn Day.entries(self) -> List<Entry> {
 fn Entry.options(self, layout: Layout) -> List<Minute> {
   claim every start: Minute { result.has(start) == @can_take(layout, start) }
 
-  suitable_starts(layout, @request).filter(start => not @is_confirmed or @start == start)
+  suitable_starts(layout, @request).filter(start => @fixed_at is none or @fixed_at == start)
 }
 
 spec fn Entry.can_take(self, layout: Layout, start: Minute) -> Bool {
-  suits(layout, @request, start) and (not @is_confirmed or @start == start)
+  suits(layout, @request, start) and (@fixed_at is none or @fixed_at == start)
 }
 
 spec fn Day.seats(self, layout: Layout, entries: [Entry]) -> Bool {
   @layout == layout and @bookings.size == entries.size and every i, entry in entries {
     @bookings[i].request == entry.request
       and @bookings[i].is_confirmed == entry.is_confirmed
-      and (not entry.is_confirmed or entry.start == @bookings[i].start)
+      and (entry.fixed_at is none or entry.fixed_at == @bookings[i].start)
   }
 }
 
@@ -285,7 +287,7 @@ spec fn Day.moved(self, entries: [Entry]) -> Int {
 }
 
 spec fn Entry.is_settled(self, layout: Layout) -> Bool {
-  @start is some(start) and suits(layout, @request, start)
+  @start is some(start) and @can_take(layout, start)
 }
 
 spec fn has_one_to_place(layout: Layout, entries: [Entry]) -> Bool {

@@ -96,3 +96,27 @@ test "two people who asked for just the same thing are still two people" {
   day = grey_day("9-10", [], [("Ann", "9-9:20"), ("Bob", "14-15"), ("Ann", "9-9:20")])
   expect summary(day.seat_waiting()) == "Ann 09:00, Bob waiting, Ann waiting"
 }
+
+test "a canceled booking comes back at its own time, though an earlier slot is open" {
+  day = ann_and_bob().confirm(1)
+  expect summary(day.cancel(1).cancel(0).restore(day.bookings[1])) == "Bob 09:20 confirmed"
+}
+
+test "flexible people move to give back a canceled time, though another slot is open" {
+  day = grey_day("9-10", [("Ann", "9-10"), ("Bob", "9-10")], [])
+  since = day.cancel(0).sign_up(request("Cy", "Grey", "9-9:40"))
+  expect summary(since.restore(day.bookings[0])) == "Bob 09:40, Cy 09:20, Ann 09:00"
+}
+
+test "a confirmed booking can't come back if its time is needed, or is gone" {
+  day = ann_and_bob().confirm(0)
+  rest = day.cancel(0)
+  since = each(
+    rest.sign_up(request("Cy", "Grey", "9-10")).confirm(1),
+    rest.sign_up(request("Cy", "Grey", "9-9:20")),
+    rest.replan(day.heading, layout_of(20, [("9:20-10", "Grey")])),
+    rest.replan(day.heading, layout_of(20, [("9-9:20", "White"), ("9:20-10", "Grey")])),
+    rest.cancel(0).replan(day.heading, layout_of(60, [("9-10", "Grey")])),
+  )
+  expect since.restore(day.bookings[0]) fails NoRoom { .. }
+}
