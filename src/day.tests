@@ -99,13 +99,13 @@ test "two people who asked for just the same thing are still two people" {
 
 test "a canceled booking comes back at its own time, though an earlier slot is open" {
   day = ann_and_bob().confirm(1)
-  expect summary(day.cancel(1).cancel(0).restore(day.bookings[1])) == "Bob 09:20 confirmed"
+  expect summary(day.cancel(1).cancel(0).take_back(day.bookings[1])) == "Bob 09:20 confirmed"
 }
 
 test "flexible people move to give back a canceled time, though another slot is open" {
   day = grey_day("9-10", [("Ann", "9-10"), ("Bob", "9-10")], [])
   since = day.cancel(0).sign_up(request("Cy", "Grey", "9-9:40"))
-  expect summary(since.restore(day.bookings[0])) == "Bob 09:40, Cy 09:20, Ann 09:00"
+  expect summary(since.take_back(day.bookings[0])) == "Bob 09:40, Cy 09:20, Ann 09:00"
 }
 
 test "a confirmed booking can't come back if its time is needed, or is gone" {
@@ -118,5 +118,12 @@ test "a confirmed booking can't come back if its time is needed, or is gone" {
     rest.replan(day.heading, layout_of(20, [("9-9:20", "White"), ("9:20-10", "Grey")])),
     rest.cancel(0).replan(day.heading, layout_of(60, [("9-10", "Grey")])),
   )
-  expect since.restore(day.bookings[0]) fails NoRoom { .. }
+  expect since.take_back(day.bookings[0]) fails NoRoom { .. }
+}
+
+test "a flexible person whose time can't be had gets another, if there's any room" {
+  day = ann_and_bob()
+  since = day.cancel(0).sign_up(request("Cy", "Grey", "9-9:20"))
+  expect summary(since.take_back(day.bookings[0])) == "Bob 09:40, Cy 09:00, Ann 09:20"
+  expect since.confirm(0).take_back(day.bookings[0]) fails NoRoom { .. }
 }

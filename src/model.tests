@@ -1,6 +1,6 @@
 // Compares a Day with a full search that's written from the spec's words. The world is small, so
 // that people often compete: seven hours, two backdrops and slots of one or two hours.
-import ./day { Day, Heading, Request }
+import ./day { Booking, Day, Heading, NoRoom, Request }
 import ./layout { Block, Layout }
 import ./printouts
 import ./times { Period }
@@ -179,4 +179,59 @@ test "seating from the list agrees with a full search" (
     expect moved == (best else 0)
     if best == 0 { expect sitters[sitters.size - 1].hour == earliest }
   }
+}
+
+fn Wish.sitter(self, booking: Booking) -> Sitter {
+  Sitter { wish: self, hour: booking.start / 60, is_confirmed: booking.is_confirmed }
+}
+
+// The person was booked under one plan. The day that they come back to may have another.
+test "taking back a cancellation agrees with a full search" (
+  plan: Plan,
+  new_plan: Plan?,
+  wish: Wish,
+  was_confirmed: Bool,
+  others: List<(Wish, Bool)>,
+) {
+  for hour in 0..7 {
+    returning = Sitter { wish, hour, is_confirmed: was_confirmed }
+    if not plan.allows(returning, hour) { continue }
+    canceled = Booking { request: wish.request(), start: hour * 60, is_confirmed: was_confirmed }
+    check_taking_back(new_plan else plan, others, returning, canceled)
+  }
+}
+
+fn check_taking_back(plan: Plan, others: [(Wish, Bool)], returning: Sitter, canceled: Booking) {
+  var before = Day.new(heading, plan.layout()), wishes = List<Wish>()
+  for (wish, is_confirmed) in others {
+    before = before.sign_up(wish.request()) catch _ { continue }
+    if is_confirmed { before = before.confirm(wishes.size) }
+    wishes.push(wish)
+  }
+
+  sitters = List.filled_by(wishes.size, i => wishes[i].sitter(before.bookings[i]))
+  at_old_time = fewest_moves(plan, sitters + [Sitter { ..returning, is_confirmed: true }], [])
+  at_any_time = if returning.is_confirmed {
+    none
+  } else {
+    fewest_moves(plan, sitters + [Sitter { ..returning, hour: none }], [])
+  }
+
+  best = (at_old_time else at_any_time) else {
+    expect before.take_back(canceled) fails NoRoom { .. }
+    return
+  }
+
+  after = before.take_back(canceled)
+  expect after.bookings.size == sitters.size + 1
+  var moved = 0
+  for i, sitter in sitters + [returning] {
+    booking = after.bookings[i]
+    expect booking.request == sitter.wish.request() and booking.is_confirmed == sitter.is_confirmed
+    expect plan.allows(sitter, booking.start / 60)
+    if i < sitters.size and sitter.hour != booking.start / 60 { moved += 1 }
+  }
+
+  expect moved == best
+  expect (after.bookings[sitters.size].start == canceled.start) == (at_old_time is not none)
 }

@@ -1,9 +1,47 @@
 // Taking back a cancellation. The day may have changed since, so the person is fitted in afresh.
 part of day
 
+// Returns the day with the canceled person as its last booking. They get their old time if it can
+// be had. Otherwise someone who's flexible is signed up again, and isn't turned away if there's
+// room.
+pub fn Day.take_back(self, canceled: Booking) -> Day {
+  claim if succeeds { result.takes_back(self, canceled) }
+  claim if fails {
+    every other: Day { not other.brings_back(self, canceled) }
+  }
+
+  claim if succeeds {
+    every other: Day {
+      if other.restores(self, canceled) { result.moved_since(self) <= other.moved_since(self) }
+    }
+  }
+
+  @restore(canceled) catch refusal {
+    if canceled.is_confirmed { fail refusal }
+    @sign_up(canceled.request)
+  }
+}
+
+// This day brings the person back, at their old time if any rearrangement would free that.
+pub spec fn Day.takes_back(self, before: Day, canceled: Booking) -> Bool {
+  @brings_back(before, canceled)
+    and @heading == before.heading
+    and @waiting == before.waiting
+    and (@restores(before, canceled) or every other: Day { not other.restores(before, canceled) })
+}
+
+// This day has the slots and the people of `before`, and then the person who was canceled. Anyone
+// who was confirmed has their old time.
+pub spec fn Day.brings_back(self, before: Day, canceled: Booking) -> Bool {
+  @layout == before.layout
+    and @bookings.size == before.bookings.size + 1
+    and (every i, was in before.bookings { @bookings[i].keeps(was) })
+    and @bookings[before.bookings.size].keeps(canceled)
+}
+
 // Returns the day with this booking as its last, just as it was. Flexible people move to free its
 // slot.
-pub fn Day.restore(self, canceled: Booking) -> Day {
+fn Day.restore(self, canceled: Booking) -> Day {
   claim if succeeds { result.restores(self, canceled) }
   claim if succeeds { result.heading == @heading and result.waiting == @waiting }
   claim if fails {
@@ -22,10 +60,7 @@ pub fn Day.restore(self, canceled: Booking) -> Day {
   arrange(@heading, @layout, entries, @waiting)
 }
 
-// This day has the slots and the people of `before`, and then this very booking.
+// This day brings the person back at their old time.
 pub spec fn Day.restores(self, before: Day, canceled: Booking) -> Bool {
-  @layout == before.layout
-    and @bookings.size == before.bookings.size + 1
-    and (every i, was in before.bookings { @bookings[i].keeps(was) })
-    and @bookings[before.bookings.size] == canceled
+  @brings_back(before, canceled) and @bookings[before.bookings.size].start == canceled.start
 }
