@@ -18,6 +18,7 @@ pub type Change =
   | revision(index: Size)
   | confirmation(index: Size)
   | cancellation(index: Size)
+  | undo(index: Size, canceled: Booking)
   | new_plan
   | joining(position: Size)
   | waiting_revision(position: Size)
@@ -64,6 +65,10 @@ pub spec fn Preview.follows(self, before: Day) -> Bool {
       and @has_seating(before)
     :confirmation(index) => @after.confirms(before, index) and @affects_nobody_else()
     :cancellation(index) => @changed.cancels(before, index) and @has_seating(@changed)
+    :undo(index, canceled) => index == before.bookings.size
+      and @after.takes_back(before, canceled)
+      and @after == @changed
+      and explain.are_moves(@moves, before, @after)
     :joining(position) => position == before.waiting.size < @after.waiting.size
       and @after.relists(before, before.waiting + [@after.waiting[position]])
       and before.has_no_room_for(@after.waiting[position])
@@ -101,7 +106,9 @@ pub unique type App {
   // A form stays here during its preview, so that going back finds it as it was typed.
   pub form: Form? = none,
   pub readonly preview: Preview? = none,
-  // Why the last thing that was tried in the open dialog didn't work.
+  // The booking that the last saved cancellation removed, until that's taken back.
+  pub readonly canceled: Booking? = none,
+  // Why the last thing that was tried didn't work. With no form or preview, it has its own dialog.
   pub readonly problem: Text = "",
   // What the last change did.
   pub readonly notice: Text = "",
@@ -179,7 +186,7 @@ proof fn offered_day_may_be_kept(current: Day, shown: Preview, next: Day) {
   claim keeps_promises(current, shown.change, next)
   claim strands_nobody(current, next)
 
-  if shown.change is :signup(_) | :confirmation(_) | :joining(_) | :removal(_) {
+  if shown.change is :signup(_) | :undo(_, _) | :confirmation(_) | :joining(_) | :removal(_) {
     day.no_room_appears(current, next)
   }
 }
@@ -196,6 +203,10 @@ pub fn App.new(folder: Path, saved: Day?) -> App {
 
 pub fn App.current(self) -> read Day {
   @day else panic("only the form that sets up the day is offered until there is one")
+}
+
+pub fn App.has_dialog(self) -> Bool {
+  @form is not none or @preview is not none or not @problem.is_empty()
 }
 
 pub fn App.start_signup(edit self) { @form = :person(PersonForm {}, :newcomer) }
@@ -236,13 +247,26 @@ pub fn App.start_canceling(edit self, index: Size) {
   @preview = Preview.with_seating(:cancellation(index), rest, rest, none)
 }
 
+pub fn App.start_undoing(edit self) {
+  canceled = @canceled else panic("only a cancellation that's on offer is taken back")
+  before = @current()
+  after = before.take_back(canceled) catch _ {
+    @problem = explain.no_way_back(before, canceled)
+    return
+  }
+
+  index = before.bookings.size
+  moves = explain.moves(before, after, after.bookings[index].start)
+  @preview = Preview.alone(:undo(index, canceled), after, moves)
+}
+
 pub fn App.start_removing(edit self, position: Size) {
   claim @preview is some(shown) and shown.change == :removal(position)
 
   @preview = Preview.alone(:removal(position), @current().remove_waiting(position))
 }
 
-// Closes the preview if there is one, and otherwise the form.
+// Closes the preview if there is one, and otherwise the form or the refusal.
 pub fn App.go_back(edit self) {
   @problem.clear()
   if @preview is none { @form = none } else { @preview = none }
@@ -436,7 +460,7 @@ fn App.keep_preview(edit self, preview: Preview) {
   @keep(preview.after, preview.outcome(@current()))
   if @preview is not none { return @restore_record() }  // It wasn't saved.
   match preview.change {
-    :signup(index) | :revision(index) => @select(index)
+    :signup(index) | :revision(index) | :undo(index, _) => @select(index)
     :confirmation(_) | :cancellation(_) | :joining(_) | :waiting_revision(_) | :removal(_) => {}
     :new_plan => @selected = 0
   }
@@ -449,6 +473,10 @@ fn Preview.outcome(self, before: Day) -> Text {
       "{booking.request.name} has {times.clock(booking.start)}, and is {booking.status()}."
     }
     :cancellation(index) => "Canceled {before.bookings[index].request.name}'s appointment."
+    :undo(index, _) => {
+      booking = @after.bookings[index]
+      "{booking.request.name} is back at {times.clock(booking.start)}, and is {booking.status()}."
+    }
     :new_plan => "The day is changed."
     :joining(position) => "{@after.waiting[position].name} is waiting, as number {position + 1}."
     :waiting_revision(position) => "Saved {@changed.waiting[position].name}'s details."
@@ -460,7 +488,8 @@ fn Preview.outcome(self, before: Day) -> Text {
     done.add(" Seated {seated.join(", ")} from the waiting list.")
   }
 
-  names = (seated + @moves.map(move => move.name)).join(", ")
+  returned: List<Name> = if @change is :undo(_, canceled) { [canceled.request.name] } else { [] }
+  names = (returned + seated + @moves.map(move => move.name)).join(", ")
   if explain.changes_every_note(before, @after) {
     including = if seated.is_empty() { "" } else { ", including {names}" }
     return "{done} Send new notes to everyone{including}."
@@ -483,6 +512,11 @@ fn App.keep(edit self, after: Day, notice: Str) {
 
   if @day is some(was) {
     @earlier_notes.extend(printouts.notes(was).map(note => note.file_name))
+    match @preview?.change {
+      some(:cancellation(index)) => @canceled = was.bookings[index]
+      some(:undo(_, _)) => @canceled = none
+      else => {}
+    }
   }
 
   (@day, @is_record_in_doubt) = (after, false)

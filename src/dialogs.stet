@@ -13,7 +13,8 @@ const label_width: ui.Length = :fixed(16)
 pub fn show(edit app: App) {
   if app.preview is some(preview) { return preview_dialog(edit app, preview) }
   match app.form {
-    none => {}
+    none if app.problem.is_empty() => {}
+    none => dialog(edit app, "Undo", (edit _) => {})  // It was refused, and the frame says why.
     some(:day(_)) => dialog(edit app, "Set up the day", (edit state) => {
       if edit state.form is some(:day(form)) and day_fields(edit form) { state.submit() }
     })
@@ -43,7 +44,7 @@ fn dialog(edit app: App, title: Str, content: fn(edit App)) {
     }
 
     ui.row(gap: 2, () => {
-      if app.preview is none { form_keys() }
+      if app.preview is none and app.form is not none { form_keys() }
       ui.key_help()
     })
   })
@@ -136,6 +137,17 @@ fn preview_dialog(edit app: App, preview: Preview) {
         if ui.is_pressed(:char('y'), help: "cancel it") { state.accept() }
       })
     }
+    :undo(index, canceled) => dialog(edit app, "Undo", (edit state) => {
+      booking = preview.after.bookings[index]
+      outcome = "{booking.request.name} comes back at {clock(booking.start)}, {booking.status()}"
+      person_summary(preview, outcome, booking.request, index: index)
+      if booking.start != canceled.start {
+        warning("That isn't the time that they had. {explain.lost_time(state.current(), canceled)}")
+      }
+
+      new_times(preview)
+      if ui.is_pressed(:char('y'), help: "save") { state.accept() }
+    })
     :removal(position) => dialog(edit app, "Take off the list", (edit state) => {
       name = state.current().waiting[position].name
       headline("Take {name}, number {position + 1}, off the waiting list?")

@@ -102,6 +102,38 @@ pub fn fixed_in_place(booking: Booking) -> Text {
   "{name} is confirmed at {times.clock(booking.start)}, which this change wouldn't allow. A confirmed appointment never moves, so it would have to be canceled first."
 }
 
+// Says why a cancellation can't be taken back. It gives the person's details, for a new signup.
+pub fn no_way_back(current: Day, canceled: Booking) -> Text {
+  request = canceled.request
+  free = times.list_periods(request.free)
+  who = "{request.name}, who wants {request.backdrop} and is free {free}"
+  otherwise = if canceled.is_confirmed {
+    "They were confirmed, so they can't be given another time."
+  } else {
+    "There's no room for them at another time."
+  }
+
+  "Can't bring back {who}. {lost_time(current, canceled)} {otherwise}"
+}
+
+// Says what stands in the way, given a canceled booking whose time can't be had.
+pub fn lost_time(current: Day, canceled: Booking) -> Text {
+  Booking { request, start, .. } = canceled
+  time = times.clock(start)
+  if not current.layout.starts_with(request.backdrop).has(start) {
+    return "The day no longer has a {request.backdrop} slot at {time}."
+  }
+
+  if not day.suitable_starts(current.layout, request).has(start) {
+    return "The slot at {time} now runs past their free times."
+  }
+
+  holder = current.bookings.first_where(booking => booking.start == start)
+    else panic("an open slot that suits them can be had")
+  reason = if holder.is_confirmed { "is confirmed" } else { "has nowhere else to go" }
+  "{holder.request.name} now has {time}, and {reason}."
+}
+
 // Returns the backdrop's open slots, with those that touch joined together.
 pub fn open_periods(current: Day, backdrop: Name) -> List<Period> {
   taken = Set.of(current.bookings.map(booking => booking.start))

@@ -1,4 +1,4 @@
-import ./samples { ann_and_bob, empty_day, request }
+import ./samples { ann_and_bob, empty_day, layout_of, request }
 
 test "moves are listed along the chain, whatever order people signed up in" {
   before =
@@ -28,4 +28,18 @@ test "a refusal says why, and what's still open" {
   expect refusal(ann_and_bob().confirm(0), cy)
     .ends_with("nowhere else to go. Grey is open 09:40-10:00.")
   expect refusal(ann_and_bob().sign_up(cy), cy).ends_with("Grey is fully booked.")
+}
+
+test "a refused undo gives the person's details, and says what became of their time" {
+  before = ann_and_bob().cancel(1)
+  ann = before.bookings[0]
+  rest = before.cancel(0)
+  taken = rest.sign_up(request("Cy", "Grey", "9-9:20"))
+  expect no_way_back(taken, before.confirm(0).bookings[0])
+    == "Can't bring back Ann, who wants Grey and is free 09:00-09:40. Cy now has 09:00, and has nowhere else to go. They were confirmed, so they can't be given another time."
+  expect lost_time(taken.confirm(0), ann) == "Cy now has 09:00, and is confirmed."
+  expect lost_time(rest.replan(rest.heading, layout_of(60, [("9-10", "Grey")])), ann)
+    == "The slot at 09:00 now runs past their free times."
+  expect no_way_back(rest.replan(rest.heading, layout_of(20, [("9-10", "White")])), ann)
+    .ends_with("no longer has a Grey slot at 09:00. There's no room for them at another time.")
 }

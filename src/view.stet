@@ -63,7 +63,7 @@ pub fn show(edit app: App) {
   notice(app.notice)
 
   // While a dialog is open, these keys do nothing, and it lists its own.
-  if app.form is none and app.preview is none { main_keys(edit app) } else { ui.label("") }
+  if app.has_dialog() { ui.label("") } else { main_keys(edit app) }
   dialogs.show(edit app)
 }
 
@@ -93,6 +93,7 @@ fn running_order_keys(edit app: App) {
     if ui.is_pressed(:char('x'), help: "cancel") { app.start_canceling(index) }
   }
 
+  if app.canceled is not none and ui.is_pressed(:char('u'), help: "undo") { app.start_undoing() }
   if ui.is_pressed(:char('d'), help: "change the day") { app.start_replanning() }
   if ui.is_pressed(:char('l'), help: if app.current().waiting.is_empty() { "" } else { "list" }) {
     app.selected_waiting = 0
