@@ -248,8 +248,9 @@ pub fn App.start_canceling(edit self, index: Size) {
 }
 
 pub fn App.start_undoing(edit self) {
-  canceled = @canceled else panic("only a cancellation that's on offer is taken back")
+  was = @canceled else panic("only a cancellation that's on offer is taken back")
   before = @current()
+  canceled = was.respelled(before.layout)
   after = before.take_back(canceled) catch _ {
     @problem = explain.no_way_back(before, canceled)
     return

@@ -1,6 +1,7 @@
 // The day's appointments and their rules. Each change returns a new Day, so that it can be
 // previewed before it's kept.
 import json { Json }
+import unicode
 import ./layout { Layout, Line, Name, Slot, SlotMinutes }
 import ./matching
 import ./times { Minute, Period, minutes_per_day }

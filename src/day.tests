@@ -127,3 +127,9 @@ test "a flexible person whose time can't be had gets another, if there's any roo
   expect summary(since.take_back(day.bookings[0])) == "Bob 09:40, Cy 09:00, Ann 09:20"
   expect since.confirm(0).take_back(day.bookings[0]) fails NoRoom { .. }
 }
+
+test "a backdrop keeps its own spelling in an edited day that has it in two" {
+  ann = ann_and_bob().bookings[0]
+  expect ann.respelled(layout_of(20, [("8-9", "GREY"), ("9-10", "Grey")])) == ann
+  expect ann.respelled(layout_of(20, [("9-10", "White")])) == ann
+}

@@ -64,3 +64,17 @@ fn Day.restore(self, canceled: Booking) -> Day {
 pub spec fn Day.restores(self, before: Day, canceled: Booking) -> Bool {
   @brings_back(before, canceled) and @bookings[before.bookings.size].start == canceled.start
 }
+
+// Returns the booking with its backdrop as this layout spells it. Once nobody has chosen a
+// backdrop, a change to the day may give it another case.
+pub fn Booking.respelled(self, layout: Layout) -> Booking {
+  claim result.start == @start and result.is_confirmed == @is_confirmed
+  claim result.request.name == @request.name and result.request.free == @request.free
+  claim unicode.name_key(result.request.backdrop) == unicode.name_key(@request.backdrop)
+
+  offered = layout.backdrops()
+  if offered.has(@request.backdrop) { return self }
+  key = unicode.name_key(@request.backdrop)
+  backdrop = offered.first_where(name => unicode.name_key(name) == key) else return self
+  Booking { ..self, request: Request { ..@request, backdrop } }
+}

@@ -835,6 +835,14 @@ test "whoever a cancellation seated keeps their slot, and u can be tried again o
   expect desk.booked() == "Bob 09:20, Ann 09:00 confirmed"
 }
 
+test "someone comes back to their backdrop, though it has changed case since" {
+  var desk = Desk.new(each(all_free(["Ann"]), ann_confirmed()))
+  preview = desk.press("xyd\r\r\r{clear}8-9 White, 9-10 GREY\ryu")
+  expect preview.contains("Ann comes back at 09:00") and preview.contains("with the GREY backdrop")
+  _ = desk.press("y")
+  expect io.read_text("notes/0900-ann.txt").contains("Backdrop: GREY")
+}
+
 // Whole entries as well as single keys, since random letters would never fill in a form.
 table Keys     | typed: Str {
   early_signup | "aCy\r\r9-9:20\r"
