@@ -366,6 +366,47 @@ test "whatever else fails, a cancellation and its seating are made whole or not 
   })
 }
 
+// Taking back Ann's cancellation moves Bob, and `accept` answers its preview under faults.
+fn check_undo(accept: fn(HostProcess)) {
+  program = start_with_ann()
+  press(program, "xyaBob\r\r9-10\rfu", "Ann comes back at 09:00")
+  accept(program)
+
+  was_announced = program.terminal_output().contains("is back at")
+  was_refused = is_refused(program)
+  bookings = bookings_after_restart(program)
+  if bookings.contains("Ann") {
+    expect bookings == "Bob 09:20, Ann 09:00" and not was_refused
+  } else {
+    expect bookings == "Bob 09:00" and not was_announced
+  }
+}
+
+test "if the disk fails, an undo and its move are made whole or not at all" with scenarios {
+  scenarios.run(main, autostart: false, () => {
+    check_undo(program => simulate(only: [:error], () => answer(program, "y")))
+  })
+}
+
+test "whatever else fails, an undo and its move are made whole or not at all" with scenarios {
+  scenarios.run(main, autostart: false, () => {
+    check_undo(program => simulate(except: [:error], () => answer(program, "y")))
+  })
+}
+
+test "a cancellation can't be taken back in the next run" with scenarios {
+  scenarios.run(main, autostart: false, () => {
+    first = start_with_ann()
+    press(first, "aBob\r\r9-10\rf\x1b[Axyu", "Ann comes back at 09:00")
+    first.type_text("\x03")
+    expect first.wait_for_exit(5s) == 130
+
+    second = start("1 of 3 slots booked")
+    answer(second, "uy")
+    expect not screen(second).contains("undo") and bookings_after_restart(second) == "Bob 09:20"
+  })
+}
+
 test "whatever fails, a confirmation that was announced is kept" with scenarios {
   scenarios.run(main, autostart: false, () => {
     program = start_with_ann()

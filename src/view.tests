@@ -2,7 +2,7 @@
 import io
 import system { FakeDisk }
 import unicode
-import ./day { Request }
+import ./day { Booking, Request }
 import ./files
 import ./forms { DayForm }
 import ./layout { Block, Layout }
@@ -843,6 +843,47 @@ test "someone comes back to their backdrop, though it has changed case since" {
   expect io.read_text("notes/0900-ann.txt").contains("Backdrop: GREY")
 }
 
+// Each step at which an error fails a save. Step 1 only copies the old file's attributes, and the
+// last is the sync that follows the rename.
+const vital_steps = [0, 2, 3, 4, 5]
+
+test "an undo that can't be saved stays open, and then brings the person back once" {
+  var desk = Desk.new(all_free(["Ann"]))
+  _ = desk.press("xyu")
+  Fs.failing_changes = [each(vital_steps)]
+  screen = desk.press("y")
+  expect screen.contains("Couldn't save") and screen.contains("Ann comes back at 09:00")
+  expect screen.contains("09:00-09:20 Grey open") and files.load(".") == all_free([])
+
+  if each(false, true) {
+    expect desk.press(escape).contains("u undo") and desk.press("u").contains("Ann comes back")
+  }
+
+  expect desk.press("y").contains("Ann is back") and not desk.press("yuy").contains("undo")
+  expect desk.booked() == "Ann 09:00" and files.load(".") == desk.app.day
+}
+
+test "a cancellation that can't be saved leaves the one before it on offer" {
+  var desk = Desk.new(all_free(["Ann", "Bob"]))
+  _ = desk.press("xy{down}x")
+  Fs.failing_changes = [each(vital_steps)]
+  expect desk.press("y").contains("Couldn't save")
+  _ = desk.press(escape)
+  _ = desk.press("uy")
+  expect desk.booked() == "Bob 09:20, Ann 09:00"
+}
+
+test "an undo is used up once it's saved, even if its note can't be written yet" {
+  var desk = Desk.new(all_free(["Ann"]))
+  Fs.denied = ["./notes"]
+  screen = desk.press("xyuy")
+  expect screen.contains("out of date") and not screen.contains("undo")
+
+  Fs.denied = []
+  _ = desk.press("uyw")
+  expect desk.booked() == "Ann 09:00" and io.list_names("notes") == ["0900-ann.txt"]
+}
+
 // Whole entries as well as single keys, since random letters would never fill in a form.
 table Keys     | typed: Str {
   early_signup | "aCy\r\r9-9:20\r"
@@ -854,6 +895,7 @@ table Keys     | typed: Str {
   flexible     | "f"
   confirm      | "c"
   cancel       | "x"
+  undo         | "u"
   yes          | "y"
   enter        | "\r"
   back         | "\x1b"
@@ -921,7 +963,7 @@ fn Desk.type_and_check(edit self, typed: Str) {
   current = copy @app.current()
   expect files.load(".") == current and io.list_names("notes").size == current.bookings.size
   expect_everyone_listed(current, single_spaced(io.read_text("running-order.txt")))
-  if @app.form is none and @app.preview is none and @app.selected_waiting is none {
+  if not @app.has_dialog() and @app.selected_waiting is none {
     expect_everyone_listed(current, @press(""))
   }
 }
@@ -940,6 +982,7 @@ table Action         | typed: Str {
   any_joiner         | "a#\r\r9-11\r\x14"
   cancellation       | "x"
   next_cancellation  | "\x1b[Bx"
+  undo               | "u"
   freer_booking      | "e\r\r\x159-11\r"
   freer_last_in_line | "l\x1b[Fe\r\r\x159-11\r"
   removal            | "lx"
@@ -966,5 +1009,56 @@ test "whatever is done, nobody waits who could be seated, and nobody loses their
     if desk.app.notice.starts_with("P{step} is waiting") { line.push("P{step}") }
     expect now.waiting.map(person => person.name) == line
     for person in now.waiting { expect now.sign_up(person) fails day.NoRoom { .. } }
+  }
+}
+
+// Each of these follows a cancellation, and may take its slot, change that or try to take it back.
+table Sequel   | typed: Str {
+  undo         | "u"
+  cancellation | "x"
+  next_row     | "\x1b[B"
+  confirmation | "c"
+  early_signup | "a#\r\r9-9:20\r\x14"
+  any_signup   | "a#\r\r9-11\r\x14"
+  longer_day   | "d\r\r\r\x158-11 GREY\r"
+  later_day    | "d\r\r\r\x159:20-11 grey\r"
+  long_slots   | "d\r\r\x1530\r\r"
+}
+
+test "whatever is done, u brings back only the last who was canceled, once and as they were" (
+  script: List<Sequel>,
+) {
+  first = each(all_free(["Ann"]), ann_confirmed(), three_waiting())
+  files.save(".", first)
+  var desk = Desk.new(first), last: Booking? = none
+  for step, sequel in [Sequel.cancellation] + script.first_items(8) + [Sequel.undo] {
+    before = copy desk.app.current()
+    selected = desk.app.selected_booking()
+    is_refused = desk.press(sequel.typed.replace("#", "P{step}")).contains("Can't bring back")
+    desk.type_and_check(if desk.app.preview?.change is some(:signup(_)) { "f" } else { "y" })
+    screen = desk.press(escape)
+
+    now = desk.app.current()
+    if sequel is :cancellation and selected is some(index) { last = before.bookings[index] }
+    if sequel is :undo {
+      if last is some(canceled) and not is_refused {
+        expect_brought_back(before, now, canceled)
+        last = none
+      } else {
+        expect now == before
+      }
+    }
+
+    expect screen.contains("u undo") == (last is not none)
+  }
+}
+
+fn expect_brought_back(before: Day, now: Day, canceled: Booking) {
+  expect now.bookings.size == before.bookings.size + 1 and now.waiting == before.waiting
+  for i, was in before.bookings + [canceled] {
+    Booking { request, start, is_confirmed } = now.bookings[i]
+    expect request.name == was.request.name and request.free == was.request.free
+    expect request.backdrop.equals_no_case_ascii(was.request.backdrop)
+    expect is_confirmed == was.is_confirmed and (not is_confirmed or start == was.start)
   }
 }
