@@ -128,6 +128,22 @@ frees = [period(0, 1)] + [period(1, MINUTES)] * (MINUTES - 1)
 save_day("stuck", 0, frees, waiting=[period(i, i + 1) for i in range(1, MINUTES)])
 assert run("stuck", [("x", "nobody else moves"), ("y", "Canceled")]) == list(range(1, MINUTES))
 
+# The first person is canceled, and a newcomer takes their slot. Giving it back moves everyone.
+frees = [period(0, 1)] + [period(i, i + 2) for i in range(1, MINUTES - 1)]
+save_day("undo", 0, frees)
+steps = [
+    ("xy", "Canceled Person 0"),
+    ("aCy\r\r0-0:02\rf", "Cy has 00:00"),
+    ("u", "1,439 flexible people move"),
+    ("y", "Person 0 is back at 00:00"),
+]
+assert run("undo", steps) == list(range(2, MINUTES)) + [1, 0]
+
+# The cancellation seats someone, so the day is full again, and both searches try everything.
+save_day("refilled", 0, [period(0, MINUTES)] * MINUTES, waiting=[period(0, MINUTES)] * MINUTES)
+steps = [("xy", "Seated Waiter 0"), ("u", "Can't bring back Person 0"), ("\x1b[27u", "u undo")]
+assert run("refilled", steps) == list(range(1, MINUTES)) + [0]
+
 # The first day loses its record and its running order, and so is refused for its notes.
 os.remove("chain/day.json")
 os.remove("chain/running-order.txt")
