@@ -261,7 +261,9 @@ fn Day.entries(self) -> List<Entry> {
 fn Entry.options(self, layout: Layout) -> List<Minute> {
   claim every start: Minute { result.has(start) == @can_take(layout, start) }
 
-  suitable_starts(layout, @request).filter(start => @fixed_at is none or @fixed_at == start)
+  starts = suitable_starts(layout, @request)
+  only = @fixed_at else return starts
+  starts.filter(start => start == only)
 }
 
 spec fn Entry.can_take(self, layout: Layout, start: Minute) -> Bool {
