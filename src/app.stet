@@ -89,6 +89,7 @@ pub spec fn Preview.follows(self, before: Day) -> Bool {
 pub spec fn Preview.has_seating(self, before: Day) -> Bool {
   @after.serves(@changed)
     and @after.has_no_room_for_waiting()
+    and headcount(@after, none) == headcount(@changed, none)
     and (@after.bookings.size > @changed.bookings.size or @after.bookings == @changed.bookings)
     and explain.are_moves(@moves, before, @after)
 }
@@ -121,6 +122,27 @@ pub unique type App {
 }
   // A preview is never out of date.
   claim if @preview is some(shown) { @day is some(current) and shown.follows(current) }
+  // What an undo previews is the cancellation that's on offer.
+  claim if @preview is some(shown) and shown.change is :undo(_, canceled) {
+    @canceled is some(was) and canceled.start == was.start and canceled.has_details_of(was)
+  }
+  // A cancellation is on offer from when it's saved until it's taken back, or another is saved.
+  claim every pub method {
+    if old @day is some(was) and old @preview is some(shown) and @day != was {
+      match shown.change {
+        :cancellation(index) => @canceled == was.bookings.get(index)
+        :undo(_, _) => @canceled is none
+        else => @canceled == old @canceled
+      }
+    } else {
+      @canceled == old @canceled
+    }
+  }
+  // Nobody is brought back twice: counting whoever is on offer, only a newcomer adds a person.
+  claim every pub method {
+    (old @preview is some(shown) and shown.change is :signup(_) | :joining(_))
+      or headcount(@day, @canceled) <= headcount(old @day, old @canceled)
+  }
   // Once there's a day, only accepting a preview changes it.
   claim every pub method except [accept, accept_and_confirm] {
     old @day is none or @day == old @day
@@ -149,6 +171,11 @@ pub unique type App {
   claim every pub method {
     not old @is_record_in_doubt or @is_record_in_doubt or files.save returned _
   }
+
+pub spec fn headcount(current: Day?, canceled: Booking?) -> Int {
+  people = if current is some(kept) { kept.bookings.size + kept.waiting.size } else { 0 }
+  people + Int(canceled is not none)
+}
 
 pub spec fn may_keep(current: Day?, preview: Preview?, next: Day) -> Bool {
   // The first day needs no preview.
@@ -193,6 +220,7 @@ proof fn offered_day_may_be_kept(current: Day, shown: Preview, next: Day) {
 
 pub fn App.new(folder: Path, saved: Day?) -> App {
   claim result.folder == folder and result.day == saved and result.preview is none
+  claim result.canceled is none
 
   var app = App { folder, day: saved }
 
@@ -248,6 +276,14 @@ pub fn App.start_canceling(edit self, index: Size) {
 }
 
 pub fn App.start_undoing(edit self) {
+  // The Day's own answer is the one that's shown, so it's refused only if the Day has no room.
+  claim if old @day is some(current)
+      and old @canceled is some(offered)
+      and offered.respelled(current.layout) returns returning
+      and current.take_back(returning) returns found {
+    @preview is some(shown) and shown.change is :undo(_, _) and shown.after == found
+  }
+
   was = @canceled else panic("only a cancellation that's on offer is taken back")
   before = @current()
   canceled = was.respelled(before.layout)
@@ -434,6 +470,15 @@ fn preview_waiting_revision(before: Day, position: Size, form: PersonForm) -> Pr
 
 pub fn App.accept(edit self) {
   claim files.save failed _ or (old @preview is some(shown) and @day == shown.after)
+
+  // Whoever is brought back is as they were, and has their old time if they were confirmed.
+  claim if not files.save failed _ and old @preview is some(shown) and shown.change is :undo(_, _) {
+    old @canceled is some(was)
+      and @day is some(now)
+      and now.bookings.last() is some(back)
+      and back.has_details_of(was)
+      and (not was.is_confirmed or back.start == was.start)
+  }
 
   preview = @preview else panic("only an open preview is accepted")
   proof offered_day_may_be_kept(@current(), preview, preview.after)

@@ -16,6 +16,13 @@ pub fn Day.take_back(self, canceled: Booking) -> Day {
     }
   }
 
+  // Someone who gets another time moves as few people as any way back would.
+  claim if succeeds and not result.restores(self, canceled) {
+    every other: Day {
+      if other.brings_back(self, canceled) { result.moved_since(self) <= other.moved_since(self) }
+    }
+  }
+
   @restore(canceled) catch refusal {
     if canceled.is_confirmed { fail refusal }
     @sign_up(canceled.request)
@@ -68,13 +75,20 @@ pub spec fn Day.restores(self, before: Day, canceled: Booking) -> Bool {
 // Returns the booking with its backdrop as this layout spells it. Once nobody has chosen a
 // backdrop, a change to the day may give it another case.
 pub fn Booking.respelled(self, layout: Layout) -> Booking {
-  claim result.start == @start and result.is_confirmed == @is_confirmed
-  claim result.request.name == @request.name and result.request.free == @request.free
-  claim unicode.name_key(result.request.backdrop) == unicode.name_key(@request.backdrop)
+  claim result.start == @start and result.has_details_of(self)
+  claim if layout.backdrops().has(@request.backdrop) { result == self }
 
   offered = layout.backdrops()
   if offered.has(@request.backdrop) { return self }
   key = unicode.name_key(@request.backdrop)
   backdrop = offered.first_where(name => unicode.name_key(name) == key) else return self
   Booking { ..self, request: Request { ..@request, backdrop } }
+}
+
+// It has the same name, backdrop, free times and status. The backdrop may differ in case.
+pub spec fn Booking.has_details_of(self, was: Booking) -> Bool {
+  @request.name == was.request.name
+    and unicode.name_key(@request.backdrop) == unicode.name_key(was.request.backdrop)
+    and @request.free == was.request.free
+    and @is_confirmed == was.is_confirmed
 }
