@@ -1,0 +1,37 @@
+# Reviews
+
+## 2027-01-07, at caea7ee
+Two bugs were found, and the first loses data. Each case below was seen in the built program, with slots of 20 minutes.
+
+### Bugs
+**1. If the folder is renamed or replaced while it's open, the next change silently wipes another day.**
+- Input:
+  1. Run `tmp/main portraits`. Set up Acme with `9-10 Grey`, confirm Ann, and leave the program open.
+  2. Run `mv portraits acme`.
+  3. In a second window, run `tmp/main portraits`. Set up Zenith with `13-14 White`, and confirm Zoe.
+  4. In the first window, sign up Bob, free `9-10`, and press `c`.
+- Right answer: Zenith's day is untouched, and Bob is either saved with Acme's day or refused with a reason. NOTES.md says that only one copy can have a folder open, and only canceling undoes a confirmation.
+- What it did: it said "Bob has 09:20, and is confirmed", replaced Zenith's `day.json` and running order with Acme's, and deleted Zoe's note. No file had Zoe any more, though the second window still showed her as confirmed. acme/ didn't have Bob. Neither window warned, and both exited with 0.
+- With just one copy running: open a link, `current`, to one day's folder, point the link at another day's, and accept a signup. The other day is wiped.
+- With just one day: replace the open folder with a copy of itself, as a restore would. A second copy of the program then opens it. Cy is confirmed at 09:40 in one window and Dee at 09:40 in the other, and Cy is lost.
+
+**2. A Turkish backdrop that's typed in two cases becomes two backdrops (minor).**
+- Input: the blocks are `9-10 Kırmızı, 13-14 KIRMIZI`. Ann wants Kırmızı, and is free `13-14`.
+- Right answer: Ann gets 13:00, since NOTES.md says that backdrops whose names differ only in case are the same. `Weiß` and `WEISS` are taken as one.
+- What it did: the form listed both spellings, and said "No room for Ann" on an empty day.
+
+### For the owner to decide
+The program does what NOTES.md or README.md says in each of these, but it could hurt.
+1. **Should `u` put someone back on the waiting list?** The block is `9-9:20 Grey`, Ann is confirmed, and Eve is waiting. Canceling Ann by mistake seats Eve, so `u` is refused, even at once. Canceling Eve to free the slot then replaces Ann's undo, which that dialog doesn't mention, and Eve is no longer on the list. So on a full day with someone waiting for the slot, `u` can't mend a wrong cancellation.
+2. **Should the notice keep names until their notes have been sent?** A signup says "Send new notes to Bob". Confirming the newcomer straight afterward replaces that, and nothing on screen then says that Bob has moved.
+3. **Should an edited note outlive its appointment?** Put "Hi Ann," at the top of Ann's note, cancel her while notes/ can't be used, and quit at the warning. Once notes/ is back, the next run keeps her note and no longer warns. Confirm Bob, and two notes promise 09:00.
+4. **Should an older `day.json` be opened without a warning?** Copy it, confirm Cy, quit, and put the copy back, as the message about a missing one invites. Just starting the program deletes Cy's note and rewrites the running order, which were the last records of Cy.
+5. **Should more missing commas be caught?** `9-10 Grey 13-14: White` and `9-10 Grey;13-14 White` each become one morning block with a long name, since only whole words count as a period. The running order does show that name.
+
+### What else was tried, with no bug found
+- About 4,400 random changes, typed into the built program. Some 400 were undos, each compared with a separate full search for its time, its details, its refusal and the fewest moves. After each change, the bookings, the waiting list and the notes' names were checked.
+- About 19,000 bursts of random keys, with the terminal resized as far down as one row or column. Nothing crashed.
+- An undo pressed twice, after a new slot length, after the same name had signed up again, and with 13 moves, both warnings about a name and a failed save, at 80 by 24.
+- Names with slashes, accents, Persian, Chinese, emoji, 300 letters or a note's own words. Periods that touch, fall a minute short, or start or end at 12am.
+- A `day.json` that's cut short, a link or a broken link. A linked folder or notes/, a folder that's moved away with nothing in its place, and one day inside another's notes/.
+- The largest days, by test/largest.py. The slowest preview took 21 seconds, where README.md says about 15.
