@@ -1,4 +1,5 @@
 // These tests run the real main on a simulated machine, with a terminal.
+import file_details
 import sim
 import extra/tui
 import server/scenarios {
@@ -88,6 +89,97 @@ test "a second copy can't book the same day until the first has ended" with scen
   })
 }
 
+fn all_files() -> Map<Text, List<u8>> { main_host().edit_disk(disk => copy disk.files) }
+
+fn rename(from: Path, to: Path) {
+  main_host()
+    .edit_disk(disk => with Fs = edit disk { expect Fs.rename(:path(from), :path(to)) is :done })
+}
+
+fn make_link(target: Path, at: Path) {
+  main_host().edit_disk(disk => with Fs, Disk, FileInfo, FileControl = edit disk {
+    file_details.make_symlink(target, at)
+  })
+}
+
+// Starts another company's day, under the name that Acme's folder had.
+fn start_with_zoe() -> HostProcess {
+  program = start("Set up the day")
+  press(program, "Zenith\r\r20\r13-14 White\raZoe\r\r13-14\rc", "Zoe has 13:00")
+  program
+}
+
+fn expect_moved(program: HostProcess, keys: Str) {
+  before = all_files()
+  press(program, keys, "moved or replaced")
+  expect all_files() == before
+}
+
+test "a day that takes the open folder's name isn't wiped, and the change waits" with scenarios {
+  scenarios.run(main, autostart: false, () => {
+    first = start_with_ann()
+    press(first, "cy", "Ann has 09:00, and is confirmed")
+    rename("acme", "renamed")
+    second = start_with_zoe()
+    press(first, "aBob\r\r9-10\r", "Bob gets 09:20")
+    expect_moved(first, "c")
+    expect screen(first).contains("Put it back, or reopen the day.")
+
+    quit(second)
+    rename("acme", "zenith")
+    rename("renamed", "acme")
+    press(first, "c", "Bob has 09:20, and is confirmed.")
+    expect bookings_after_restart(first) == "Ann 09:00 confirmed, Bob 09:20 confirmed"
+  })
+}
+
+test "a link works until it points to another day, and quitting then succeeds" with scenarios {
+  scenarios.run(main, autostart: false, () => {
+    quit(start_with_zoe())
+    rename("acme", "zenith")
+    quit(start_with_ann())
+    rename("acme", "real")
+    make_link("real", "acme")
+    program = start("1 of 3 slots booked")
+    press(program, "cy", "Ann has 09:00, and is confirmed")
+
+    rename("acme", "old link")
+    make_link("zenith", "acme")
+    expect_moved(program, "aBob\r\r9-10\rc")
+    press(program, "\x1b", "Sign up")
+    press(program, "\x1b", "q quit")
+    quit(program)
+  })
+}
+
+test "an exact copy isn't taken for the open folder, and quitting then succeeds" with scenarios {
+  scenarios.run(main, autostart: false, () => {
+    program = start_with_ann()
+    originals = all_files()
+    rename("acme", "renamed")
+    for path, contents in originals { write_file(path, contents) }
+
+    expect_moved(program, "xy")
+    press(program, "\x1b", "q quit")
+    quit(program)
+  })
+}
+
+test "a first setup doesn't wipe a day that has taken its folder's place" with scenarios {
+  scenarios.run(main, autostart: false, () => {
+    first = start("Set up the day")
+    rename("acme", "renamed")
+    quit(start_with_zoe())
+    expect_moved(first, "Acme\r\r20\r9-10 Grey\r")
+    expect screen(first).contains("Acme") and screen(first).contains("9-10 Grey")
+
+    rename("acme", "zenith")
+    rename("renamed", "acme")
+    press(first, "\r", "0 of 3 slots booked")
+    quit(first)
+  })
+}
+
 test "a file that isn't a day is left alone" with scenarios {
   scenarios.run(main, autostart: false, () => {
     write_file("acme/day.json", "shopping list")
@@ -119,9 +211,9 @@ test "a folder that has lost its day.json is left alone until that's put back" w
       if only_one is some(kept) and name != kept { remove_file("acme/{name}") }
     }
 
-    before = main_host().edit_disk(disk => copy disk.files)
+    before = all_files()
     expect_lost_day()
-    expect main_host().edit_disk(disk => disk.files == before)
+    expect all_files() == before
 
     write_file("acme/day.json", record)
     quit(start("2 of 2 slots booked"))
