@@ -110,9 +110,10 @@ fn start_with_zoe() -> HostProcess {
 }
 
 fn expect_moved(program: HostProcess, keys: Str) {
-  before = all_files()
-  press(program, keys, "moved or replaced")
-  expect all_files() == before
+  before = main_host().edit_disk(disk => disk.changes_tried)
+  answer(program, keys)
+  expect main_host().edit_disk(disk => disk.changes_tried) == before
+  expect screen(program).contains("moved or replaced")
 }
 
 test "a day that takes the open folder's name isn't wiped, and the change waits" with scenarios {
@@ -177,6 +178,84 @@ test "a first setup doesn't wipe a day that has taken its folder's place" with s
     rename("renamed", "acme")
     press(first, "\r", "0 of 3 slots booked")
     quit(first)
+  })
+}
+
+// What the open folder's name may come to lead to.
+type Substitute = nothing | empty_folder | other_day | plain_file | link | broken_link | link_loop
+
+fn put_in_place(substitute: Substitute) {
+  write_file("zenith/day.json", json.encode(ann_and_bob()))
+  match substitute {
+    :nothing => {}
+    :empty_folder => main_host().edit_disk(disk => disk.folders["acme"] = true)
+    :other_day => rename("zenith", "acme")
+    :plain_file => write_file("acme", "in the way")
+    :link => make_link("zenith", "acme")
+    :broken_link => make_link("nowhere", "acme")
+    :link_loop => make_link("acme", "acme")
+  }
+}
+
+// The key is refused while the folder is away, and works once it's back.
+fn check_substitute(program: HostProcess, substitute: Substitute, key: Str) {
+  rename("acme", "renamed")
+  put_in_place(substitute)
+  expect_moved(program, key)
+
+  if substitute is not :nothing { rename("acme", "substitute") }
+  rename("renamed", "acme")
+  answer(program, key)
+  expect not screen(program).contains("moved or replaced")
+  quit(program)
+}
+
+test "whatever has the folder's name, no kind of change is saved until it's back" with scenarios {
+  substitute = each(Substitute.all)
+  (typed, key) = each(
+    ("aDi\r\r9-9:20\r", "f"),
+    ("aDi\r\r9-10\r", "c"),
+    ("e\x15Di\r\r\r", "y"),
+    ("c", "y"),
+    ("x", "y"),
+    ("xyu", "y"),
+    ("d Ltd\r\r\r\r", "y"),
+    ("aDi\r\r14-15\r\x14", "y"),
+    ("le\r\r\x159-10\r", "y"),
+    ("lx", "y"),
+  )
+  saved = ann_and_bob().add_waiting(samples.request("Cy", "Grey", "14-15"))
+  scenarios.run(main, autostart: false, () => {
+    write_file("acme/day.json", json.encode(saved))
+    program = start("1 waiting")
+    press(program, typed, "escape back")
+    before = read_file("acme/running-order.txt")
+    check_substitute(program, substitute, key)
+    expect read_file("acme/running-order.txt") != before
+  })
+}
+
+test "whatever has the folder's name, a first setup isn't saved until it's back" with scenarios {
+  substitute = each(Substitute.all)
+  scenarios.run(main, autostart: false, () => {
+    program = start("Set up the day")
+    press(program, "Acme\r\r20\r9-10 Grey", "9-10 Grey")
+    check_substitute(program, substitute, "\r")
+    quit(start("0 of 3 slots booked"))
+  })
+}
+
+test "whatever has the folder's name, w writes nothing until it's back" with scenarios {
+  substitute = each(Substitute.all)
+  (good_syncs, warning) = each((1, "day.json may have a change"), (2, "notes are out of date"))
+  scenarios.run(main, autostart: false, () => {
+    program = start_with_ann()
+    main_host().edit_disk(disk => disk.syncs_before_failure = good_syncs)
+    answer(program, "xy")
+    press(program, "\x1b", "w write files")
+    expect screen(program).contains(warning)
+    main_host().edit_disk(disk => disk.syncs_before_failure = none)
+    check_substitute(program, substitute, "w")
   })
 }
 
