@@ -19,6 +19,7 @@
 13. Nobody leaves the list except by being seated or taken off with `x`, and the rest keep their order.
 14. Whoever is brought back by `u` has the name, backdrop, free times and status that they had when they were canceled.
 15. One cancellation never brings a person back twice.
+16. A folder that has taken the open one's place before a save is never changed by that save.
 
 ## Other rules
 - Flexible means not confirmed. Each signup ends with a choice between the two, which has no default.
@@ -44,6 +45,7 @@
 - If that time can't be freed, or no longer suits the person, `u` is refused for someone who was confirmed. Someone who was flexible is placed as a signup would be, and is refused only if there's no room at all. A refusal gives their details, puts nobody on the list, and leaves the notice as it was.
 - If their backdrop has changed case since the cancellation, they come back with the day's spelling of it.
 - If `day.json` is missing, and notes/ or a file in it that's named like a note can't be read, the folder is refused, and the message names that file.
+- While the folder's name leads to another folder, even an exact copy, or to none that can be reached, a change, a first setup and `w` are refused. The screen says to put the folder back or reopen the day, and any dialog stays open. That alone doesn't make quitting exit with 1.
 - A change that can't be saved isn't made on screen, and can be tried again. If the save got as far as replacing `day.json`, the day on screen is saved again. If that fails too, the screen says so until `w` or the next change saves it, and quitting in that state exits with 1. A first setup that couldn't be saved isn't taken back.
 - If the day is saved but the running order or a note can't be written, the screen says so until `w`, the next change or the next run writes them. Quitting in that state exits with 1. The other files are still written, except that a new note waits for an old one with the same time that can't be read or deleted.
 - The running order and the notes are overwritten if they're edited by hand. An old note is deleted even if it was edited, unless the program stops before it can do so. Other files in notes/ are left alone, including a copy of a note under another name.

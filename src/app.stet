@@ -1,7 +1,8 @@
 // The state of the interface, and what the coordinator can do to it.
+import io
 import ./day { Booking, Day }
 import ./explain { Move }
-import ./files
+import ./files { Folder }
 import ./forms { DayForm, PersonForm, Problem }
 import ./layout { Name }
 import ./printouts
@@ -98,7 +99,7 @@ pub spec fn Preview.affects_nobody_else(self) -> Bool { @after == @changed and @
 
 // It can't be copied, so the interface can't put back an earlier day.
 pub unique type App {
-  pub readonly folder: Path,
+  pub readonly folder: Folder,
   pub readonly day: Day?,
   // A row of the running order, which has one for each slot.
   pub selected: Size = 0,
@@ -159,13 +160,13 @@ pub unique type App {
       and every files.save(folder, saved) returned _ { folder == @folder and @day == saved }
   }
   // After a save fails, the kept day is found in the folder or saved again, or else there's a
-  // warning.
+  // warning. One that's refused for a moved folder has written nothing.
   claim every pub method {
-    not files.save failed _
+    not files.save failed io.Error(_)
       or @day is none
       or @is_record_in_doubt
       or last files.save returned _
-      or (last files.load(@folder) returned found and found == @day)
+      or (last files.load(@folder.path) returned found and found == @day)
   }
   // Only a save that succeeds ends that warning.
   claim every pub method {
@@ -218,7 +219,7 @@ proof fn offered_day_may_be_kept(current: Day, shown: Preview, next: Day) {
   }
 }
 
-pub fn App.new(folder: Path, saved: Day?) -> App {
+pub fn App.new(folder: Folder, saved: Day?) -> App {
   claim result.folder == folder and result.day == saved and result.preview is none
   claim result.canceled is none
 
@@ -342,6 +343,7 @@ pub fn App.submit(edit self) {
   } catch e {
     match e {
       Problem(problem) => @problem = problem.message
+      files.Moved(moved) => @problem = "{moved}"
       TurnedAway(refusal) => {
         @problem = refusal.message
         if edit @form is some(:person(_, subject)) { subject = :turned_away }
@@ -503,7 +505,11 @@ pub fn App.accept_and_confirm(edit self) {
 fn App.keep_preview(edit self, preview: Preview) {
   proved require may_keep(@day, @preview, preview.after)
 
-  @keep(preview.after, preview.outcome(@current()))
+  @keep(preview.after, preview.outcome(@current())) catch moved {
+    @problem = "{moved}"
+    return
+  }
+
   if @preview is not none { return @restore_record() }  // It wasn't saved.
   match preview.change {
     :signup(index) | :revision(index) | :undo(index, _) => @select(index)
@@ -545,13 +551,14 @@ fn Preview.outcome(self, before: Day) -> Text {
 }
 
 // Every change to the day goes through here. One that can't be saved isn't made, and its dialog
-// stays open for another try.
+// stays open for another try. It fails only if the folder has moved, which leaves nothing to
+// restore.
 fn App.keep(edit self, after: Day, notice: Str) {
   proved require may_keep(@day, @preview, after)
   claim before files.save(folder, saved) { folder == old @folder and saved == after }
   claim after files.save returned _ { files.publish(_, after) called }
 
-  files.save(@folder, after) catch e {
+  files.save(@folder, after) catch io.Error(e) {
     @problem = "Couldn't save, so try again before you tell anyone: {e}"
     return
   }
@@ -575,7 +582,9 @@ pub fn App.restore_record(edit self) {
   claim before files.save(folder, saved) { folder == old @folder and old @day == saved }
 
   // Most failures, such as a full disk, leave the file as it was.
-  if not @is_record_in_doubt and (files.load(@folder) catch _ { none }) == @current() { return }
+  if not @is_record_in_doubt and (files.load(@folder.path) catch _ { none }) == @current() {
+    return
+  }
 
   @is_record_in_doubt = true
   files.save(@folder, @current()) catch _ { return }

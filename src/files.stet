@@ -5,6 +5,29 @@ import json
 import ./day { Day }
 import ./printouts { Note }
 
+// The folder that was opened. The numbers identify it, since its path may come to lead elsewhere.
+pub data Folder { path: Path, device: Int, inode: Int }
+
+// The path leads to another folder or to none, so no file was changed.
+pub data Moved {}
+
+pub Moved is Shown {
+  fn text(self) -> LogLine {
+    "The folder was moved or replaced. Put it back, or reopen the day."
+  }
+}
+
+fn Folder.check_in_place(self) {
+  // A link is `invalid` if it now points to itself, and `denied` if it points to a folder above it.
+  found = io.stat(@path) catch io.Error { reason: :invalid | :denied, .. } { none }
+  if not (found is some(now) and now.device == @device and now.inode == @inode) { fail Moved {} }
+}
+
+// When the path was last looked up, it led to the folder that was opened.
+spec fn Folder.was_found(self) -> Bool {
+  last io.stat(@path) returned some(found) and found.device == @device and found.inode == @inode
+}
+
 fn day_file(folder: Path) -> Path { "{folder}/day.json" }
 
 fn order_file(folder: Path) -> Path { "{folder}/running-order.txt" }
@@ -50,38 +73,43 @@ pub fn has_printouts(folder: Path) -> Bool {
   names.any(name => printouts.is_note_name(name) and holds_note(folder, name))
 }
 
-pub fn save(folder: Path, current: Day) {
+pub fn save(folder: Folder, current: Day) {
   claim before io.save(path, written, durable) {
-    path == day_file(folder) and json.means_as_saved(written, current) and durable
+    path == day_file(folder.path) and json.means_as_saved(written, current) and durable
   }
 
   claim if succeeds { io.save returned _ }
-  claim never uses files except [io.save]
+  claim never uses files except [io.stat, io.save]
 
-  io.save(day_file(folder), json.pretty(json.encode(current)))
+  // A folder that has taken the open one's place is never changed.
+  claim before io.save(_, _, _) { folder.was_found() }
+  claim if fails Moved(_) { io.save never called }
+
+  folder.check_in_place()
+  io.save(day_file(folder.path), json.pretty(json.encode(current)))
 }
 
 // Brings the running order and the notes into line with the day. A file that's already right isn't
 // touched, so the newest notes are the ones to send. `earlier_notes` names files that are known to
 // be notes, however they've been edited.
-pub fn publish(folder: Path, current: Day, earlier_notes: Set<Text> = Set()) {
+pub fn publish(folder: Folder, current: Day, earlier_notes: Set<Text> = Set()) {
   claim if succeeds {
-    save_if_changed(order_file(folder), printouts.running_order(current)) returned _
-      and publish_notes(folder, printouts.notes(current), _) returned _
+    save_if_changed(order_file(folder.path), printouts.running_order(current)) returned _
+      and publish_notes(folder.path, printouts.notes(current), _) returned _
   }
 
   // Nothing else is written, so this never touches day.json.
   claim before save_if_changed(path, text) {
-    (path == order_file(folder) and text == printouts.running_order(current))
+    (path == order_file(folder.path) and text == printouts.running_order(current))
       or any note in printouts.notes(current) {
-        path == note_file(folder, note.file_name) and text == note.text
+        path == note_file(folder.path, note.file_name) and text == note.text
       }
   }
 
   // A file is deleted only if it's known to be a note, or has just been read and found to be one.
   claim before io.remove(removed, _) {
     any name: Text {
-      removed == note_file(folder, name)
+      removed == note_file(folder.path, name)
         and (earlier_notes.has(name)
           or (last io.read(removed) returned contents and printouts.is_note(name, contents)))
     }
@@ -89,14 +117,21 @@ pub fn publish(folder: Path, current: Day, earlier_notes: Set<Text> = Set()) {
 
   claim never uses files except [files.read, io.make_folders, io.sync, save_if_changed, io.remove]
 
+  // A folder that has taken the open one's place is never changed.
+  claim before io.make_folders(_, _) { folder.was_found() }
+  claim before save_if_changed(_, _) { folder.was_found() }
+  claim before io.remove(_, _) { folder.was_found() }
+
+  folder.check_in_place()
+
   // The notes and the running order don't wait for each other.
   var failure: io.Error? = none
-  publish_notes(folder, printouts.notes(current), earlier_notes) catch e { failure = e }
+  publish_notes(folder.path, printouts.notes(current), earlier_notes) catch e { failure = e }
 
   // A first save that failed may have left day.json unsynced, and the running order mustn't outlast
   // it in a power cut. For the notes, making their folder does this sync.
-  if not io.exists(order_file(folder)) { io.sync(folder) }
-  save_if_changed(order_file(folder), printouts.running_order(current))
+  if not io.exists(order_file(folder.path)) { io.sync(folder.path) }
+  save_if_changed(order_file(folder.path), printouts.running_order(current))
   if failure is some(e) { fail e }
 }
 

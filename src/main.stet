@@ -2,6 +2,7 @@
 //
 // Signs people up for a portrait day, and keeps the day in FOLDER.
 import cli
+import file_details
 import io
 import json
 import screen_io { ScreenIo }
@@ -9,7 +10,7 @@ import system
 import terminal
 import extra/term_ui as ui
 import ./app { App }
-import ./files
+import ./files { Folder }
 import ./view
 
 // A day is saved and published only through the functions whose claims say which day that may be.
@@ -18,11 +19,13 @@ claim never uses files.publish except [App.publish]
 claim never uses files except [lock, files.load, files.has_printouts, files.save, files.publish]
 
 // The interface starts from the day that the folder has.
-claim before App.new(folder, saved) { last files.load(folder) returned loaded and loaded == saved }
+claim before App.new(folder, saved) {
+  last files.load(folder.path) returned loaded and loaded == saved
+}
 
 // A new day is never offered where it would wipe what's left of an old one.
 claim before App.new(folder, saved) {
-  saved is not none or last files.has_printouts(folder) returned false
+  saved is not none or last files.has_printouts(folder.path) returned false
 }
 
 // Signs people up for a portrait day, which is kept in FOLDER.
@@ -45,11 +48,14 @@ fn run_on_screen(edit app: App) -> ui.Ending {
   ending
 }
 
-fn lock(folder: Path) -> io.Lock {
-  claim never uses files except [io.make_folders, io.lock]
+// The lock holds the folder open, so no other can get its identity, even if it's deleted.
+fn lock(path: Path) -> (Folder, io.Lock) {
+  claim never uses files except [io.make_folders, io.lock, file_details.metadata_of]
 
-  io.make_folders(folder)
-  io.lock("{folder}/", wait: 0s)
+  io.make_folders(path)
+  held = io.lock("{path}/", wait: 0s)
+  opened = file_details.metadata_of(held.file)
+  (Folder { path, device: opened.device, inode: opened.inode }, held)
 }
 
 fn report_lost_day(reason: Str) -> u8 {
@@ -61,10 +67,9 @@ fn report_lost_day(reason: Str) -> u8 {
 
 fn main() -> u8 {
   options = cli.read<Options>("headshots") catch e { return cli.report(e) }
-  folder = options.folder.path()
 
   // Two copies would each give away the same slot, so the folder is locked for the whole run.
-  _lock = lock(folder) catch e {
+  (folder, _lock) = lock(options.folder.path()) catch e {
     if e.reason is :busy {
       return io.report(1, "headshots: that day is already open in another window")
     }
@@ -72,7 +77,7 @@ fn main() -> u8 {
     return io.report(1, "headshots: can't use the folder: {e}")
   }
 
-  saved = files.load(folder) catch e {
+  saved = files.load(folder.path) catch e {
     return match e {
       io.Error(reason) => io.report(1, "headshots: can't read the day: {reason}")
       json.Error(reason) => io.report(1, "headshots: day.json isn't a valid day: {reason}")
@@ -80,7 +85,7 @@ fn main() -> u8 {
   }
 
   if saved is none {
-    is_lost = files.has_printouts(folder) catch e {
+    is_lost = files.has_printouts(folder.path) catch e {
       return report_lost_day("the folder can't be checked for notes: {e}")
     }
 

@@ -252,7 +252,7 @@ test "whatever has the folder's name, w writes nothing until it's back" with sce
     program = start_with_ann()
     main_host().edit_disk(disk => disk.syncs_before_failure = good_syncs)
     answer(program, "xy")
-    press(program, "\x1b", "w write files")
+    answer(program, "\x1b")
     expect screen(program).contains(warning)
     main_host().edit_disk(disk => disk.syncs_before_failure = none)
     check_substitute(program, substitute, "w")

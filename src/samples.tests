@@ -1,7 +1,14 @@
-// Days for tests to start from.
+// Days for tests to start from, and a folder to keep them in.
+import io
 import ./day { Day, Heading, Request }
+import ./files { Folder }
 import ./layout { Block, Layout, Name, SlotMinutes }
 import ./times
+
+pub fn here() -> Folder {
+  found = io.stat(".") else panic("the working folder is there")
+  Folder { path: ".", device: found.device, inode: found.inode }
+}
 
 pub fn layout_of(slot_minutes: SlotMinutes, blocks: [(Str, Name)]) -> Layout {
   Layout.new(slot_minutes, blocks.map(((period, backdrop)) => Block {

@@ -7,7 +7,7 @@ import ./files
 import ./forms { DayForm }
 import ./layout { Block, Layout }
 import ./printouts
-import ./samples { ann_and_bob, grey_day, layout_of, request, summary, three_waiting }
+import ./samples { ann_and_bob, grey_day, here, layout_of, request, summary, three_waiting }
 import ./times { Period }
 
 with Fs, Disk, FileInfo, FileControl = FakeDisk.new()
@@ -21,7 +21,7 @@ const down = "\x1b[B"
 type Desk { app: App, session: ui.Session }
 
 fn Desk.new(day: Day?) -> Desk {
-  Desk { app: App.new(".", day), session: ui.Session.new((80, 24)) }
+  Desk { app: App.new(here(), day), session: ui.Session.new((80, 24)) }
 }
 
 // Types the keys, and returns the screen with each run of spaces in a row made into one.
@@ -157,7 +157,7 @@ test "a missing comma doesn't swallow a block" {
 
 test "a saved backdrop can have a period in its name, and a new one can't" {
   saved = Day.new(ann_and_bob().heading, layout_of(30, [("9-11", "Studio 1-2")]))
-  files.save(".", saved.sign_up(request("Ann", "Studio 1-2", "9-11")))
+  files.save(here(), saved.sign_up(request("Ann", "Studio 1-2", "9-11")))
   var desk = Desk.new(files.load("."))
   expect desk.press("d\r{clear}Room 5\r\r\ry").contains("Acme Room 5")
   expect desk.booked() == "Ann 09:00"
@@ -183,7 +183,7 @@ test "whatever e and d fill in for a saved day is accepted, and means that day" 
     saved = saved.sign_up(Request { name: "Ann", backdrop, free: free + [period] })
   }
 
-  files.save(".", saved)
+  files.save(here(), saved)
   var desk = Desk.new(files.load("."))
   _ = desk.press("d\r\r\r\r")
   expect desk.app.preview is some(plan) and plan.after == saved
@@ -222,14 +222,14 @@ test "a change that couldn't be saved and was given up isn't saved with the next
 
 test "a full disk leaves day.json as it was, so there's no warning about it" {
   var desk = Desk.new(ann_and_bob())
-  files.save(".", ann_and_bob())
+  files.save(here(), ann_and_bob())
   Fs.free_bytes = 0
   expect desk.press("xy").contains("Couldn't save") and not desk.press(escape).contains("day.json")
 }
 
 test "a cancellation whose save failed at its very end isn't found by the next run" {
   var desk = Desk.new(ann_and_bob().confirm(0))
-  files.save(".", desk.app.current())
+  files.save(here(), desk.app.current())
 
   Fs.failing_changes = [5]  // This is the sync that follows the rename.
   expect desk.press("xy").contains("Couldn't save")
@@ -303,7 +303,7 @@ test "whatever was written over the notes, a change leaves just the day's own" (
 
 test "wherever a save fails, the folder has the day that's shown, or the screen warns of it" {
   var desk = Desk.new(ann_and_bob())
-  files.save(".", ann_and_bob())
+  files.save(here(), ann_and_bob())
 
   keeps_failing = each(false, true)
   Fs.failing_changes = [each(0..8)]
@@ -325,7 +325,7 @@ test "a failed first setup, and then a power cut, never leave printouts without 
   if notes_is == "a folder" { io.make_folders("notes") }
   if notes_is == "a file" { io.save("notes", "Book the room") }
 
-  var app = App.new(".", none)
+  var app = App.new(here(), none)
   app.form = :day(DayForm { title: "Acme", slot_minutes: "20", blocks: "9-10 Grey" })
   Fs.failing_changes = [each(0..8)]
   app.submit()
@@ -333,7 +333,7 @@ test "a failed first setup, and then a power cut, never leave printouts without 
   // The setup is tried again, or else the next run opens whatever it left.
   left = files.load(".")
   Fs.power_loss_after = each(0..14)
-  if app.day is none and each(false, true) { app.submit() } else { _ = App.new(".", left) }
+  if app.day is none and each(false, true) { app.submit() } else { _ = App.new(app.folder, left) }
   Disk.restart(each(0..12))
   expect files.load(".") is not none or not files.has_printouts(".")
 }
@@ -658,7 +658,7 @@ test "all of the main screen's keys are listed at once" {
 }
 
 test "a cancellation seats the first person who fits, in the same preview and save" {
-  files.save(".", three_waiting())
+  files.save(here(), three_waiting())
   var desk = Desk.new(three_waiting())
   before = copy Fs.files
   preview = desk.press("{down}x")
@@ -972,7 +972,7 @@ test "whatever is typed, only a previewed day is kept, and the files match it" (
   script: List<Keys>,
 ) {
   var desk = Desk.new(ann_and_bob())
-  files.save(".", ann_and_bob())
+  files.save(here(), ann_and_bob())
   for keys in script.first_items(25) { desk.type_and_check(keys.typed) }
 }
 
@@ -995,7 +995,7 @@ test "whatever is done, nobody waits who could be seated, and nobody loses their
   script: List<Action>,
 ) {
   var desk = Desk.new(three_waiting())
-  files.save(".", three_waiting())
+  files.save(here(), three_waiting())
   for step, action in script.first_items(10) {
     var line = desk.app.current().waiting.map(person => person.name)
     if line.is_empty() and action.typed.starts_with("l") { continue }
@@ -1029,7 +1029,7 @@ test "whatever is done, u brings back only the last who was canceled, once and a
   script: List<Sequel>,
 ) {
   first = each(all_free(["Ann"]), ann_confirmed(), three_waiting())
-  files.save(".", first)
+  files.save(here(), first)
   var desk = Desk.new(first), last: Booking? = none
   for step, sequel in [Sequel.cancellation] + script.first_items(8) + [Sequel.undo] {
     before = copy desk.app.current()
