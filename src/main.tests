@@ -299,6 +299,31 @@ test "a folder that has lost its day.json is left alone until that's put back" w
   })
 }
 
+// Confirms Cy at 9:20, and then puts back the record that had only Ann.
+fn restore_record_without_cy() {
+  program = start_with_ann()
+  press(program, "cy", "Ann has 09:00, and is confirmed")
+  record = read_file("acme/day.json") else panic("the day wasn't saved")
+  press(program, "aCy\r\r9-10\rc", "Cy has 09:20")
+  quit(program)
+  write_file("acme/day.json", record)
+}
+
+const about_cy = "Cy's note for 09:20 was deleted, as the saved day has no such appointment."
+
+test "a note that an older day.json doesn't have is named as it goes, just once" with scenarios {
+  scenarios.run(main, autostart: false, () => {
+    restore_record_without_cy()
+    first = start("1 of 3 slots booked")
+    expect screen(first).contains(about_cy) and notes_on_disk() == ["0900-ann.txt"]
+    quit(first)
+
+    second = start("1 of 3 slots booked")
+    quit(second)
+    expect not second.terminal_output().contains("Cy")
+  })
+}
+
 test "other files don't stand in the way of a new day" with scenarios {
   scenarios.run(main, autostart: false, () => {
     write_file("acme/invoice.txt", "Paid")

@@ -272,6 +272,16 @@ test "a note that was given a greeting goes when its owner moves" {
   expect io.list_names("notes") == ["0900-cy.txt", "0920-ann.txt", "0940-bob.txt"]
 }
 
+test "a note that was made by hand is named when a change deletes it" {
+  var desk = Desk.new(ann_confirmed())
+  note = io.read_text("notes/0900-ann.txt").replace("Ann", "Dana")
+  io.save("notes/1200-dana.txt", note.replace("09:00-09:20", "12:00-12:20"))
+  expect desk.press("aBob\r\r9-10\rc")
+    .contains("Bob has 09:20, and is confirmed. Dana's note for 12:00 was deleted")
+  _ = desk.press("xy")
+  expect desk.app.notice == "Canceled Bob's appointment."
+}
+
 // Each kind of change to Ann and Bob's day, as far as the key that accepts it.
 table Accepted | typed: Str {
   chain        | "aCy\r\r9-9:20\rf"
