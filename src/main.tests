@@ -324,6 +324,21 @@ test "a note that an older day.json doesn't have is named as it goes, just once"
   })
 }
 
+test "a deleted note is named even if the run ends before its notice is drawn" with scenarios {
+  typed_ahead = each(none, some("q"), some("xyq"), some("\x03"))
+  scenarios.run(main, autostart: false, () => {
+    restore_record_without_cy()
+    if typed_ahead is some(keys) {
+      program = start_command("acme", has_terminal: true)
+      program.type_text(keys)
+      _ = program.wait_for_exit(5s)
+      expect program.terminal_output().contains(about_cy)
+    } else {
+      expect run_command("acme").stderr.contains(about_cy)  // It has no terminal.
+    }
+  })
+}
+
 test "other files don't stand in the way of a new day" with scenarios {
   scenarios.run(main, autostart: false, () => {
     write_file("acme/invoice.txt", "Paid")

@@ -311,6 +311,69 @@ test "whatever was written over the notes, a change leaves just the day's own" (
   for note in notes { expect io.read_text("notes/{note.file_name}") == note.text }
 }
 
+type Start = Int where 0 <= it < times.minutes_per_day
+
+// Writes a note that the day doesn't have, and returns its file's name.
+fn plant_note(name: Name, start: Start) -> Text {
+  guest = Request { name, backdrop: "Grey", free: [Period { start, end: start + 1 }] }
+  other_day = Day.new(ann_and_bob().heading, layout_of(1, [("0-24", "Grey")])).sign_up(guest)
+  note = printouts.notes(other_day)[0]
+  Fs.write_file("notes/{note.file_name}", note.text)
+  note.file_name
+}
+
+// Each thing that puts the notes right.
+type Occasion = start | first_setup | change(Accepted) | retry(Accepted)
+
+// Leaves a note for each guest just before the occasion, at which the disk may fail. The notice has
+// to name each that's gone, once, and no other.
+fn check_guests(guests: [(Name, Start)], occasion: Occasion, failing_changes: [Int]) {
+  var desk = Desk.new(if occasion is :first_setup { none } else { ann_and_bob() })
+  if occasion is :retry(change) {
+    Fs.denied = ["./notes"]
+    _ = desk.press(change.typed)
+    Fs.denied = []
+  }
+
+  var mentions = Map<Text, Text>()
+  for i, (rest, start) in guests {
+    name: Name = unicode.words("Guest {i} {rest.replace("'", "")}").join(" ")
+    mentions[plant_note(name, start)] = "{name}'s note for {times.clock(start)}"
+  }
+
+  Fs.failing_changes = failing_changes
+  if occasion is :start { desk = Desk.new(ann_and_bob()) }
+  typed = match occasion {
+    :start => ""
+    :first_setup => "Acme\r\r20\r9-10 Grey\r"
+    :change(change) => change.typed
+    :retry(_) => "w"
+  }
+
+  for keys in [typed, "w"] {
+    _ = desk.press(keys)
+    for file_name, mention in mentions {
+      expect desk.app.notice.count(mention) == Int(not Fs.files.has("notes/{file_name}"))
+    }
+
+    gone = mentions.keys().count(file_name => not Fs.files.has("notes/{file_name}"))
+    expect desk.app.notice.count("'s note for") == gone
+    if failing_changes.is_empty() { expect gone == guests.size }
+  }
+}
+
+test "whenever notes go that no change accounts for, the notice names just those" (
+  guests: List<(Name, Start)>,
+  occasion: Occasion,
+) {
+  check_guests(guests, occasion, [])
+}
+
+test "wherever the disk fails, the notice names just those notes that did go" {
+  occasion = each(Occasion.start, :first_setup, :change(:chain), :retry(:cancellation))
+  check_guests([("Dana", 540), ("Ed", 720)], occasion, [each(0..20)])
+}
+
 test "wherever a save fails, the folder has the day that's shown, or the screen warns of it" {
   var desk = Desk.new(ann_and_bob())
   files.save(here(), ann_and_bob())
