@@ -20,6 +20,7 @@
 14. Whoever is brought back by `u` has the name, backdrop, free times and status that they had when they were canceled.
 15. One cancellation never brings a person back twice.
 16. A folder that has taken the open one's place before a save is never changed by that save.
+17. In a run that isn't cut short, no note is deleted unless a change that was accepted accounts for it, or the screen says whose it was.
 
 ## Other rules
 - Flexible means not confirmed. Each signup ends with a choice between the two, which has no default.
@@ -50,5 +51,6 @@
 - If the day is saved but the running order or a note can't be written, the screen says so until `w`, the next change or the next run writes them. Quitting in that state exits with 1. The other files are still written, except that a new note waits for an old one with the same time that can't be read or deleted.
 - The running order and the notes are overwritten if they're edited by hand. An old note is deleted even if it was edited, unless the program stops before it can do so. Other files in notes/ are left alone, including a copy of a note under another name.
 - After a change, the notice names everyone whose note changed, including those who were seated from the list or brought back. It lasts until the next change, and isn't saved.
+- A deleted note that no change of this run accounts for is added to the notice, at the start, after a change or after `w`. A note that's only replaced by the day's own, for the same name and time, isn't mentioned.
 - Editing `day.json` by hand isn't supported, beyond the checks that are made as it's read. If that leaves someone waiting who fits, the next cancellation, edit or change to the day seats them.
 - `day.json` is read only at the start, so the next change overwrites any edit made since. Only one copy of the program can have a folder open.

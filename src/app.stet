@@ -5,7 +5,7 @@ import ./explain { Move }
 import ./files { Folder }
 import ./forms { DayForm, PersonForm, Problem }
 import ./layout { Name }
-import ./printouts
+import ./printouts { FoundNote }
 import ./times { Minute }
 
 pub type Form = day(DayForm) | person(PersonForm, Subject)
@@ -112,8 +112,10 @@ pub unique type App {
   pub readonly canceled: Booking? = none,
   // Why the last thing that was tried didn't work. With no form or preview, it has its own dialog.
   pub readonly problem: Text = "",
-  // What the last change did.
+  // What the last change did, and any of the `losses` since.
   pub readonly notice: Text = "",
+  // All that this run has said of deleted notes that no change accounts for.
+  pub readonly losses: List<Text> = [],
   // A save failed, and day.json may have its change instead of `day`.
   pub readonly is_record_in_doubt: Bool = false,
   // Why the running order and the notes are behind the saved day, if they are.
@@ -595,12 +597,16 @@ pub fn App.publish(edit self) {
   claim before files.publish(folder, published) { folder == old @folder and old @day == published }
 
   @publishing_failure = none
-  files.publish(@folder, @current(), @earlier_notes) catch e {
+  var strays = List<FoundNote>()
+  files.publish(@folder, @current(), @earlier_notes, edit strays) catch e {
     @publishing_failure = "{e}"
-    return
   }
 
-  @earlier_notes.clear()
+  if @publishing_failure is none { @earlier_notes.clear() }
+  if explain.lost_notes(@current(), strays) is some(loss) {
+    @notice = if @notice.is_empty() { loss } else { "{@notice} {loss}" }
+    @losses.push(loss)
+  }
 }
 
 fn App.select(edit self, index: Size) {

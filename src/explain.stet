@@ -2,6 +2,7 @@
 import unicode
 import ./day { Booking, Day, Request }
 import ./layout { Layout, Name }
+import ./printouts { FoundNote }
 import ./times { Minute, Period }
 
 // `index` is the booking's position, since two people may share a name.
@@ -55,6 +56,21 @@ fn places_in_chain(found: [Move], freed: Minute?) -> Map<Minute, Int> {
 pub fn changes_every_note(before: Day, after: Day) -> Bool {
   not before.bookings.is_empty()
     and (after.heading != before.heading or after.layout.slot_minutes != before.layout.slot_minutes)
+}
+
+// Says whose notes were deleted, if the day doesn't have them. One that it does have was only
+// replaced, because a file system had respelled its name.
+pub fn lost_notes(current: Day, deleted: [FoundNote]) -> Text? {
+  holders = Map.of(current.bookings, booking => (times.clock(booking.start), booking.request.name))
+  lost = deleted.filter(note => holders.get(note.time) != note.person)
+  notes = lost.map(note => "{note.person}'s note for {note.time}")
+  last = try notes.last()
+  if notes.size == 1 {
+    return "{last} was deleted, as the saved day has no such appointment."
+  }
+
+  others = notes[..notes.size - 1].join(", ")
+  "{others} and {last} were deleted, as the saved day has no such appointments."
 }
 
 // Returns the position of a request under this name, which may be the same person's. It passes over

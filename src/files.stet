@@ -3,7 +3,7 @@
 import io
 import json
 import ./day { Day }
-import ./printouts { Note }
+import ./printouts { FoundNote, Note }
 
 // The folder that was opened. The numbers identify it, since its path may come to lead elsewhere.
 pub data Folder { path: Path, device: Int, inode: Int }
@@ -70,7 +70,7 @@ pub fn has_printouts(folder: Path) -> Bool {
     return false
   }
 
-  names.any(name => printouts.is_note_name(name) and holds_note(folder, name))
+  names.any(name => printouts.is_note_name(name) and note_in(folder, name) is not none)
 }
 
 pub fn save(folder: Folder, current: Day) {
@@ -91,11 +91,17 @@ pub fn save(folder: Folder, current: Day) {
 
 // Brings the running order and the notes into line with the day. A file that's already right isn't
 // touched, so the newest notes are the ones to send. `earlier_notes` names files that are known to
-// be notes, however they've been edited.
-pub fn publish(folder: Folder, current: Day, earlier_notes: Set<Text> = Set()) {
+// be notes, however they've been edited. Any other note that's deleted is added to `strays`, even
+// if this then fails.
+pub fn publish(
+  folder: Folder,
+  current: Day,
+  earlier_notes: Set<Text>,
+  edit strays: List<FoundNote>,
+) {
   claim if succeeds {
     save_if_changed(order_file(folder.path), printouts.running_order(current)) returned _
-      and publish_notes(folder.path, printouts.notes(current), _) returned _
+      and publish_notes(folder.path, printouts.notes(current), _, _) returned _
   }
 
   // Nothing else is written, so this never touches day.json.
@@ -111,9 +117,12 @@ pub fn publish(folder: Folder, current: Day, earlier_notes: Set<Text> = Set()) {
     any name: Text {
       removed == note_file(folder.path, name)
         and (earlier_notes.has(name)
-          or (last io.read(removed) returned contents and printouts.is_note(name, contents)))
+          or (last io.read(removed) returned contents
+            and printouts.read_note(name, contents) is not none))
     }
   }
+
+  claim accounts_for_deletions(folder.path, earlier_notes, strays)
 
   claim never uses files except [files.read, io.make_folders, io.sync, save_if_changed, io.remove]
 
@@ -126,7 +135,9 @@ pub fn publish(folder: Folder, current: Day, earlier_notes: Set<Text> = Set()) {
 
   // The notes and the running order don't wait for each other.
   var failure: io.Error? = none
-  publish_notes(folder.path, printouts.notes(current), earlier_notes) catch e { failure = e }
+  publish_notes(folder.path, printouts.notes(current), earlier_notes, edit strays) catch e {
+    failure = e
+  }
 
   // A first save that failed may have left day.json unsynced, and the running order mustn't outlast
   // it in a power cut. For the notes, making their folder does this sync.
@@ -135,8 +146,26 @@ pub fn publish(folder: Folder, current: Day, earlier_notes: Set<Text> = Set()) {
   if failure is some(e) { fail e }
 }
 
+// Each file that has been deleted is one of the earlier notes, or one of the `strays`.
+spec fn accounts_for_deletions(
+  folder: Path,
+  earlier_notes: Set<Text>,
+  strays: [FoundNote],
+) -> Bool {
+  every io.remove(removed, _) returned _ {
+    (any name in earlier_notes { removed == note_file(folder, name) })
+      or any stray in strays { removed == note_file(folder, stray.file_name) }
+  }
+}
+
 // Goes on past a file that can't be used, and fails at the end.
-fn publish_notes(folder: Path, notes: [Note], earlier_notes: Set<Text>) {
+fn publish_notes(
+  folder: Path,
+  notes: [Note],
+  earlier_notes: Set<Text>,
+  edit strays: List<FoundNote>,
+) {
+  claim accounts_for_deletions(folder, earlier_notes, strays)
   claim if succeeds {
     every note in notes {
       save_if_changed(note_file(folder, note.file_name), note.text) returned _
@@ -151,9 +180,10 @@ fn publish_notes(folder: Path, notes: [Note], earlier_notes: Set<Text>) {
   var failures = List<io.Error>(), held_times = Set<Text>()
   for name in io.list_names(notes_folder(folder)) {
     invariant held_times.is_empty() or not failures.is_empty()
+    invariant accounts_for_deletions(folder, earlier_notes, strays)
 
     if wanted.has(name) or not printouts.is_note_name(name) { continue }
-    remove_if_note(folder, name, earlier_notes) catch e {
+    remove_if_note(folder, name, earlier_notes, edit strays) catch e {
       failures.push(e)
       held_times.add(printouts.time_in(name))
     }
@@ -173,17 +203,27 @@ fn publish_notes(folder: Path, notes: [Note], earlier_notes: Set<Text>) {
   if failures.first() is some(e) { fail e }
 }
 
-fn remove_if_note(folder: Path, name: Str, earlier_notes: Set<Text>) {
-  if earlier_notes.has(name) or holds_note(folder, name) { io.remove(note_file(folder, name)) }
-}
-
-fn holds_note(folder: Path, name: Str) -> Bool {
+fn remove_if_note(folder: Path, name: Str, earlier_notes: Set<Text>, edit strays: List<FoundNote>) {
   path = note_file(folder, name)
-  contents = io.read(path) catch io.Error { reason: :is_folder | :not_file | :missing, .. } {
-    return false
+  if earlier_notes.has(name) { return io.remove(path) }
+
+  stray = note_in(folder, name) else return
+  io.remove(path) catch e {
+    // A removal can fail after the file has gone, so it's reported unless it's seen to be there.
+    if not (io.exists(path) catch _ { false }) { strays.push(stray) }
+    fail e
   }
 
-  printouts.is_note(name, contents)
+  strays.push(stray)
+}
+
+fn note_in(folder: Path, name: Str) -> FoundNote? {
+  path = note_file(folder, name)
+  contents = io.read(path) catch io.Error { reason: :is_folder | :not_file | :missing, .. } {
+    return none
+  }
+
+  printouts.read_note(name, contents)
 }
 
 fn save_if_changed(path: Path, text: Str) {

@@ -77,12 +77,17 @@ test "a path that may no longer be followed counts as a moved folder" {
   expect save(folder, ann_and_bob()) fails Moved {}
 }
 
+fn publish_here(current: Day) {
+  var strays = List<FoundNote>()
+  publish(here(), current, Set(), edit strays)
+}
+
 test "the notes of those who moved are replaced, and other people's files are left" {
-  publish(here(), ann_and_bob())
+  publish_here(ann_and_bob())
   io.save("notes/2027-plans.txt", "Book the room")
   io.save("notes/template.txt", "Portrait appointment for NAME")
 
-  publish(here(), ann_and_bob().sign_up(request("Cy", "Grey", "9-9:20")))
+  publish_here(ann_and_bob().sign_up(request("Cy", "Grey", "9-9:20")))
   expect io.list_names("notes")
     == ["0900-cy.txt", "0920-ann.txt", "0940-bob.txt", "2027-plans.txt", "template.txt"]
   expect io.read_text("notes/0920-ann.txt").contains("09:20-09:40")
@@ -90,9 +95,9 @@ test "the notes of those who moved are replaced, and other people's files are le
 }
 
 test "the coordinator's copy of a note isn't deleted" {
-  publish(here(), ann_and_bob())
+  publish_here(ann_and_bob())
   io.copy_file("notes/0900-ann.txt", "notes/0900-ann (sent).txt")
-  publish(here(), ann_and_bob())
+  publish_here(ann_and_bob())
   expect io.exists("notes/0900-ann (sent).txt")
 }
 
@@ -104,45 +109,45 @@ test "an old note is deleted, and a copy of it under any other name is kept" (
   safe = words.first_bytes(40).percent_encode()
   copies: List<Text> = ["{digits}-ann.txt", "0900-ann{safe}.txt", "{digits}-{safe}.txt"]
   others = copies.filter(name => name is not "0900-ann.txt" | "0920-bob.txt")
-  publish(here(), ann_and_bob())
+  publish_here(ann_and_bob())
   for name in others { io.copy_file("notes/0900-ann.txt", "notes/{name}") }
 
-  publish(here(), ann_and_bob().cancel(0))
+  publish_here(ann_and_bob().cancel(0))
   expect Set.of(io.list_names("notes")) == Set.of(others + ["0920-bob.txt"])
 }
 
 test "the running order and a note are put right after they're edited by hand" {
-  publish(here(), ann_and_bob())
+  publish_here(ann_and_bob())
   path: Path = if each(true, false) { "running-order.txt" } else { "notes/0900-ann.txt" }
   original = io.read_text(path)
   io.save(path, original.replace("09:00", "09:05"))
-  publish(here(), ann_and_bob())
+  publish_here(ann_and_bob())
   expect io.read_text(path) == original
 }
 
 test "files that are already right aren't written again" {
-  publish(here(), ann_and_bob())
+  publish_here(ann_and_bob())
   Fs.free_bytes = 0
-  publish(here(), ann_and_bob())
-  expect publish(here(), ann_and_bob().confirm(0)) fails io.Error { reason: :full, .. }
+  publish_here(ann_and_bob())
+  expect publish_here(ann_and_bob().confirm(0)) fails io.Error { reason: :full, .. }
 }
 
 test "a running order that can't be written doesn't cost anyone their note" {
-  publish(here(), ann_and_bob())
+  publish_here(ann_and_bob())
   Fs.denied = ["./running-order.txt"]
   moved = ann_and_bob().sign_up(request("Cy", "Grey", "9-9:20"))
-  expect publish(here(), moved) fails io.Error { reason: :denied, .. }
+  expect publish_here(moved) fails io.Error { reason: :denied, .. }
   expect io.list_names("notes") == ["0900-cy.txt", "0920-ann.txt", "0940-bob.txt"]
 }
 
 test "a folder among the notes is passed over" {
   io.make_folders("notes/2027-sent.txt")
-  publish(here(), ann_and_bob())
+  publish_here(ann_and_bob())
   expect io.list_names("notes") == ["0900-ann.txt", "0920-bob.txt", "2027-sent.txt"]
 }
 
 test "whichever file can't be used, that's reported, and the others are put right" {
-  publish(here(), ann_and_bob())
+  publish_here(ann_and_bob())
   io.save("notes/2027-plans.txt", "Book the room")
 
   // A new note waits for an old one that may promise its slot.
@@ -158,7 +163,7 @@ test "whichever file can't be used, that's reported, and the others are put righ
   )
   Fs.denied = ["./{unusable}"]
   moved = ann_and_bob().sign_up(request("Cy", "Grey", "9-9:20"))
-  expect publish(here(), moved) fails io.Error { reason: :denied, .. }
+  expect publish_here(moved) fails io.Error { reason: :denied, .. }
 
   Fs.denied = []
   listed = if unusable == "running-order.txt" { ann_and_bob() } else { moved }

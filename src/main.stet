@@ -65,6 +65,11 @@ fn report_lost_day(reason: Str) -> u8 {
   )
 }
 
+// A notice may never be drawn, if there's no terminal or the next keys were typed ahead.
+fn report_losses(app: App) {
+  for loss in app.losses { io.print_error("headshots: {loss}") }
+}
+
 fn main() -> u8 {
   options = cli.read<Options>("headshots") catch e { return cli.report(e) }
 
@@ -96,9 +101,11 @@ fn main() -> u8 {
 
   var app = App.new(folder, saved)
   ending = run_on_screen(edit app) catch e {
+    report_losses(app)
     return io.report(1, "headshots: can't use the terminal: {e}")
   }
 
+  report_losses(app)
   if app.is_record_in_doubt {
     return io.report(
       1,

@@ -4,7 +4,7 @@ import ./day { Booking, Day, Request }
 import ./layout { Slot, SlotMinutes }
 import ./times { Period, clock }
 
-// `is_note` finds whose note it is, and for when, after these words.
+// `read_note` finds whose note it is, and for when, after these words.
 const note_opening = "Portrait appointment for "
 const time_label = "Time:     "
 
@@ -12,6 +12,9 @@ const time_label = "Time:     "
 const max_name_bytes = 100
 
 pub data Note { file_name: Text, text: Text }
+
+// A note that's in the folder, with the name and the starting time that it gives.
+pub data FoundNote { file_name: Text, person: Text, time: Text }
 
 fn heading(current: Day) -> Text {
   if current.heading.details.is_empty() { return current.heading.title }
@@ -111,16 +114,17 @@ pub fn is_note_name(name: Str) -> Bool {
     and tail.ends_with(".txt")
 }
 
-// Whether the file has a note in it, and has that note's name. A copy under another name is someone
-// else's file.
-pub fn is_note(name: Str, contents: [u8]) -> Bool {
-  text = contents.utf8() else return false
-  person = text.cut('\n').0.strip_prefix(note_opening) else return false
-  time_line = text.lines().last_where(line => line.starts_with(time_label)) else return false
+// Returns none unless the file has a note in it, and has that note's name. A copy under another
+// name is someone else's file.
+pub fn read_note(name: Str, contents: [u8]) -> FoundNote? {
+  text = try contents.utf8()
+  person = try text.cut('\n').0.strip_prefix(note_opening)
+  time_line = try text.lines().last_where(line => line.starts_with(time_label))
   (time, _) = time_line.trim_prefix(time_label).cut('-')
 
   // Some file systems respell the accents in a name.
-  unicode.nfc(name) == unicode.nfc(file_name(time, person))
+  if unicode.nfc(name) != unicode.nfc(file_name(time, person)) { return none }
+  FoundNote { file_name: name, person: person.trim(), time }
 }
 
 fn note_text(current: Day, booking: Booking) -> Text {

@@ -69,5 +69,7 @@ test "any note's file is known for one later" (name: layout.Name) {
 
 test "any note is known by what it says" (name: layout.Name, printed: day.Heading) {
   current = Day.new(printed, empty_day().layout).sign_up(request(name, "Grey", "9-10"))
-  expect notes(current).all(note => is_note(note.file_name, note.text))
+  note = notes(current)[0]
+  expect read_note(note.file_name, note.text)
+    == FoundNote { file_name: note.file_name, person: name.trim(), time: "09:00" }
 }

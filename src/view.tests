@@ -282,6 +282,21 @@ test "a note that was made by hand is named when a change deletes it" {
   expect desk.app.notice == "Canceled Bob's appointment."
 }
 
+test "several notes are named in one sentence, even if an editor has changed their line ends" {
+  for note in printouts.notes(three_waiting()) {
+    Fs.write_file("notes/{note.file_name}", note.text.replace("\n", "\r\n"))
+  }
+
+  expect Desk.new(all_free([])).app.notice
+    == "Ann's note for 09:00, Bob's note for 09:20 and Cy's note for 09:40 were deleted, as the saved day has no such appointments."
+}
+
+test "a note whose file name was respelled isn't said to have no appointment" {
+  current = all_free(["Zo\u{eb}"])
+  Fs.write_file("notes/0900-zoe\u{308}.txt", printouts.notes(current)[0].text)
+  expect Desk.new(current).app.notice == "" and io.list_names("notes") == ["0900-zo\u{eb}.txt"]
+}
+
 // Each kind of change to Ann and Bob's day, as far as the key that accepts it.
 table Accepted | typed: Str {
   chain        | "aCy\r\r9-9:20\rf"
