@@ -138,6 +138,30 @@ test "an early morning needs a zero or am, and is filled in so that it's accepte
   expect not desk.press("y").contains("Preview") and desk.app.day == before
 }
 
+test "someone who's free until 12am is asked if that's noon, and isn't offered the afternoon" {
+  var desk = Desk.new(grey_day("13-14", [], []))
+  typed = each("9am-12am", "11:30am-12:00am", "12am-12am")
+  expect desk.press("aAnn\r\r{typed}\r").contains("Free {typed}") and desk.app.preview is none
+  expect desk.app.problem.contains("12pm for noon")
+  expect desk.app.problem.contains("9-24 to run until midnight")
+  expect desk.press("{clear}9am-12pm\r").contains("No room for Ann.")
+  expect desk.press("{clear}9-24\r").contains("Ann gets 13:00")
+}
+
+test "a block can run until 12am from the evening, but not from the morning" {
+  var desk = Desk.new(none)
+  expect desk.press("Acme\r\r20\r9am-12am Grey\r").contains("12pm for noon") and Fs.files.is_empty()
+  expect desk.press("{clear}10pm-12am Grey\r").contains("0 of 6 slots booked")
+}
+
+test "a day that was saved with the block 9am-12am PM white opens, and d leaves it the same" {
+  saved = Day.new(ann_and_bob().heading, layout_of(20, [("9-24", "PM white")]))
+  files.save(here(), saved)
+  var desk = Desk.new(files.load("."))
+  expect desk.press("").contains("0 of 45 slots booked")
+  expect desk.press("d\r\r\r\ry").contains("The day is changed.") and files.load(".") == saved
+}
+
 test "a missing comma doesn't swallow a block" {
   typed = each(
     "9-11 Grey 13-16 White",
