@@ -108,6 +108,33 @@ test "in both forms, a start that could be afternoon or night is refused, and no
   }
 }
 
+test "in both forms, a period may end at 12am just if it starts with pm" {
+  end = each("12am", "12:00am", "12 AM", "12:00\u{202f}a.m.")
+  dash = each("-", " – ", " to ")
+  (minute, minute_text) = each((0, ""), (0, ":00"), (59, ":59"))
+  for hour in 1..=12 {
+    morning = "{hour}{minute_text}am{dash}{end}"
+    message = layout_problem("1", "{morning} Grey")
+    expect message.starts_with("\"{morning}\" could end at noon or midnight.")
+    expect read_free("7-8, {morning}") fails Problem(problem) and problem.message == message
+    expect layout_problem("1", "7-8 Blue {morning} Grey").starts_with("Put a comma")
+
+    evening = "{hour}{minute_text}pm{dash}{end}"
+    meant = times.Period { start: (hour % 12 + 12) * 60 + minute, end: 24 * 60 }
+    expect read_layout("1", "{evening} Grey").blocks[0].period == meant
+    expect read_free(evening) == [meant]
+  }
+}
+
+test "whenever it starts, a saved period that ends at midnight is filled in so that it reads back" {
+  backdrop = each("Grey", "PM white", "am grey", "Edited  by hand")
+  for start in 0..times.minutes_per_day {
+    period = times.Period { start, end: times.minutes_per_day }
+    expect read_block(block_text(Block { period, backdrop })).period == period
+    expect read_free(times.list_periods([period])) == [period]
+  }
+}
+
 // Each way that a period may be written, whether or not it's clear and runs forward.
 fn spellings_of(period: times.Period) -> List<Text> {
   twelve_hour = period.twelve_hour_text()
