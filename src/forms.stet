@@ -26,7 +26,7 @@ pub fn DayForm.of(current: Day) -> DayForm {
 // A backdrop such as "PM white" would be read as part of a period that has no am or pm of its own.
 fn block_text(block: Block) -> Text {
   plain = "{block.period.text()} {block.backdrop}"
-  is_clear = (read_block(plain) == block) catch _ { false }
+  is_clear = (read_block(plain).period == block.period) catch _ { false }
   if is_clear { plain } else { "{block.period.twelve_hour_text()} {block.backdrop}" }
 }
 

@@ -115,7 +115,8 @@ test "in both forms, a period may end at 12am just if it starts with pm" {
   for hour in 1..=12 {
     morning = "{hour}{minute_text}am{dash}{end}"
     message = layout_problem("1", "{morning} Grey")
-    expect message.starts_with("\"{morning}\" could end at noon or midnight.")
+    quoted = morning.replace("\u{202f}", " ")
+    expect message.starts_with("\"{quoted}\" could end at noon or midnight.")
     expect read_free("7-8, {morning}") fails Problem(problem) and problem.message == message
     expect layout_problem("1", "7-8 Blue {morning} Grey").starts_with("Put a comma")
 

@@ -2,6 +2,7 @@
 import unicode
 
 pub const minutes_per_day = 24 * 60
+const noon = 12 * 60
 
 // Minutes since midnight. The midnight at the end of the day is included, so that a period can end
 // there.
@@ -17,6 +18,7 @@ pub type Mistake =
   | not_a_time(Text)
   | unclear_half(Text)
   | unclear_start(Text)
+  | unclear_end(Text)
   | backwards(Text)
 
 pub fn Mistake.message(self) -> Text {
@@ -25,6 +27,7 @@ pub fn Mistake.message(self) -> Text {
     :not_a_time(typed) => "\"{typed}\" isn't a time such as 9, 14:30 or 2:30pm."
     :unclear_half(typed) => "In \"{typed}\", put am or pm on both times."
     :unclear_start(typed) => "\"{typed}\" could be am or pm. Write the afternoon like 13-15 or 1pm-3pm, and the early morning like 01-03 or 1am-3am."
+    :unclear_end(typed) => "\"{typed}\" could end at noon or midnight. Write 12pm for noon, or a period like 9-24 to run until midnight."
     :backwards(typed) => "\"{typed}\" has to end after it starts. For 2pm, write 14 or 2pm."
   }
 }
@@ -33,7 +36,7 @@ pub fn Mistake.message(self) -> Text {
 pub fn Mistake.is_like_a_period(self) -> Bool {
   match self {
     :not_a_period(_) | :not_a_time(_) => false
-    :unclear_half(_) | :unclear_start(_) | :backwards(_) => true
+    :unclear_half(_) | :unclear_start(_) | :unclear_end(_) | :backwards(_) => true
   }
 }
 
@@ -79,7 +82,11 @@ pub fn parse_period(typed: Str) -> Period {
   if start.has_half != end.has_half { fail Mistake.unclear_half(shown) }
   if start.may_be_afternoon { fail Mistake.unclear_start(shown) }
 
-  end_minute = if end.has_half and end.minute == 0 { minutes_per_day } else { end.minute }
+  // After a morning's start, 12am is often a slip for noon.
+  ends_at_12am = end.has_half and end.minute == 0
+  if ends_at_12am and start.minute < noon { fail Mistake.unclear_end(shown) }
+
+  end_minute = if ends_at_12am { minutes_per_day } else { end.minute }
   if end_minute <= start.minute { fail Mistake.backwards(shown) }
   Period { start: start.minute, end: end_minute }
 }
