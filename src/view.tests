@@ -848,6 +848,32 @@ test "a preview scrolls through many who are seated and many who move" {
   expect desk.press(down.repeat(8)).contains("11:00 → 12:00 Alexandra-Smith-11")
 }
 
+test "seating someone who has since been signed up afresh comes with a warning" {
+  line: List<(Name, Str)> = [("Ann", "9-9:20"), ("Bob", "9-9:20")]
+  var desk = Desk.new(grey_day("9-9:40", [("Zoe", "9-10")], line).confirm(0))
+  _ = desk.press("aAnn\r\r9:20-9:40\rc{up}")
+  if each(true, false) {
+    preview = desk.press("x")
+    expect preview.contains("seat at 09:00 Ann") and preview.contains("Another Ann has 09:20.")
+    _ = desk.press("y")
+    expect desk.booked() == "Ann 09:20 confirmed, Ann 09:00, Bob waiting"
+  } else {
+    _ = desk.press("lxy{escape}")
+    preview = desk.press("x")
+    expect preview.contains("seat at 09:00 Bob") and not preview.contains("Another")
+  }
+}
+
+test "whoever is canceled isn't a namesake, and whoever still waits is one" {
+  two = grey_day("9-9:20", [("Ann", "9-10")], [("Ann", "9-10")]).confirm(0)
+  var desk = Desk.new(two)
+  preview = desk.press("x")
+  expect preview.contains("seat at 09:00 Ann") and not preview.contains("Another")
+
+  desk = Desk.new(two.add_waiting(request("Ann", "Grey", "9-10")))
+  expect desk.press("x").contains("Another Ann is waiting, as number 1.")
+}
+
 // Everyone is flexible and free 9-10, so they have 9:00, 9:20 and so on.
 fn all_free(names: [Name]) -> Day {
   var day = grey_day("9-10", [], [])
