@@ -874,6 +874,88 @@ test "whoever is canceled isn't a namesake, and whoever still waits is one" {
   expect desk.press("x").contains("Another Ann is waiting, as number 1.")
 }
 
+table Spelling | typed: Name {
+  ann          | "Ann"
+  loud_ann     | "ANN"
+  bob          | "Bob"
+  cy           | "Cy"
+}
+
+// Returns a warning for each pair of a seated person and someone else with their name.
+fn namesake_warnings(seated: [Booking], after: Day) -> Set<Text> {
+  var warnings = Set<Text>()
+  for booking in seated {
+    name = booking.request.name
+    for other in after.bookings {
+      if other != booking and other.request.name.equals_no_case_ascii(name) {
+        warnings.add("Another {name} has {times.clock(other.start)}.")
+      }
+    }
+
+    for position, other in after.waiting {
+      if other.name.equals_no_case_ascii(name) {
+        warnings.add("Another {name} is waiting, as number {position + 1}.")
+      }
+    }
+  }
+
+  warnings
+}
+
+test "whatever seats people, its preview gives just their namesakes, where those end up" (
+  names: [Spelling; 6],
+) {
+  var desk = Desk.new(
+    grey_day(
+      "9-10",
+      [(names[0].typed, "9-9:20"), (names[1].typed, "9:20-10")],
+      [
+        (names[2].typed, "14-15"),
+        (names[3].typed, "9-9:20"),
+        (names[4].typed, "10-11"),
+        (names[5].typed, "10-11"),
+      ],
+    )
+  )
+  first = desk.press(
+    each("x", "e\r\r{clear}9-9:40\r", "d\r\r\r{clear}9-11 Grey\r", "le\r\r{clear}9:20-9:40\r")
+  )
+  preview = desk.app.preview else panic("each of those changes fits")
+  expected = namesake_warnings(preview.seated(), preview.after)
+  expect not preview.seated().is_empty() and first.contains("Another") == not expected.is_empty()
+
+  var shown = Set<Text>()
+  for keys in ["", down.repeat(8)] {
+    for line in desk.press(keys).lines() {
+      if line.cut_text("Another").1 is some(rest) { shown.add("Another{rest.cut('.').0}.") }
+    }
+  }
+
+  expect shown == expected
+}
+
+test "an edit that seats someone doesn't give a namesake's old place on the list" {
+  (ahead, warning) = each(
+    ("Ann", "Another Ann has 09:20."),
+    ("Bob", "Someone with this name is waiting, as number 1."),
+  )
+  behind = if ahead == "Ann" { "Bob" } else { "Ann" }
+  var desk = Desk.new(grey_day("9-10", [("Ann", "9-9:20")], [(ahead, "9-9:20"), (behind, "14-15")]))
+  preview = desk.press("e\r\r{clear}9-9:40\r")
+  expect preview.contains(warning) and preview.count("Another") + preview.count("this name") == 1
+}
+
+test "a namesake is shown without scrolling, however many are seated ahead" {
+  var before = all_free(["Ann"])
+  for i in 0..12 {
+    before = before.add_waiting(request("Waiter {i}", "Grey", "10-24"))
+  }
+
+  var desk = Desk.new(before.add_waiting(request("Ann", "Grey", "10-24")))
+  preview = desk.press("d\r\r\r{clear}9-24 Grey\r")
+  expect preview.contains("Another Ann has 09:00.") and preview.contains("y save")
+}
+
 // Everyone is flexible and free 9-10, so they have 9:00, 9:20 and so on.
 fn all_free(names: [Name]) -> Day {
   var day = grey_day("9-10", [], [])
