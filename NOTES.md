@@ -34,7 +34,7 @@
 - A slot may span two free periods that touch.
 - Backdrops whose names differ only in case are the same backdrop. A backdrop's name can't have a comma. Neither is checked in an edited `day.json`, whose blocks `d` may then refuse.
 - Only whole words count as a period in a backdrop's name, and only with times that are on the clock. So "Grey (13-16)" and "Roll 25-30" are names.
-- Two people may have the same name. The preview warns of it, whether they're booked or waiting.
+- Two people may have the same name. The preview warns of it, whether they're booked or waiting, and gives the other's final time or number. For someone who's seated from the list it gives every namesake, and lists them ahead of the others who are seated. A shared name never changes who is seated.
 - Once a signup has found no room, its form offers the waiting list until it's closed, even if the times fit no slot. The key reads the form again, so it refuses a mistake, and opens the ordinary preview if the person now fits.
 - A cancellation, an edit or a change to the day is worked out, or refused, without regard to the list. Then each waiting person in turn is seated as a signup would be, as flexible, or keeps their place. That may move someone who was just edited or seated, and the moves in all needn't be the fewest.
 - The change and its seating are one preview and one save. The preview gives only final times, and lists as moves only those who were already booked.

@@ -48,6 +48,18 @@ fn Preview.with_seating(change: Change, before: Day, changed: Day, freed: Minute
 // Returns the bookings of those who come off the waiting list.
 pub fn Preview.seated(self) -> [Booking] { @after.bookings[@changed.bookings.size..] }
 
+// Returns where on the list this waiting person ends up, or none if they're seated.
+pub fn Preview.final_position(self, position: Size) -> Size? {
+  // People are seated in the list's order, and of two with the same request, the first goes first.
+  var seated_ahead = 0
+  for request in @changed.waiting[..position] {
+    if @seated().get(seated_ahead)?.request == request { seated_ahead += 1 }
+  }
+
+  is_seated = @seated().get(seated_ahead)?.request == @changed.waiting[position]
+  if is_seated { none } else { position - seated_ahead }
+}
+
 // The preview makes the change that it names to this day, and then seats whoever that may have made
 // room for. Its list of moves is exact.
 pub spec fn Preview.follows(self, before: Day) -> Bool {

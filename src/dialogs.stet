@@ -2,8 +2,8 @@
 import extra/term_ui as ui
 import extra/tui { Run, Style }
 import ./app { App, Preview }
-import ./day { Day, Request }
-import ./explain { Move }
+import ./day { Booking, Day, Request }
+import ./explain { Directory, Move, Place }
 import ./forms { DayForm, PersonForm }
 import ./times { clock }
 
@@ -111,7 +111,7 @@ fn preview_dialog(edit app: App, preview: Preview) {
         "Save {request.name}'s details"
       }
 
-      person_summary(preview, outcome, request, position: position)
+      person_summary(preview, outcome, request, position: preview.final_position(position))
       new_times(preview)
       if ui.is_pressed(:char('y'), help: "save") { state.accept() }
     })
@@ -171,7 +171,8 @@ fn placement(preview: Preview, index: Size) {
   person_summary(preview, outcome, booking.request, index: index)
 }
 
-// The person has either an `index` in the bookings or a `position` in the waiting list.
+// The person ends up at either an `index` in the bookings or a `position` in the waiting list. With
+// neither, they're seated from the list, and `new_times` warns of their namesakes.
 fn person_summary(
   preview: Preview,
   outcome: Str,
@@ -183,11 +184,13 @@ fn person_summary(
   ui.column(() => {
     headline("{outcome}, with the {request.backdrop} backdrop.")
     hint("Free {times.list_periods(request.free)}")
+    if index is none and position is none { return }
+
     if explain.namesake(request.name, booked, index) is some(other) {
       warning("Someone with this name already has {clock(preview.after.bookings[other].start)}.")
     }
 
-    if explain.namesake(request.name, preview.changed.waiting, position) is some(other) {
+    if explain.namesake(request.name, preview.after.waiting, position) is some(other) {
       warning("Someone with this name is waiting, as number {other + 1}.")
     }
   })
@@ -195,20 +198,35 @@ fn person_summary(
 
 // Those who are seated and those who move share one list, so the arrows scroll through them all.
 fn new_times(preview: Preview) {
-  seated = preview.seated()
+  // Those who share a name come first, so that a warning is in view before any scrolling.
+  directory = Directory.of(preview.after)
+  seated = preview.seated().sorted_by(booking => directory.places_like(booking).size == 1)
   count = seated.size + preview.moves.size
   ui.column(() => {
     ui.text(new_times_title(seated.size, preview.moves.size))
     if count == 0 { return }
-    ui.scroll_list("new times", count, height: :fixed(min(count, 8)), i => {
+    ui.scroll_list("new times", count, height: :at_most(8), i => {
       if seated.get(i) is some(booking) {
-        time_line("seat at {clock(booking.start)}", booking.request.name)
+        seating_lines(booking, directory.places_like(booking))
       } else {
         move = preview.moves[i - seated.size]
         time_line("{clock(move.from)} → {clock(move.to)}", move.name)
       }
     })
   })
+}
+
+// `places` are those of everyone with the seated person's name.
+fn seating_lines(booking: Booking, places: [Place]) {
+  name = booking.request.name
+  time_line("seat at {clock(booking.start)}", name)
+  for place in places {
+    match place {
+      :booked(start) if start == booking.start => {}
+      :booked(start) => warning("    Another {name} has {clock(start)}.")
+      :waiting(position) => warning("    Another {name} is waiting, as number {position + 1}.")
+    }
+  }
 }
 
 fn new_times_title(seated: Size, moved: Size) -> Text {

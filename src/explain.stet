@@ -84,6 +84,29 @@ pub fn namesake(name: Name, requests: [Request], own: Size?) -> Size? {
   none
 }
 
+pub type Place = booked(start: Minute) | waiting(position: Size)
+
+// Where everyone in a day is, by their name.
+pub type Directory { places: Map<Text, List<Place>> }
+
+pub fn Directory.of(current: Day) -> Directory {
+  var places = Map<Text, List<Place>>()
+  for booking in current.bookings {
+    places.get_or_insert(unicode.name_key(booking.request.name), []).push(:booked(booking.start))
+  }
+
+  for position, request in current.waiting {
+    places.get_or_insert(unicode.name_key(request.name), []).push(:waiting(position))
+  }
+
+  Directory { places }
+}
+
+// Returns the place of everyone who has this booking's name, including its own.
+pub fn Directory.places_like(self, booking: Booking) -> [Place] {
+  @places.get(unicode.name_key(booking.request.name)) else panic("the booking is in the day")
+}
+
 // Says why the request can't be met, and which times could.
 pub fn refusal(current: Day, request: Request) -> Text {
   free = times.list_periods(request.free)

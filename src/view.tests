@@ -687,7 +687,7 @@ test "a waiting person's edit may need a chain, and warns of a shared name" {
   var desk = Desk.new(ann_and_bob().add_waiting(request("Cy", "Grey", "14-15")))
   expect desk.press("le\r\r{clear}1-3\r").contains(`"1-3" could be`)
   preview = desk.press("{clear}9-9:20\t{clear}Bob\r\r\r")
-  expect preview.contains("seat at 09:00 Bob") and preview.contains("this name already has")
+  expect preview.contains("seat at 09:00 Bob") and preview.contains("Another Bob has 09:40.")
   expect preview.contains("09:00 → 09:20 Ann") and preview.contains("09:20 → 09:40 Bob")
 }
 
@@ -943,6 +943,14 @@ test "an edit that seats someone doesn't give a namesake's old place on the list
   var desk = Desk.new(grey_day("9-10", [("Ann", "9-9:20")], [(ahead, "9-9:20"), (behind, "14-15")]))
   preview = desk.press("e\r\r{clear}9-9:40\r")
   expect preview.contains(warning) and preview.count("Another") + preview.count("this name") == 1
+}
+
+test "a waiting person isn't their own namesake, even if their edit seats someone ahead of them" {
+  // Only an edited day.json leaves Bob waiting for a slot that's open.
+  var desk = Desk.new(grey_day("9-10", [], [("Bob", "9-10"), ("Ann", each("14-15", "9-10"))]))
+  preview = desk.press("l{down}e\r\r\r")
+  expect preview.contains("seat at 09:00 Bob")
+  expect not preview.contains("Another") and not preview.contains("this name")
 }
 
 test "a namesake is shown without scrolling, however many are seated ahead" {
