@@ -105,6 +105,19 @@ test "a signup needs a name and free times" {
   expect desk.press("1-3pm\r").contains("put am or pm on both times")
 }
 
+fn pasted(text: Str) -> Text { "\x1b[200~{text}\x1b[201~" }
+
+test "direction marks that come with a paste are ignored" {
+  var desk = Desk.new(all_free([]))
+  _ = desk.press("a" + pasted("\u{202a}Ann Lee\u{202c}") + "\r\r" + pasted("\u{200e}9-10") + "\rf")
+  expect files.load(".") == all_free(["Ann Lee"])
+  expect io.read_text("notes/0900-ann-lee.txt") == printouts.notes(all_free(["Ann Lee"]))[0].text
+
+  _ = desk.press("a" + pasted("דנה\u{200f}") + "\r\r9-10\rf")
+  expect desk.app.day == all_free(["Ann Lee", "דנה"])
+  expect desk.press("a" + pasted("\u{200f}") + "\r\r9-10\r").contains("Enter a name.")
+}
+
 test "someone who's free 1-3 is asked which half of the day, and isn't turned away" {
   var desk = Desk.new(none)
   _ = desk.press("Acme\r\r30\r9-10 Grey, 13-15 Grey\raAnn\r\r9-10\rcaBob\r\r9-10\rc")
