@@ -68,6 +68,44 @@ test "free times can be pasted from a calendar" {
   expect times.list_periods(form.request(ann_and_bob().layout).free) == "09:00-10:00"
 }
 
+const marks =
+  "\u{61c}\u{200e}\u{200f}\u{202a}\u{202b}\u{202c}\u{202d}\u{202e}\u{2066}\u{2067}\u{2068}\u{2069}"
+
+// Reads the day's four fields, and then a person's two.
+fn read_fields(typed: [Text]) -> (Heading, Layout, Request) {
+  form = DayForm { title: typed[0], details: typed[1], slot_minutes: typed[2], blocks: typed[3] }
+  request = PersonForm { name: typed[4], free: typed[5] }.request(form.layout())
+  (form.heading(), form.layout(), request)
+}
+
+test "any direction mark, anywhere in any field, makes no difference" {
+  plain: List<Text> = [
+    "Acme Ltd",
+    "",
+    " 20",
+    "9am to 1pm Grey, , 14-15 grey",
+    "Ann  Lee",
+    "all day, 9-10,",
+  ]
+  mark = each(marks.char_list())
+  for field, text in plain {
+    for at in 0..=text.size {
+      var marked = copy plain
+      marked[field].insert(at, "{mark}")
+      expect read_fields(marked) == read_fields(plain)
+    }
+  }
+}
+
+test "the characters around the direction marks are kept, refused or taken for spaces" {
+  for kept in "\u{61b}\u{61d}\u{200b}\u{200c}\u{200d}\u{2010}\u{2065}\u{206a}".chars {
+    expect read_line("A{kept}B") == "A{kept}B"
+  }
+
+  for space in "\u{2029}\u{202f}".chars { expect read_line("A{space}B") == "A B" }
+  expect read_line("\u{200e}A\x07") fails Problem { message: "Take out the control characters." }
+}
+
 type Hour = Int where 1 <= it <= 11
 
 test "however am and pm are written, both forms read the same period" (first: Hour, last: Hour) {
