@@ -31,6 +31,7 @@
 - A change to the day is refused if anyone would lose their appointment. If those whose slots no longer suit them can all be placed without moving anyone else, nobody else moves. Otherwise it needn't move the fewest.
 - Slots run from the start of each block. Spare minutes at its end aren't used, and the form refuses a block that's shorter than one slot. In an edited `day.json`, such a block just has no slots.
 - The day runs from 00:00 to 24:00, with no time zone. A time without am or pm is on the 24-hour clock, unless README.md's limit on early hours refuses it. A period has am or pm on both times or on neither.
+- The direction marks that every field ignores are U+061C, U+200E, U+200F, U+202A to U+202E, and U+2066 to U+2069.
 - A slot may span two free periods that touch.
 - Backdrops whose names differ only in case are the same backdrop. A backdrop's name can't have a comma. Neither is checked in an edited `day.json`, whose blocks `d` may then refuse.
 - Only whole words count as a period in a backdrop's name, and only with times that are on the clock. So "Grey (13-16)" and "Roll 25-30" are names.

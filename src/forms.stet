@@ -38,13 +38,13 @@ pub fn DayForm.heading(self) -> Heading {
 // have already `chosen` keep their spelling. Only one that's already `saved` may have a period in
 // its name.
 pub fn DayForm.layout(self, chosen: [Name] = [], saved: [Name] = []) -> Layout {
-  slot_minutes = read_slot_minutes(@slot_minutes)
+  slot_minutes = read_slot_minutes(without_marks(@slot_minutes))
     else fail Problem { message: "A slot has to be from 1 to 1440 minutes long." }
 
   saved_keys = Set.of(saved.map(name => unicode.name_key(name)))
   var spellings = Map.of(chosen, name => (unicode.name_key(name), name))
   var blocks = List<Block>()
-  for part in @blocks.replace("\n", ",").split(',') {
+  for part in without_marks(@blocks).replace("\n", ",").split(',') {
     if part.is_blank() { continue }
     block = read_block(part)
     key = unicode.name_key(block.backdrop)
@@ -125,7 +125,10 @@ pub fn PersonForm.backdrops(self, layout: Layout) -> List<Name> {
 
 pub fn PersonForm.request(self, layout: Layout) -> Request {
   name = read_name(@name, "a name")
-  free = times.parse_periods(@free) catch mistake { fail Problem { message: mistake.message() } }
+  free = times.parse_periods(without_marks(@free)) catch mistake {
+    fail Problem { message: mistake.message() }
+  }
+
   if free.is_empty() {
     fail Problem { message: "Enter when {name} is free, or \"all day\"." }
   }
@@ -138,6 +141,13 @@ fn read_name(typed: Str, wanted: Str) -> Name {
 }
 
 fn read_line(typed: Str) -> Line {
-  Line.of(unicode.words(typed).join(" "))
+  Line.of(unicode.words(without_marks(typed)).join(" "))
     else fail Problem { message: "Take out the control characters." }
+}
+
+// Drops the invisible marks that set the direction of text, which often come with a paste.
+fn without_marks(typed: Str) -> Text { unicode.split_where(typed, is_direction_mark).join("") }
+
+fn is_direction_mark(char: Char) -> Bool {
+  Int(char) is 0x061c | 0x200e | 0x200f | 0x202a..=0x202e | 0x2066..=0x2069
 }
