@@ -18,7 +18,7 @@ def period(start, end):
     return {"start": start, "end": end}
 
 
-def save_day(folder, first_minute, frees, blocks=None, waiting=()):
+def save_day(folder, first_minute, frees, blocks=None, waiting=(), waiter="Waiter {}"):
     """Saves a day with one person in each slot from first_minute on. By default it's all Grey."""
     block = {"period": period(first_minute, MINUTES), "backdrop": "Grey"}
     bookings = [
@@ -36,7 +36,7 @@ def save_day(folder, first_minute, frees, blocks=None, waiting=()):
     }
     if waiting:
         day["waiting"] = [
-            {"name": f"Waiter {i}", "backdrop": "Grey", "free": [free]}
+            {"name": waiter.format(i), "backdrop": "Grey", "free": [free]}
             for i, free in enumerate(waiting)
         ]
     os.mkdir(folder)
@@ -53,7 +53,9 @@ def run(folder, steps):
     """Types each step's keys and waits for its text. Then quits, and returns the saved starts."""
     keyboard, terminal = pty.openpty()
     fcntl.ioctl(terminal, termios.TIOCSWINSZ, struct.pack("4H", 24, 80, 0, 0))
-    program = subprocess.Popen([os.environ["PROGRAM"], folder], stdin=terminal, stdout=terminal)
+    program = subprocess.Popen(
+        [os.environ["PROGRAM"], folder], stdin=terminal, stdout=terminal, stderr=terminal
+    )
     os.close(terminal)
     try:
         for keys, expected in [("", "slots booked")] + steps:
@@ -122,6 +124,21 @@ frees = [period(0, MINUTES)] * MINUTES
 save_day("growth", MINUTES - 2, frees[:2], waiting=frees[2:])
 steps = [("d\r\r\r\x150-24 Grey\r", "come off the waiting list"), ("y", "The day is changed")]
 assert run("growth", steps) == [MINUTES - 2, MINUTES - 1] + list(range(MINUTES - 2))
+
+# An older record of that day is put back, so nearly every note goes, and is named.
+save_day("older", MINUTES - 2, frees[:2])
+os.replace("older/day.json", "growth/day.json")
+steps = [("\t", "Waiter 0's note for 00:00"), ("\x1b[F", "Waiter 1437's")]
+assert len(run("growth", steps)) == len(os.listdir("growth/notes")) == 2
+
+# The day grows in the same way, but all who are waiting have one name, and two are left.
+save_day("namesakes", MINUTES - 2, frees[:2], waiting=frees, waiter="Ann")
+steps = [
+    ("d\r\r\r\x150-24 Grey\r", "Another Ann has 00:01"),
+    ("\x1b[F", "Another Ann is waiting, as number 2"),
+    ("y", "The day is changed"),
+]
+assert len(run("namesakes", steps)) == MINUTES
 
 # Nobody can use the slot that's freed, and each waits for a different one, so every search fails.
 frees = [period(0, 1)] + [period(1, MINUTES)] * (MINUTES - 1)
