@@ -1,8 +1,5 @@
 # Notes
 
-## Open questions about the spec
-- Should `u` offer a flexible person another time, when no rearrangement frees the one that they had? The ticket brings people back at their old time, but rule 5 turns nobody away for whom there's room. For now rule 5 wins: the preview offers the slot that a signup would get, and warns that it isn't their old one.
-
 ## Rules that must always hold
 1. Nobody is placed outside the times that they said they were free.
 2. Nobody is placed in front of the wrong backdrop.
@@ -44,13 +41,13 @@
 - Waiting people get no note. A day that was saved before there was a list opens with nobody waiting.
 - Only the last cancellation that was saved can be taken back. It stays on offer through other changes and refusals, until it's taken back, another is saved, or the program quits. Taking someone off the waiting list isn't a cancellation.
 - If someone else has the time that's being taken back, as few flexible people as possible move to free it. Whoever the cancellation seated keeps an appointment, and whoever it moved isn't moved back unless that's needed.
-- If that time can't be freed, or no longer suits the person, `u` is refused for someone who was confirmed. Someone who was flexible is placed as a signup would be, and is refused only if there's no room at all. A refusal gives their details, puts nobody on the list, and leaves the notice as it was.
+- If that time can't be freed, or no longer suits the person, `u` is refused for someone who was confirmed. Someone who was flexible is placed as a signup would be, with a warning that it isn't their old time, and is refused only if there's no room at all. A refusal gives their details, puts nobody on the list, and leaves the notice as it was.
 - If their backdrop has changed case since the cancellation, they come back with the day's spelling of it.
 - If `day.json` is missing, and notes/ or a file in it that's named like a note can't be read, the folder is refused, and the message names that file.
 - While the folder's name leads to another folder, even an exact copy, or to none that can be reached, a change, a first setup and `w` are refused. The screen says to put the folder back or reopen the day, and any dialog stays open. That alone doesn't make quitting exit with 1.
 - A change that can't be saved isn't made on screen, and can be tried again. If the save got as far as replacing `day.json`, the day on screen is saved again. If that fails too, the screen says so until `w` or the next change saves it, and quitting in that state exits with 1. A first setup that couldn't be saved isn't taken back.
 - If the day is saved but the running order or a note can't be written, the screen says so until `w`, the next change or the next run writes them. Quitting in that state exits with 1. The other files are still written, except that a new note waits for an old one with the same time that can't be read or deleted.
-- The running order and the notes are overwritten if they're edited by hand. An old note is deleted even if it was edited, unless the program stops before it can do so. Other files in notes/ are left alone, including a copy of a note under another name.
+- The running order and the notes are overwritten if they're edited by hand. An old note is deleted even if it was edited, unless the program stops before it can do so. Other files in notes/ are left alone, including a copy of a note whose file name doesn't match its text.
 - After a change, the notice names everyone whose note changed, including those who were seated from the list or brought back. It lasts until the next change, and isn't saved.
 - A deleted note that no change of this run accounts for is added to the notice, at the start, after a change or after `w`. A note that's only replaced by the day's own, for the same name and time, isn't mentioned.
 - Editing `day.json` by hand isn't supported, beyond the checks that are made as it's read. If that leaves someone waiting who fits, the next cancellation, edit or change to the day seats them.

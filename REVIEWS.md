@@ -1,5 +1,7 @@
 # Reviews
 
+The owner settled every point below on 2027-01-08. The replaced folder, the silent deletion of notes, `9am-12am`, namesakes from the list and direction marks have been mended. On the rest, the program stays as it is.
+
 ## 2027-01-07, at caea7ee
 Two bugs were found, and the first loses data. Each case below was seen in the built program, with slots of 20 minutes.
 
