@@ -7,6 +7,7 @@ import server/scenarios {
   write_file,
 }
 import ./day { Day }
+import ./keys { clear, down, escape, interrupt, join, up }
 import ./printouts
 import ./samples { ann_and_bob, summary, three_waiting }
 
@@ -56,7 +57,7 @@ test "Ctrl-C isn't a success, and keeps only what was accepted" with scenarios {
   scenarios.run(main, autostart: false, () => {
     program = start_with_ann()
     press(program, "aBob\r\r9-9:20\r", "Preview")
-    program.type_text("\x03")
+    program.type_text(interrupt)
     expect program.wait_for_exit(5s) == 130
     quit(start("1 of 3 slots booked"))
   })
@@ -147,8 +148,8 @@ test "a link works until it points to another day, and quitting then succeeds" w
     rename("acme", "old link")
     make_link("zenith", "acme")
     expect_moved(program, "aBob\r\r9-10\rc")
-    press(program, "\x1b", "Sign up")
-    press(program, "\x1b", "q quit")
+    press(program, escape, "Sign up")
+    press(program, escape, "q quit")
     quit(program)
   })
 }
@@ -161,7 +162,7 @@ test "an exact copy isn't taken for the open folder, and quitting then succeeds"
     for path, contents in originals { write_file(path, contents) }
 
     expect_moved(program, "xy")
-    press(program, "\x1b", "q quit")
+    press(program, escape, "q quit")
     quit(program)
   })
 }
@@ -215,13 +216,13 @@ test "whatever has the folder's name, no kind of change is saved until it's back
   (typed, key) = each(
     ("aDi\r\r9-9:20\r", "f"),
     ("aDi\r\r9-10\r", "c"),
-    ("e\x15Di\r\r\r", "y"),
+    ("e{clear}Di\r\r\r", "y"),
     ("c", "y"),
     ("x", "y"),
     ("xyu", "y"),
     ("d Ltd\r\r\r\r", "y"),
-    ("aDi\r\r14-15\r\x14", "y"),
-    ("le\r\r\x159-10\r", "y"),
+    ("aDi\r\r14-15\r{join}", "y"),
+    ("le\r\r{clear}9-10\r", "y"),
     ("lx", "y"),
   )
   saved = ann_and_bob().add_waiting(samples.request("Cy", "Grey", "14-15"))
@@ -252,7 +253,7 @@ test "whatever has the folder's name, w writes nothing until it's back" with sce
     program = start_with_ann()
     main_host().edit_disk(disk => disk.syncs_before_failure = good_syncs)
     answer(program, "xy")
-    answer(program, "\x1b")
+    answer(program, escape)
     expect screen(program).contains(warning)
     main_host().edit_disk(disk => disk.syncs_before_failure = none)
     check_substitute(program, substitute, "w")
@@ -325,7 +326,7 @@ test "a note that an older day.json doesn't have is named as it goes, just once"
 }
 
 test "a deleted note is named even if the run ends before its notice is drawn" with scenarios {
-  typed_ahead = each(none, some("q"), some("xyq"), some("\x03"))
+  typed_ahead = each(none, some("q"), some("xyq"), some(interrupt))
   scenarios.run(main, autostart: false, () => {
     restore_record_without_cy()
     if typed_ahead is some(keys) {
@@ -407,7 +408,7 @@ test "a day that was edited to have no slots can be opened and mended" with scen
         + `{"slot_minutes":90,"blocks":[{"period":{"start":540,"end":600},"backdrop":"Grey"}]}}`,
     )
     program = start("0 of 0 slots booked")
-    press(program, "d\r\r\x1520\r\ry", "0 of 3 slots booked")
+    press(program, "d\r\r{clear}20\r\ry", "0 of 3 slots booked")
     quit(program)
   })
 }
@@ -428,7 +429,7 @@ test "quitting while day.json may have a change that wasn't made isn't a success
     program = start_with_ann()
     main_host().edit_disk(disk => disk.syncs_before_failure = 1)
     press(program, "xy", "Couldn't save")
-    press(program, "\x1b", "w write files")
+    press(program, escape, "w write files")
     program.type_text("q")
     expect program.wait_for_exit(5s) == 1
     expect program.terminal_output().contains("headshots: day.json may have a change")
@@ -549,7 +550,7 @@ test "a chain that was taken back after a failed save doesn't return with a powe
 fn check_seating(accept: fn(HostProcess)) {
   write_file("acme/day.json", json.encode(three_waiting()))
   program = start("3 waiting")
-  press(program, "\x1b[Bx", "seat at 09:00")
+  press(program, "{down}x", "seat at 09:00")
   accept(program)
 
   was_announced = program.terminal_output().contains("Seated Eve")
@@ -608,8 +609,8 @@ test "whatever else fails, an undo and its move are made whole or not at all" wi
 test "a cancellation can't be taken back in the next run" with scenarios {
   scenarios.run(main, autostart: false, () => {
     first = start_with_ann()
-    press(first, "aBob\r\r9-10\rf\x1b[Axyu", "Ann comes back at 09:00")
-    first.type_text("\x03")
+    press(first, "aBob\r\r9-10\rf{up}xyu", "Ann comes back at 09:00")
+    first.type_text(interrupt)
     expect first.wait_for_exit(5s) == 130
 
     second = start("1 of 3 slots booked")

@@ -5,18 +5,16 @@ import unicode
 import ./day { Booking, Request }
 import ./files
 import ./forms { DayForm }
+import ./keys {
+  Action, FittingChange, accepted, clear, down, escape, first_key, fitting_changes, join, pasted,
+  up,
+}
 import ./layout { Block, Layout }
 import ./printouts
 import ./samples { ann_and_bob, grey_day, here, layout_of, request, summary, three_waiting }
 import ./times { Period }
 
 with Fs, Disk, FileInfo, FileControl = FakeDisk.new()
-
-const escape = "\x1b"
-const clear = "\x15"  // Ctrl-U
-const join = "\x14"   // Ctrl-T
-const up = "\x1b[A"
-const down = "\x1b[B"
 
 type Desk { app: App, session: ui.Session }
 
@@ -104,8 +102,6 @@ test "a signup needs a name and free times" {
   expect desk.press("\tCy\r\r\r").contains("Enter when Cy is free")
   expect desk.press("1-3pm\r").contains("put am or pm on both times")
 }
-
-fn pasted(text: Str) -> Text { "\x1b[200~{text}\x1b[201~" }
 
 test "direction marks that come with a paste are ignored" {
   var desk = Desk.new(all_free([]))
@@ -334,19 +330,8 @@ test "a note whose file name was respelled isn't said to have no appointment" {
   expect Desk.new(current).app.notice == "" and io.list_names("notes") == ["0900-zo\u{eb}.txt"]
 }
 
-// Each kind of change to Ann and Bob's day, as far as the key that accepts it.
-table Accepted | typed: Str {
-  chain        | "aCy\r\r9-9:20\rf"
-  fixed_signup | "aCy\r\r9-10\rc"
-  new_name     | "e\x15Di\r\r\ry"
-  new_times    | "e\r\r\x159:20-9:40\ry"
-  confirmation | "cy"
-  cancellation | "xy"
-  later_day    | "d\r\r\r\x159:20-10 Grey\ry"
-}
-
 test "whatever was written over the notes, a change leaves just the day's own" (
-  change: Accepted,
+  change: FittingChange,
   scribble: List<u8>,
   needs_retry: Bool,
 ) {
@@ -354,7 +339,7 @@ test "whatever was written over the notes, a change leaves just the day's own" (
   for name in io.list_names("notes") { io.save("notes/{name}", scribble) }
 
   if needs_retry { Fs.denied = ["./notes"] }
-  expect desk.press(change.typed).contains("out of date") == needs_retry
+  expect desk.press(accepted(change)).contains("out of date") == needs_retry
   Fs.denied = []
   expect not desk.press("w").contains("out of date")
 
@@ -375,7 +360,7 @@ fn plant_note(name: Name, start: Start) -> Text {
 }
 
 // Each thing that puts the notes right.
-type Occasion = start | first_setup | change(Accepted) | retry(Accepted)
+type Occasion = start | first_setup | change(FittingChange) | retry(FittingChange)
 
 // Leaves a note for each guest just before the occasion, at which the disk may fail. The notice has
 // to name each that's gone, once, and no other.
@@ -383,7 +368,7 @@ fn check_guests(guests: [(Name, Start)], occasion: Occasion, failing_changes: [I
   var desk = Desk.new(if occasion is :first_setup { none } else { ann_and_bob() })
   if occasion is :retry(change) {
     Fs.denied = ["./notes"]
-    _ = desk.press(change.typed)
+    _ = desk.press(accepted(change))
     Fs.denied = []
   }
 
@@ -398,7 +383,7 @@ fn check_guests(guests: [(Name, Start)], occasion: Occasion, failing_changes: [I
   typed = match occasion {
     :start => ""
     :first_setup => "Acme\r\r20\r9-10 Grey\r"
-    :change(change) => change.typed
+    :change(change) => accepted(change)
     :retry(_) => "w"
   }
 
@@ -422,7 +407,7 @@ test "whenever notes go that no change accounts for, the notice names just those
 }
 
 test "wherever the disk fails, the notice names just those notes that did go" {
-  occasion = each(Occasion.start, :first_setup, :change(:chain), :retry(:cancellation))
+  occasion = each(Occasion.start, :first_setup, :change(:early_signup), :retry(:cancellation))
   check_guests([("Dana", 540), ("Ed", 720)], occasion, [each(0..20)])
 }
 
@@ -433,7 +418,7 @@ test "wherever a save fails, the folder has the day that's shown, or the screen 
   keeps_failing = each(false, true)
   Fs.failing_changes = [each(0..8)]
   if keeps_failing { Fs.failing_changes = Fs.failing_changes + List.filled(20, 0) }
-  _ = desk.press(each(Accepted.all).typed)
+  _ = desk.press(accepted(each(fitting_changes)))
   _ = desk.press(escape)  // A preview may have a form behind it.
   if desk.press(escape).contains("day.json may have a change that wasn't made") {
     expect keeps_failing
@@ -1125,30 +1110,11 @@ test "an undo is used up once it's saved, even if its note can't be written yet"
   expect desk.booked() == "Ann 09:00" and io.list_names("notes") == ["0900-ann.txt"]
 }
 
-// Whole entries as well as single keys, since random letters would never fill in a form.
-table Keys     | typed: Str {
-  early_signup | "aCy\r\r9-9:20\r"
-  any_signup   | "aDi\r\rall day\r"
-  white_signup | "aEd\r\x1b[B\r11-12\r"
-  late_edit    | "e\r\r\x159:20-10\r"
-  shorter_day  | "d\r\r\r\x159:20-10 Grey\r"
-  longer_day   | "d\r\r\r\x158-12 Grey\r"
-  flexible     | "f"
-  confirm      | "c"
-  cancel       | "x"
-  undo         | "u"
-  yes          | "y"
-  enter        | "\r"
-  back         | "\x1b"
-  up           | "\x1b[A"
-  down         | "\x1b[B"
-  last         | "\x1b[F"
-}
-
-// An arrow or End is three bytes, and any other key is one.
-fn first_key(typed: Str) -> Str {
-  typed.first_bytes(if typed.starts_with("\x1b[") { 3 } else { 1 })
-}
+// These are typed in any order, so they also land in the wrong dialog.
+type Typing = Action
+  where it is :early_signup | :any_signup | :white_signup | :late_edit | :later_start | :longest_day
+    | :flexible | :confirmation | :cancellation | :undo | :yes | :enter | :back | :previous_row
+    | :next_row | :last_row
 
 // A preview has room for eight moves before it scrolls.
 fn expect_moves_shown(before: Day, after: Day, screen: Str) {
@@ -1210,37 +1176,27 @@ fn Desk.type_and_check(edit self, typed: Str) {
 }
 
 test "whatever is typed, only a previewed day is kept, and the files match it" (
-  script: List<Keys>,
+  script: List<Typing>,
 ) {
   var desk = Desk.new(ann_and_bob())
   files.save(here(), ann_and_bob())
-  for keys in script.first_items(25) { desk.type_and_check(keys.typed) }
+  for action in script.first_items(25) { desk.type_and_check(action.typed) }
 }
 
-// Each of these goes from the running order as far as a preview or a refusal. # is a new name.
-table Action         | typed: Str {
-  early_joiner       | "a#\r\r9-9:20\r\x14"
-  any_joiner         | "a#\r\r9-11\r\x14"
-  cancellation       | "x"
-  next_cancellation  | "\x1b[Bx"
-  undo               | "u"
-  freer_booking      | "e\r\r\x159-11\r"
-  freer_last_in_line | "l\x1b[Fe\r\r\x159-11\r"
-  removal            | "lx"
-  longer_day         | "d\r\r\r\x159-10:20 GREY\r"
-  shorter_day        | "d\r\r\r\x159-9:40 grey\r"
-  white_day          | "d\r\r\r\x158-9 White, 9-10 Grey\r"
-}
+// Each of these may change the waiting list, or the room that there is for it.
+type ListAction = Action
+  where it is :early_joiner | :any_joiner | :cancellation | :next_cancellation | :undo | :freer_edit
+    | :freer_last_in_line | :removal | :later_end | :earlier_end | :white_first
 
 test "whatever is done, nobody waits who could be seated, and nobody loses their place" (
-  script: List<Action>,
+  script: List<ListAction>,
 ) {
   var desk = Desk.new(three_waiting())
   files.save(here(), three_waiting())
   for step, action in script.first_items(10) {
     var line = desk.app.current().waiting.map(person => person.name)
     if line.is_empty() and action.typed.starts_with("l") { continue }
-    _ = desk.press(action.typed.replace("#", "P{step}"))
+    _ = desk.press(action.typed_at(step))
     desk.type_and_check(if desk.app.preview?.change is some(:signup(_)) { "c" } else { "y" })
     _ = desk.press(escape)
 
@@ -1254,17 +1210,9 @@ test "whatever is done, nobody waits who could be seated, and nobody loses their
 }
 
 // Each of these follows a cancellation, and may take its slot, change that or try to take it back.
-table Sequel   | typed: Str {
-  undo         | "u"
-  cancellation | "x"
-  next_row     | "\x1b[B"
-  confirmation | "c"
-  early_signup | "a#\r\r9-9:20\r\x14"
-  any_signup   | "a#\r\r9-11\r\x14"
-  longer_day   | "d\r\r\r\x158-11 GREY\r"
-  later_day    | "d\r\r\r\x159:20-11 grey\r"
-  long_slots   | "d\r\r\x1530\r\r"
-}
+type Sequel = Action
+  where it is :undo | :cancellation | :next_row | :confirmation | :early_joiner | :any_joiner
+    | :longer_day | :later_day | :long_slots
 
 test "whatever is done, u brings back only the last who was canceled, once and as they were" (
   script: List<Sequel>,
@@ -1272,10 +1220,10 @@ test "whatever is done, u brings back only the last who was canceled, once and a
   first = each(all_free(["Ann"]), ann_confirmed(), three_waiting())
   files.save(here(), first)
   var desk = Desk.new(first), last: Booking? = none
-  for step, sequel in [Sequel.cancellation] + script.first_items(8) + [Sequel.undo] {
+  for step, sequel in [Action.cancellation] + script.first_items(8) + [Action.undo] {
     before = copy desk.app.current()
     selected = desk.app.selected_booking()
-    is_refused = desk.press(sequel.typed.replace("#", "P{step}")).contains("Can't bring back")
+    is_refused = desk.press(sequel.typed_at(step)).contains("Can't bring back")
     desk.type_and_check(if desk.app.preview?.change is some(:signup(_)) { "f" } else { "y" })
     screen = desk.press(escape)
 
