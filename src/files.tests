@@ -6,6 +6,12 @@ import ./times { Minute, Period }
 
 with Fs, Disk, FileInfo, FileControl = FakeDisk.new()
 
+// A save's last step, as `failing_changes` counts them. By then, day.json has been replaced.
+pub const sync_after_rename = 5
+
+// Each step at which an error fails a save. Step 1 only copies the old file's attributes.
+pub const vital_steps = [0, 2, 3, 4, sync_after_rename]
+
 test "a day reads back as it was saved" {
   expect load(".") is none
   save(here(), ann_and_bob().confirm(1))
@@ -69,6 +75,15 @@ test "a day that can't be read isn't taken for a missing one" {
   save(here(), ann_and_bob())
   Fs.denied = ["./day.json"]
   expect load(".") fails io.Error { reason: :denied, .. }
+}
+
+test "a save that fails at its last step has already replaced day.json" {
+  save(here(), ann_and_bob())
+  step = each(vital_steps)
+  Fs.failing_changes = [step]
+  expect save(here(), ann_and_bob().cancel(0)) fails io.Error { .. }
+  expect load(".")
+    == if step == sync_after_rename { ann_and_bob().cancel(0) } else { ann_and_bob() }
 }
 
 test "a path that may no longer be followed counts as a moved folder" {

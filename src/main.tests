@@ -9,7 +9,7 @@ import server/scenarios {
 import ./day { Day }
 import ./keys { clear, down, escape, interrupt, join, up }
 import ./printouts
-import ./samples { ann_and_bob, summary, three_waiting }
+import ./samples { ann_and_bob, cy_waiting, summary, three_waiting }
 
 fn screen(program: HostProcess) -> Text {
   var pane = tui.Pane.new(80, 24, 0)
@@ -225,9 +225,8 @@ test "whatever has the folder's name, no kind of change is saved until it's back
     ("le\r\r{clear}9-10\r", "y"),
     ("lx", "y"),
   )
-  saved = ann_and_bob().add_waiting(samples.request("Cy", "Grey", "14-15"))
   scenarios.run(main, autostart: false, () => {
-    write_file("acme/day.json", json.encode(saved))
+    write_file("acme/day.json", json.encode(cy_waiting()))
     program = start("1 waiting")
     press(program, typed, "escape back")
     before = read_file("acme/running-order.txt")
@@ -538,7 +537,7 @@ test "a chain that was taken back after a failed save doesn't return with a powe
     with scenarios {
   scenarios.run(main, autostart: false, () => {
     check_chain(program => {
-      main_host().edit_disk(disk => disk.failing_changes = [5])  // The sync after the rename
+      main_host().edit_disk(disk => disk.failing_changes = [files.sync_after_rename])
       answer(program, "f")
       expect is_refused(program)
       main_host().power_loss()

@@ -3,7 +3,7 @@ import io
 import system { FakeDisk }
 import unicode
 import ./day { Booking, Request }
-import ./files
+import ./files { sync_after_rename, vital_steps }
 import ./forms { DayForm }
 import ./keys {
   Action, FittingChange, accepted, clear, down, escape, first_key, fitting_changes, join, pasted,
@@ -11,7 +11,10 @@ import ./keys {
 }
 import ./layout { Block, Layout }
 import ./printouts
-import ./samples { ann_and_bob, grey_day, here, layout_of, request, summary, three_waiting }
+import ./samples {
+  all_free, ann_and_bob, ann_confirmed, cy_waiting, day_of, grey_day, here, layout_of, queue_of,
+  request, summary, three_waiting,
+}
 import ./times { Period }
 
 with Fs, Disk, FileInfo, FileControl = FakeDisk.new()
@@ -164,7 +167,7 @@ test "a block can run until 12am from the evening, but not from the morning" {
 }
 
 test "a day that was saved with the block 9am-12am PM white opens, and d leaves it the same" {
-  saved = Day.new(ann_and_bob().heading, layout_of(20, [("9-24", "PM white")]))
+  saved = day_of(20, [("9-24", "PM white")])
   files.save(here(), saved)
   var desk = Desk.new(files.load("."))
   expect desk.press("").contains("0 of 45 slots booked")
@@ -189,7 +192,7 @@ test "a missing comma doesn't swallow a block" {
 }
 
 test "a saved backdrop can have a period in its name, and a new one can't" {
-  saved = Day.new(ann_and_bob().heading, layout_of(30, [("9-11", "Studio 1-2")]))
+  saved = day_of(30, [("9-11", "Studio 1-2")])
   files.save(here(), saved.sign_up(request("Ann", "Studio 1-2", "9-11")))
   var desk = Desk.new(files.load("."))
   expect desk.press("d\r{clear}Room 5\r\r\ry").contains("Acme Room 5")
@@ -264,7 +267,7 @@ test "a cancellation whose save failed at its very end isn't found by the next r
   var desk = Desk.new(ann_and_bob().confirm(0))
   files.save(here(), desk.app.current())
 
-  Fs.failing_changes = [5]  // This is the sync that follows the rename.
+  Fs.failing_changes = [sync_after_rename]
   expect desk.press("xy").contains("Couldn't save")
   _ = desk.press(escape)
   expect files.load(".").map(found => summary(found)) == "Ann 09:00 confirmed, Bob 09:20"
@@ -353,7 +356,7 @@ type Start = Int where 0 <= it < times.minutes_per_day
 // Writes a note that the day doesn't have, and returns its file's name.
 fn plant_note(name: Name, start: Start) -> Text {
   guest = Request { name, backdrop: "Grey", free: [Period { start, end: start + 1 }] }
-  other_day = Day.new(ann_and_bob().heading, layout_of(1, [("0-24", "Grey")])).sign_up(guest)
+  other_day = day_of(1, [("0-24", "Grey")]).sign_up(guest)
   note = printouts.notes(other_day)[0]
   Fs.write_file("notes/{note.file_name}", note.text)
   note.file_name
@@ -499,28 +502,11 @@ test "a form lists its keys in every field" {
 }
 
 test "a long chain scrolls in its preview, and everyone in it is named afterward" {
-  var full = Day.new(ann_and_bob().heading, layout_of(60, [("0-24", "Grey")]))
-  for hour in 0..15 {
-    full = full.sign_up(request("Person {hour}", "Grey", "{hour.zero_pad(2)}-{hour + 2}"))
-  }
-
-  var desk = Desk.new(full)
+  var desk = Desk.new(queue_of(15, "Person "))
   preview = desk.press("aCy\r\r0-1\r")
   expect preview.contains("15 flexible people move") and preview.contains("f book as flexible")
   expect desk.press(down.repeat(10)).contains("14:00 → 15:00 Person 14")
   expect desk.press("f").contains("Person 14.")
-}
-
-// Each person can come an hour later, so a newcomer at midnight moves them all.
-fn queue_of(people: Int) -> Day {
-  var queue = Day.new(ann_and_bob().heading, layout_of(60, [("0-24", "Grey")]))
-  for hour in 0..people {
-    queue = queue.sign_up(
-      request("Alexandra-Smith-{hour.zero_pad(2)}", "Grey", "{hour.zero_pad(2)}-{hour + 2}")
-    )
-  }
-
-  queue
 }
 
 // Scrolls through the notice, and returns all that was shown below the running order.
@@ -579,10 +565,6 @@ test "the notice names everyone whose note has changed" (people: QueueSize) {
   }
 }
 
-fn ann_confirmed(waiting: [(Name, Str)] = []) -> Day {
-  grey_day("9-10", [("Ann", "9-10")], waiting).confirm(0)
-}
-
 test "those who are turned away can join the list, which lasts to the next run" {
   var desk = Desk.new(ann_confirmed())
   expect not desk.press("").contains("waiting")
@@ -633,7 +615,7 @@ test "someone who's booked isn't offered the list when their edit has no room" {
 }
 
 test "the warning about a shared name covers booked and waiting people alike" {
-  var desk = Desk.new(ann_and_bob().add_waiting(request("Cy", "Grey", "14-15")))
+  var desk = Desk.new(cy_waiting())
   (name, warning) = each(("BOB", "already has 09:20."), ("cy", "is waiting, as number 1."))
   keys = each("a{name}\r\r9-10\r", "a{name}\r\r14-15\r{join}", "e{clear}{name}\r\r\r")
   preview = desk.press(keys)
@@ -682,7 +664,7 @@ test "a waiting person who's edited keeps their place, or is seated if they now 
 }
 
 test "a waiting person's edit may need a chain, and warns of a shared name" {
-  var desk = Desk.new(ann_and_bob().add_waiting(request("Cy", "Grey", "14-15")))
+  var desk = Desk.new(cy_waiting())
   expect desk.press("le\r\r{clear}1-3\r").contains(`"1-3" could be`)
   preview = desk.press("{clear}9-9:20\t{clear}Bob\r\r\r")
   expect preview.contains("seat at 09:00 Bob") and preview.contains("Another Bob has 09:40.")
@@ -691,8 +673,7 @@ test "a waiting person's edit may need a chain, and warns of a shared name" {
 
 // Ann waits for the second backdrop, which then goes.
 fn desk_without(backdrop: Name) -> Desk {
-  var desk =
-    Desk.new(Day.new(ann_and_bob().heading, layout_of(20, [("9-10", "Grey"), ("10-11", backdrop)])))
+  var desk = Desk.new(day_of(20, [("9-10", "Grey"), ("10-11", backdrop)]))
   _ = desk.press("aAnn\r{down}\r11-12\r{join}yd\r\r\r{clear}9-12 Grey\ry")
   Desk.new(files.load("."))
 }
@@ -787,7 +768,7 @@ test "a cancellation seats the first person who fits, in the same preview and sa
 }
 
 test "a cancellation that helps nobody on the list moves nobody" {
-  var desk = Desk.new(ann_and_bob().add_waiting(request("Cy", "Grey", "14-15")))
+  var desk = Desk.new(cy_waiting())
   expect desk.press("x").contains("Their note is deleted, and nobody else moves.")
   _ = desk.press("y")
   expect desk.booked() == "Bob 09:20, Cy waiting"
@@ -962,13 +943,6 @@ test "a namesake is shown without scrolling, however many are seated ahead" {
   expect preview.contains("Another Ann has 09:00.") and preview.contains("y save")
 }
 
-// Everyone is flexible and free 9-10, so they have 9:00, 9:20 and so on.
-fn all_free(names: [Name]) -> Day {
-  var day = grey_day("9-10", [], [])
-  for name in names { day = day.sign_up(request(name, "Grey", "9-10")) }
-  day
-}
-
 test "u takes back just the last cancellation, and only once" {
   var desk = Desk.new(all_free(["Ann", "Bob"]).confirm(1))
   note = io.read_text("notes/0920-bob.txt")
@@ -1068,10 +1042,6 @@ test "someone comes back to their backdrop, though it has changed case since" {
   _ = desk.press("y")
   expect io.read_text("notes/0900-ann.txt").contains("Backdrop: GREY")
 }
-
-// Each step at which an error fails a save. Step 1 only copies the old file's attributes, and the
-// last is the sync that follows the rename.
-const vital_steps = [0, 2, 3, 4, 5]
 
 test "an undo that can't be saved stays open, and then brings the person back once" {
   var desk = Desk.new(all_free(["Ann"]))
