@@ -23,6 +23,12 @@ fn press(program: HostProcess, keys: Str, expected: Str) {
   expect becomes_true(5s, () => screen(program).contains(expected))
 }
 
+// Types the key, and gives the program time to act on it, whatever comes of that.
+fn answer(program: HostProcess, key: Str) {
+  program.type_text(key)
+  scenarios.wait(1s)
+}
+
 fn start(expected: Str) -> HostProcess {
   program = start_command("acme", has_terminal: true)
   press(program, "", expected)
@@ -472,38 +478,78 @@ fn is_refused(program: HostProcess) -> Bool {
   shown.contains("Couldn't save") and not shown.contains("day.json may have a change")
 }
 
-// Bob's signup moves Ann, and `accept` answers its preview under faults.
-fn check_chain(accept: fn(HostProcess)) {
-  program = start_with_ann()
-  press(program, "aBob\r\r9-9:20\r", "Preview")
-  accept(program)
+// A change whose preview is open. `before` and `after` are summaries of the day.
+data Pending { program: HostProcess, key: Text, notice: Text, before: Text, after: Text }
 
-  was_announced = program.terminal_output().contains("Bob has 09:00")
-  was_refused = is_refused(program)
-  bookings = bookings_after_restart(program)
-  if bookings.contains("Bob") {
-    expect bookings == "Ann 09:20, Bob 09:00" and not was_refused
+fn Pending.accept(self) { answer(@program, @key) }
+
+// The next run has all of the change or none of it, and agrees with what the coordinator was told.
+fn Pending.expect_all_or_nothing(self) {
+  was_announced = @program.terminal_output().contains(@notice)
+  was_refused = is_refused(@program)
+  found = bookings_after_restart(@program)
+  if found == @before {
+    expect not was_announced
   } else {
-    expect bookings == "Ann 09:00" and not was_announced
+    expect found == @after and not was_refused
   }
 }
 
-fn answer(program: HostProcess, key: Str) {
-  program.type_text(key)
-  scenarios.wait(1s)
+// Bob's signup moves Ann.
+fn pending_chain() -> Pending {
+  program = start_with_ann()
+  press(program, "aBob\r\r9-9:20\r", "Preview")
+  Pending {
+    program,
+    key: "f",
+    notice: "Bob has 09:00",
+    before: "Ann 09:00",
+    after: "Ann 09:20, Bob 09:00",
+  }
+}
+
+// Canceling Bob seats Eve and moves Ann.
+fn pending_seating() -> Pending {
+  write_file("acme/day.json", json.encode(three_waiting()))
+  program = start("3 waiting")
+  press(program, "{down}x", "seat at 09:00")
+  Pending {
+    program,
+    key: "y",
+    notice: "Seated Eve",
+    before: summary(three_waiting()),
+    after: "Ann 09:20, Cy 09:40 confirmed, Eve 09:00, Dee waiting, Fay waiting",
+  }
+}
+
+// Taking back Ann's cancellation moves Bob.
+fn pending_undo() -> Pending {
+  program = start_with_ann()
+  press(program, "xyaBob\r\r9-10\rfu", "Ann comes back at 09:00")
+  Pending {
+    program,
+    key: "y",
+    notice: "is back at",
+    before: "Bob 09:00",
+    after: "Bob 09:20, Ann 09:00",
+  }
 }
 
 // A chain has more single faults than one test tries, so these two share out the kinds.
 test "if the disk fails, a chain is made whole or not at all, and the notes agree" with scenarios {
   scenarios.run(main, autostart: false, () => {
-    check_chain(program => simulate(only: [:error], () => answer(program, "f")))
+    change = pending_chain()
+    simulate(only: [:error], () => change.accept())
+    change.expect_all_or_nothing()
   })
 }
 
 test "whatever else fails, a chain is made whole or not at all, and the notes agree"
     with scenarios {
   scenarios.run(main, autostart: false, () => {
-    check_chain(program => simulate(except: [:error], () => answer(program, "f")))
+    change = pending_chain()
+    simulate(except: [:error], () => change.accept())
+    change.expect_all_or_nothing()
   })
 }
 
@@ -511,7 +557,9 @@ test "whatever else fails, a chain is made whole or not at all, and the notes ag
 // the two tests above try.
 test "under mixed faults, a chain is made whole or not at all, and the notes agree" with scenarios {
   scenarios.run(main, autostart: false, () => {
-    check_chain(program => simulate(() => answer(program, "f")))
+    change = pending_chain()
+    simulate(() => change.accept())
+    change.expect_all_or_nothing()
   })
 }
 
@@ -522,86 +570,59 @@ test "after a disk error and then a crash or a power cut, a chain is made whole 
     with scenarios {
   failing_step = each(0..8)
   scenarios.run(main, autostart: false, () => {
-    check_chain(program => {
-      main_host().edit_disk(disk => disk.failing_changes = [failing_step])
-      sim.set_max_delay(1ms)  // The save has to reach that step while `answer` waits.
-      simulate(only: [:crash, :power_loss], () => answer(program, "f"))
-      has_met_error =
-        main_host().edit_disk(disk => replace(edit disk.failing_changes, []).is_empty())
-      expect has_met_error or program.exit_code() is not none
-    })
+    change = pending_chain()
+    main_host().edit_disk(disk => disk.failing_changes = [failing_step])
+    sim.set_max_delay(1ms)  // The save has to reach that step while `answer` waits.
+    simulate(only: [:crash, :power_loss], () => change.accept())
+    has_met_error = main_host().edit_disk(disk => replace(edit disk.failing_changes, []).is_empty())
+    expect has_met_error or change.program.exit_code() is not none
+    change.expect_all_or_nothing()
   })
 }
 
 test "a chain that was taken back after a failed save doesn't return with a power cut"
     with scenarios {
   scenarios.run(main, autostart: false, () => {
-    check_chain(program => {
-      main_host().edit_disk(disk => disk.failing_changes = [files.sync_after_rename])
-      answer(program, "f")
-      expect is_refused(program)
-      main_host().power_loss()
-    })
+    change = pending_chain()
+    main_host().edit_disk(disk => disk.failing_changes = [files.sync_after_rename])
+    change.accept()
+    expect is_refused(change.program)
+    main_host().power_loss()
+    change.expect_all_or_nothing()
   })
-}
-
-// Canceling Bob seats Eve and moves Ann, and `accept` answers its preview under faults.
-fn check_seating(accept: fn(HostProcess)) {
-  write_file("acme/day.json", json.encode(three_waiting()))
-  program = start("3 waiting")
-  press(program, "{down}x", "seat at 09:00")
-  accept(program)
-
-  was_announced = program.terminal_output().contains("Seated Eve")
-  was_refused = is_refused(program)
-  people = bookings_after_restart(program)
-  if people.contains("Bob") {
-    expect people == summary(three_waiting()) and not was_announced
-  } else {
-    expect people == "Ann 09:20, Cy 09:40 confirmed, Eve 09:00, Dee waiting, Fay waiting"
-    expect not was_refused
-  }
 }
 
 test "if the disk fails, a cancellation and its seating are made whole or not at all"
     with scenarios {
   scenarios.run(main, autostart: false, () => {
-    check_seating(program => simulate(only: [:error], () => answer(program, "y")))
+    change = pending_seating()
+    simulate(only: [:error], () => change.accept())
+    change.expect_all_or_nothing()
   })
 }
 
 test "whatever else fails, a cancellation and its seating are made whole or not at all"
     with scenarios {
   scenarios.run(main, autostart: false, () => {
-    check_seating(program => simulate(except: [:error], () => answer(program, "y")))
+    change = pending_seating()
+    simulate(except: [:error], () => change.accept())
+    change.expect_all_or_nothing()
   })
-}
-
-// Taking back Ann's cancellation moves Bob, and `accept` answers its preview under faults.
-fn check_undo(accept: fn(HostProcess)) {
-  program = start_with_ann()
-  press(program, "xyaBob\r\r9-10\rfu", "Ann comes back at 09:00")
-  accept(program)
-
-  was_announced = program.terminal_output().contains("is back at")
-  was_refused = is_refused(program)
-  bookings = bookings_after_restart(program)
-  if bookings.contains("Ann") {
-    expect bookings == "Bob 09:20, Ann 09:00" and not was_refused
-  } else {
-    expect bookings == "Bob 09:00" and not was_announced
-  }
 }
 
 test "if the disk fails, an undo and its move are made whole or not at all" with scenarios {
   scenarios.run(main, autostart: false, () => {
-    check_undo(program => simulate(only: [:error], () => answer(program, "y")))
+    change = pending_undo()
+    simulate(only: [:error], () => change.accept())
+    change.expect_all_or_nothing()
   })
 }
 
 test "whatever else fails, an undo and its move are made whole or not at all" with scenarios {
   scenarios.run(main, autostart: false, () => {
-    check_undo(program => simulate(except: [:error], () => answer(program, "y")))
+    change = pending_undo()
+    simulate(except: [:error], () => change.accept())
+    change.expect_all_or_nothing()
   })
 }
 
