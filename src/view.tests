@@ -1,15 +1,14 @@
-// A Session runs the view with no terminal.
+// The main screen: the running order, its keys and the notice. The dialogs are tested in screens/.
 import io
 import system { FakeDisk }
 import unicode
 import ./day { Booking, Request }
+import ./desk { Desk, single_spaced }
 import ./files { sync_after_rename, vital_steps }
 import ./forms { DayForm }
 import ./keys {
-  Action, FittingChange, accepted, clear, down, escape, first_key, fitting_changes, join, pasted,
-  up,
+  Action, FittingChange, accepted, clear, down, escape, first_key, fitting_changes, join, up,
 }
-import ./layout { Block, Layout }
 import ./printouts
 import ./samples {
   all_free, ann_and_bob, ann_confirmed, cy_waiting, day_of, grey_day, here, layout_of, queue_of,
@@ -19,214 +18,12 @@ import ./times { Period }
 
 with Fs, Disk, FileInfo, FileControl = FakeDisk.new()
 
-type Desk { app: App, session: ui.Session }
-
-fn Desk.new(day: Day?) -> Desk {
-  Desk { app: App.new(here(), day), session: ui.Session.new((80, 24)) }
-}
-
-// Types the keys, and returns the screen with each run of spaces in a row made into one.
-fn Desk.press(edit self, keys: Str) -> Text {
-  @session.send_keys(keys)
-  frame = @session.render((edit provider) => with ui.View = edit provider { show(edit @app) })
-  single_spaced(frame.text())
-}
-
-fn single_spaced(text: Str) -> Text {
-  text.lines().map(line => line.words().list().join(" ")).join("\n")
-}
-
-fn Desk.booked(self) -> Text { summary(@app.current()) }
-
-test "a new day is set up, and then its slots are listed" {
-  var desk = Desk.new(none)
-  expect desk.press("").contains("Set up the day")
-  screen = desk.press("Acme\r12 March\r20\r9-10 Grey, 11-11:40 White\r")
-  expect screen.contains("Acme 12 March") and screen.contains("0 of 5 slots booked")
-  expect screen.contains("09:40-10:00 Grey open") and screen.contains("11:00-11:20 White open")
-}
-
-test "a form that's refused says why, and keeps what was typed" {
-  var desk = Desk.new(none)
-  expect desk.press("Acme\r\r20\r9-10\r").contains("Enter a backdrop for 09:00-10:00.")
-  expect desk.press(" Grey\r").contains("0 of 3 slots booked")
-}
-
-test "Esc quits if there's no day yet, and q is just a letter in a form" {
-  var desk = Desk.new(none)
-  expect desk.press("q").contains("Company q") and not desk.session.has_quit()
-  _ = desk.press(escape)
-  expect desk.session.has_quit()
-}
-
 test "the running order shows who is in each slot" {
   var desk = Desk.new(ann_and_bob().confirm(1))
   screen = desk.press("")
   expect screen.contains("2 of 5 slots booked, 1 confirmed")
   expect screen.contains("09:00-09:20 Grey Ann flexible 09:00-09:40")
   expect screen.contains("09:20-09:40 Grey Bob confirmed 09:20-10:00")
-}
-
-test "a chain is previewed, and made only once it's accepted" {
-  var desk = Desk.new(ann_and_bob())
-  preview = desk.press("aCy\r\r9-9:20\r")
-  expect preview.contains("Cy gets 09:00, with the Grey backdrop.")
-  expect preview.contains("09:00 → 09:20 Ann") and preview.contains("09:20 → 09:40 Bob")
-  expect desk.press("\r\r").contains("Preview") and desk.booked() == "Ann 09:00, Bob 09:20"
-
-  expect desk.press("f").contains("Cy has 09:00, and is flexible. Send new notes to Ann, Bob.")
-  expect desk.booked() == "Ann 09:20, Bob 09:40, Cy 09:00"
-}
-
-test "a newcomer picks a backdrop, and can be confirmed at once" {
-  var desk = Desk.new(ann_and_bob())
-  expect desk.press("aCy\r{down}").contains("(•) White, open 11:00-11:40")
-  expect desk.press("\rall day\r").contains("Nobody has to move.")
-  _ = desk.press("c")
-  expect desk.booked() == "Ann 09:00, Bob 09:20, Cy 11:00 confirmed" and desk.app.selected == 3
-}
-
-test "Esc goes back to the form as it was typed, and then to the day as it was" {
-  var desk = Desk.new(ann_and_bob())
-  _ = desk.press("aCy\r\r9-9:20\r")
-  expect desk.press(escape).contains("Free 9-9:20")
-  expect not desk.press(escape).contains("Cy") and desk.app.day == ann_and_bob()
-}
-
-test "someone who's turned away can offer other times" {
-  var desk = Desk.new(ann_and_bob().confirm(1))
-  expect desk.press("aCy\r\r9-9:20\r").contains("No room for Cy.")
-  expect desk.press(", 9:40-10\r").contains("Cy gets 09:40")
-}
-
-test "a signup needs a name and free times" {
-  var desk = Desk.new(ann_and_bob())
-  expect desk.press("a\r\r\r").contains("Enter a name.")
-  expect desk.press("\tCy\r\r\r").contains("Enter when Cy is free")
-  expect desk.press("1-3pm\r").contains("put am or pm on both times")
-}
-
-test "direction marks that come with a paste are ignored" {
-  var desk = Desk.new(all_free([]))
-  _ = desk.press("a" + pasted("\u{202a}Ann Lee\u{202c}") + "\r\r" + pasted("\u{200e}9-10") + "\rf")
-  expect files.load(".") == all_free(["Ann Lee"])
-  expect io.read_text("notes/0900-ann-lee.txt") == printouts.notes(all_free(["Ann Lee"]))[0].text
-
-  _ = desk.press("a" + pasted("דנה\u{200f}") + "\r\r9-10\rf")
-  expect desk.app.day == all_free(["Ann Lee", "דנה"])
-  expect desk.press("a" + pasted("\u{200f}") + "\r\r9-10\r").contains("Enter a name.")
-}
-
-test "someone who's free 1-3 is asked which half of the day, and isn't turned away" {
-  var desk = Desk.new(none)
-  _ = desk.press("Acme\r\r30\r9-10 Grey, 13-15 Grey\raAnn\r\r9-10\rcaBob\r\r9-10\rc")
-  before = copy Fs.files
-  refusal = desk.press("aCy\r\r9-10, 1-3\r")
-  expect refusal.contains(`"1-3"`) and not refusal.contains("No room")
-  expect refusal.contains("Name Cy") and refusal.contains("Free 9-10, 1-3")
-  expect desk.booked() == "Ann 09:00 confirmed, Bob 09:30 confirmed" and Fs.files == before
-
-  preview = desk.press("{clear}9-10, 1pm-3pm\r")
-  expect preview.contains("Cy gets 13:00") and preview.contains("Nobody has to move.")
-}
-
-test "a block of 1-4 isn't put at night" {
-  var desk = Desk.new(none)
-  refusal = desk.press("Acme\r\r30\r9-12 Grey, 1-4 White\r")
-  expect refusal.contains(`"1-4" could be`) and refusal.contains("Blocks 9-12 Grey, 1-4 White")
-  expect Fs.files.is_empty()
-  expect desk.press("{clear}9-12 Grey, 13-16 White\r").contains("0 of 12 slots booked")
-}
-
-test "an early morning needs a zero or am, and is filled in so that it's accepted" {
-  var desk = Desk.new(none)
-  expect desk.press("Acme\r\r30\r6:30-8 Grey\r").contains(`"6:30-8" could be`)
-  expect desk.press("{clear}06:30-8 Grey\r").contains("0 of 3 slots booked")
-  _ = desk.press("aAnn\r\r6am-7am\rfaBob\r\r7-8\rf{up}")
-  expect desk.booked() == "Ann 06:30, Bob 07:00" and desk.app.selected_booking() == 0
-
-  before = desk.app.day
-  expect desk.press(each("e\r\r\r", "d\r\r\r\r")).contains("Nobody has to move.")
-  expect not desk.press("y").contains("Preview") and desk.app.day == before
-}
-
-test "someone who's free until 12am is asked if that's noon, and isn't offered the afternoon" {
-  var desk = Desk.new(grey_day("13-14", [], []))
-  typed = each("9am-12am", "11:30am-12:00am", "12am-12am")
-  expect desk.press("aAnn\r\r{typed}\r").contains("Free {typed}") and desk.app.preview is none
-  expect desk.app.problem.contains("12pm for noon")
-  expect desk.app.problem.contains("9-24 to run until midnight")
-  expect desk.press("{clear}9am-12pm\r").contains("No room for Ann.")
-  expect desk.press("{clear}9-24\r").contains("Ann gets 13:00")
-}
-
-test "a block can run until 12am from the evening, but not from the morning" {
-  var desk = Desk.new(none)
-  expect desk.press("Acme\r\r20\r9am-12am Grey\r").contains("12pm for noon") and Fs.files.is_empty()
-  expect desk.press("{clear}10pm-12am Grey\r").contains("0 of 6 slots booked")
-}
-
-test "a day that was saved with the block 9am-12am PM white opens, and d leaves it the same" {
-  saved = day_of(20, [("9-24", "PM white")])
-  files.save(here(), saved)
-  var desk = Desk.new(files.load("."))
-  expect desk.press("").contains("0 of 45 slots booked")
-  expect desk.press("d\r\r\r\ry").contains("The day is changed.") and files.load(".") == saved
-}
-
-test "a missing comma doesn't swallow a block" {
-  typed = each(
-    "9-11 Grey 13-16 White",
-    "9-11 Grey 1-4 White",
-    "9-11 Grey 12-3 White",
-    "9-11 Grey; 1 pm to 4 pm White",
-  )
-  var desk = Desk.new(none)
-  refusal = desk.press("Acme\r\r30\r{typed}\r")
-  expect refusal.contains("Put a comma between blocks.") and refusal.contains("\"{typed}\"")
-  expect refusal.contains("Company Acme") and refusal.contains("Blocks {typed}")
-  expect Fs.files.is_empty()
-
-  expect desk.press("{clear}9-11 Grey 2, 11-12 Blue-grey\r").contains("0 of 6 slots booked")
-  expect desk.app.current().layout.backdrops() == ["Grey 2", "Blue-grey"]
-}
-
-test "a saved backdrop can have a period in its name, and a new one can't" {
-  saved = day_of(30, [("9-11", "Studio 1-2")])
-  files.save(here(), saved.sign_up(request("Ann", "Studio 1-2", "9-11")))
-  var desk = Desk.new(files.load("."))
-  expect desk.press("d\r{clear}Room 5\r\r\ry").contains("Acme Room 5")
-  expect desk.booked() == "Ann 09:00"
-
-  before = copy Fs.files
-  expect desk.press("d\r\r\r, 13-14 Studio 3-4\r").contains(`blocks. "13-14 Studio 3-4"`)
-  expect desk.app.preview is none and Fs.files == before
-}
-
-test "whatever e and d fill in for a saved day is accepted, and means that day" (
-  period: Period,
-  free: List<Period>,
-  rest: Name,
-  is_booked: Bool,
-) {
-  // Any words without a comma could once be saved as a backdrop's name.
-  first = each("Grey", "Studio 1-2", "pm 13-16", "1 pm to 4 pm")
-  backdrop: Name = unicode.words("{first} {rest.replace(",", "")}").join(" ")
-  var saved = Day.new(ann_and_bob().heading, Layout.new(period.end - period.start, [
-    Block { period, backdrop },
-  ]))
-  if is_booked {
-    saved = saved.sign_up(Request { name: "Ann", backdrop, free: free + [period] })
-  }
-
-  files.save(here(), saved)
-  var desk = Desk.new(files.load("."))
-  _ = desk.press("d\r\r\r\r")
-  expect desk.app.preview is some(plan) and plan.after == saved
-  if is_booked {
-    _ = desk.press("ye\r\r\r")
-    expect desk.app.preview is some(revision) and revision.after == saved
-  }
 }
 
 test "a name that's already booked gets a warning, and isn't turned away" {
@@ -281,24 +78,6 @@ test "notes that can't be written are flagged until they have been" {
 
   Fs.denied = []
   expect not desk.press("w").contains("out of date") and io.exists("notes/0940-cy.txt")
-}
-
-test "the selected person is confirmed after a yes" {
-  var desk = Desk.new(ann_and_bob())
-  expect desk.press("{down}c").contains("Confirm Bob at 09:20?")
-  _ = desk.press(escape)
-  expect desk.booked() == "Ann 09:00, Bob 09:20"
-
-  expect desk.press("cy").contains("Bob has 09:20, and is confirmed.")
-  expect desk.booked() == "Ann 09:00, Bob 09:20 confirmed"
-  expect io.read_text("notes/0920-bob.txt").contains("won't move")
-}
-
-test "a canceled appointment loses its slot and its note" {
-  var desk = Desk.new(ann_and_bob().confirm(0))
-  expect desk.press("x").contains("Cancel Ann's confirmed appointment at 09:00?")
-  expect desk.press("y").contains("Canceled Ann's appointment.") and desk.booked() == "Bob 09:20"
-  expect io.list_names("notes") == ["0920-bob.txt"]
 }
 
 test "a note that was given a greeting goes when its owner moves" {
@@ -449,64 +228,6 @@ test "a failed first setup, and then a power cut, never leave printouts without 
   if app.day is none and each(false, true) { app.submit() } else { _ = App.new(app.folder, left) }
   Disk.restart(each(0..12))
   expect files.load(".") is not none or not files.has_printouts(".")
-}
-
-test "an open slot can't be confirmed or canceled" {
-  var desk = Desk.new(ann_and_bob())
-  _ = desk.press("{down}{down}cyxy")
-  expect desk.app.day == ann_and_bob()
-}
-
-test "new free times can swap two people" {
-  var desk = Desk.new(ann_and_bob())
-  expect desk.press("{down}e").contains("Free 09:20-10:00")
-  preview = desk.press("\r\r{clear}9-9:20\r")
-  expect preview.contains("09:20 → 09:00 Bob") and preview.contains("09:00 → 09:20 Ann")
-  _ = desk.press("y")
-  expect desk.booked() == "Ann 09:20, Bob 09:00" and desk.app.selected == 0
-}
-
-test "an edit that there's no room for keeps the old appointment" {
-  var desk = Desk.new(ann_and_bob().confirm(0))
-  expect desk.press("e\r\r{clear}9:40-10\r").contains("Ann is confirmed at 09:00")
-  _ = desk.press(escape)
-  expect desk.press("{down}e\r\r{clear}9-9:20\r").contains("No room for Bob.")
-  expect desk.app.day == ann_and_bob().confirm(0)
-}
-
-test "a change to the day is previewed with its moves" {
-  var desk = Desk.new(ann_and_bob())
-  expect desk.press("d").contains("09:00-10:00 Grey, 11:00-11:40 White")
-  preview = desk.press("\r\r\r{clear}9:20-10 grey\r")
-  expect preview.contains("2 slots of 20 minutes") and preview.contains("09:00 → 09:20 Ann")
-  expect desk.press("y").contains("2 of 2 slots booked") and desk.booked() == "Ann 09:20, Bob 09:40"
-}
-
-test "a change to the day that would cost someone their appointment is refused" {
-  var desk = Desk.new(ann_and_bob().confirm(0))
-  expect desk.press("d\r\r\r{clear}9:20-10 Grey\r").contains("Ann is confirmed at 09:00")
-  expect desk.press("{clear}9-9:20 Grey\r").contains("That leaves no room for Bob")
-  expect desk.app.day == ann_and_bob().confirm(0)
-}
-
-test "a new slot length comes with a warning" {
-  var desk = Desk.new(ann_and_bob())
-  expect desk.press("d\r\r{clear}10\r\r").contains("This changes everyone's note.")
-}
-
-test "a form lists its keys in every field" {
-  var desk = Desk.new(ann_and_bob())
-  expect desk.press("a").contains("enter next shift-tab previous escape back")
-  expect desk.press("\r").contains("enter next shift-tab previous ↑↓ choose escape back")
-  expect desk.press("\r").contains("enter done")
-}
-
-test "a long chain scrolls in its preview, and everyone in it is named afterward" {
-  var desk = Desk.new(queue_of(15, "Person "))
-  preview = desk.press("aCy\r\r0-1\r")
-  expect preview.contains("15 flexible people move") and preview.contains("f book as flexible")
-  expect desk.press(down.repeat(10)).contains("14:00 → 15:00 Person 14")
-  expect desk.press("f").contains("Person 14.")
 }
 
 // Scrolls through the notice, and returns all that was shown below the running order.
@@ -1179,6 +900,16 @@ test "whatever is done, nobody waits who could be seated, and nobody loses their
   }
 }
 
+fn expect_brought_back(before: Day, now: Day, canceled: Booking) {
+  expect now.bookings.size == before.bookings.size + 1 and now.waiting == before.waiting
+  for i, was in before.bookings + [canceled] {
+    Booking { request, start, is_confirmed } = now.bookings[i]
+    expect request.name == was.request.name and request.free == was.request.free
+    expect request.backdrop.equals_no_case_ascii(was.request.backdrop)
+    expect is_confirmed == was.is_confirmed and (not is_confirmed or start == was.start)
+  }
+}
+
 // Each of these follows a cancellation, and may take its slot, change that or try to take it back.
 type Sequel = Action
   where it is :undo | :cancellation | :next_row | :confirmation | :early_joiner | :any_joiner
@@ -1209,15 +940,5 @@ test "whatever is done, u brings back only the last who was canceled, once and a
     }
 
     expect screen.contains("u undo") == (last is not none)
-  }
-}
-
-fn expect_brought_back(before: Day, now: Day, canceled: Booking) {
-  expect now.bookings.size == before.bookings.size + 1 and now.waiting == before.waiting
-  for i, was in before.bookings + [canceled] {
-    Booking { request, start, is_confirmed } = now.bookings[i]
-    expect request.name == was.request.name and request.free == was.request.free
-    expect request.backdrop.equals_no_case_ascii(was.request.backdrop)
-    expect is_confirmed == was.is_confirmed and (not is_confirmed or start == was.start)
   }
 }
