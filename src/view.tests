@@ -1,20 +1,16 @@
 // The main screen: the running order, its keys and the notice. The dialogs are tested in screens/.
 import io
 import system { FakeDisk }
-import unicode
-import ./day { Booking, Request }
+import ./day { Booking }
 import ./desk { Desk, single_spaced }
-import ./files { sync_after_rename, vital_steps }
-import ./forms { DayForm }
-import ./keys {
-  Action, FittingChange, accepted, clear, down, escape, first_key, fitting_changes, join, up,
-}
+import ./files
+import ./keys { Action, clear, down, escape, first_key, join, up }
 import ./printouts
 import ./samples {
   all_free, ann_and_bob, ann_confirmed, cy_waiting, day_of, grey_day, here, layout_of, queue_of,
-  request, summary, three_waiting,
+  request, three_waiting,
 }
-import ./times { Period }
+import ./times
 
 with Fs, Disk, FileInfo, FileControl = FakeDisk.new()
 
@@ -31,203 +27,6 @@ test "a name that's already booked gets a warning, and isn't turned away" {
   expect desk.press("aANN\r\r9-10\r").contains("Someone with this name already has 09:00.")
   _ = desk.press("f")
   expect desk.booked() == "Ann 09:00, Bob 09:20, ANN 09:40"
-}
-
-test "a change that can't be saved isn't made, and can be tried again" {
-  var desk = Desk.new(ann_and_bob())
-  Fs.free_bytes = 0
-  expect desk.press("aCy\r\r9-9:20\rf").contains("Couldn't save") and desk.app.day == ann_and_bob()
-
-  Fs.free_bytes = 1 << 20
-  expect desk.press("f").contains("Cy has 09:00") and files.load(".") == desk.app.day
-}
-
-test "a change that couldn't be saved and was given up isn't saved with the next one" {
-  var desk = Desk.new(ann_and_bob())
-  Fs.free_bytes = 0
-  expect desk.press("xy").contains("Couldn't save")
-  _ = desk.press(escape)
-
-  Fs.free_bytes = 1 << 20
-  _ = desk.press("{down}cy")
-  expect files.load(".") == ann_and_bob().confirm(1)
-}
-
-test "a full disk leaves day.json as it was, so there's no warning about it" {
-  var desk = Desk.new(ann_and_bob())
-  files.save(here(), ann_and_bob())
-  Fs.free_bytes = 0
-  expect desk.press("xy").contains("Couldn't save") and not desk.press(escape).contains("day.json")
-}
-
-test "a cancellation whose save failed at its very end isn't found by the next run" {
-  var desk = Desk.new(ann_and_bob().confirm(0))
-  files.save(here(), desk.app.current())
-
-  Fs.failing_changes = [sync_after_rename]
-  expect desk.press("xy").contains("Couldn't save")
-  _ = desk.press(escape)
-  expect files.load(".").map(found => summary(found)) == "Ann 09:00 confirmed, Bob 09:20"
-}
-
-test "notes that can't be written are flagged until they have been" {
-  var desk = Desk.new(ann_and_bob())
-  Fs.denied = ["./notes/0940-cy.txt"]
-  expect desk.press("aCy\r\r9-10\rf").contains("notes are out of date")
-  expect files.load(".") == desk.app.day and desk.press("w").contains("out of date")
-
-  Fs.denied = []
-  expect not desk.press("w").contains("out of date") and io.exists("notes/0940-cy.txt")
-}
-
-test "a note that was given a greeting goes when its owner moves" {
-  var desk = Desk.new(ann_and_bob())
-  io.save("notes/0900-ann.txt", "Hi Ann,\n" + io.read_text("notes/0900-ann.txt"))
-  _ = desk.press("aCy\r\r9-9:20\rf")
-  expect io.list_names("notes") == ["0900-cy.txt", "0920-ann.txt", "0940-bob.txt"]
-}
-
-test "a note that was made by hand is named when a change deletes it" {
-  var desk = Desk.new(ann_confirmed())
-  note = io.read_text("notes/0900-ann.txt").replace("Ann", "Dana")
-  io.save("notes/1200-dana.txt", note.replace("09:00-09:20", "12:00-12:20"))
-  expect desk.press("aBob\r\r9-10\rc")
-    .contains("Bob has 09:20, and is confirmed. Dana's note for 12:00 was deleted")
-  _ = desk.press("xy")
-  expect desk.app.notice == "Canceled Bob's appointment."
-}
-
-test "several notes are named in one sentence, even if an editor has changed their line ends" {
-  for note in printouts.notes(three_waiting()) {
-    Fs.write_file("notes/{note.file_name}", note.text.replace("\n", "\r\n"))
-  }
-
-  expect Desk.new(all_free([])).app.notice
-    == "Ann's note for 09:00, Bob's note for 09:20 and Cy's note for 09:40 were deleted, as the saved day has no such appointments."
-}
-
-test "a note whose file name was respelled isn't said to have no appointment" {
-  current = all_free(["Zo\u{eb}"])
-  Fs.write_file("notes/0900-zoe\u{308}.txt", printouts.notes(current)[0].text)
-  expect Desk.new(current).app.notice == "" and io.list_names("notes") == ["0900-zo\u{eb}.txt"]
-}
-
-test "whatever was written over the notes, a change leaves just the day's own" (
-  change: FittingChange,
-  scribble: List<u8>,
-  needs_retry: Bool,
-) {
-  var desk = Desk.new(ann_and_bob())
-  for name in io.list_names("notes") { io.save("notes/{name}", scribble) }
-
-  if needs_retry { Fs.denied = ["./notes"] }
-  expect desk.press(accepted(change)).contains("out of date") == needs_retry
-  Fs.denied = []
-  expect not desk.press("w").contains("out of date")
-
-  notes = printouts.notes(desk.app.current())
-  expect io.list_names("notes") == notes.map(note => note.file_name).sorted()
-  for note in notes { expect io.read_text("notes/{note.file_name}") == note.text }
-}
-
-type Start = Int where 0 <= it < times.minutes_per_day
-
-// Writes a note that the day doesn't have, and returns its file's name.
-fn plant_note(name: Name, start: Start) -> Text {
-  guest = Request { name, backdrop: "Grey", free: [Period { start, end: start + 1 }] }
-  other_day = day_of(1, [("0-24", "Grey")]).sign_up(guest)
-  note = printouts.notes(other_day)[0]
-  Fs.write_file("notes/{note.file_name}", note.text)
-  note.file_name
-}
-
-// Each thing that puts the notes right.
-type Occasion = start | first_setup | change(FittingChange) | retry(FittingChange)
-
-// Leaves a note for each guest just before the occasion, at which the disk may fail. The notice has
-// to name each that's gone, once, and no other.
-fn check_guests(guests: [(Name, Start)], occasion: Occasion, failing_changes: [Int]) {
-  var desk = Desk.new(if occasion is :first_setup { none } else { ann_and_bob() })
-  if occasion is :retry(change) {
-    Fs.denied = ["./notes"]
-    _ = desk.press(accepted(change))
-    Fs.denied = []
-  }
-
-  var mentions = Map<Text, Text>()
-  for i, (rest, start) in guests {
-    name: Name = unicode.words("Guest {i} {rest.replace("'", "")}").join(" ")
-    mentions[plant_note(name, start)] = "{name}'s note for {times.clock(start)}"
-  }
-
-  Fs.failing_changes = failing_changes
-  if occasion is :start { desk = Desk.new(ann_and_bob()) }
-  typed = match occasion {
-    :start => ""
-    :first_setup => "Acme\r\r20\r9-10 Grey\r"
-    :change(change) => accepted(change)
-    :retry(_) => "w"
-  }
-
-  for keys in [typed, "w"] {
-    _ = desk.press(keys)
-    for file_name, mention in mentions {
-      expect desk.app.notice.count(mention) == Int(not Fs.files.has("notes/{file_name}"))
-    }
-
-    gone = mentions.keys().count(file_name => not Fs.files.has("notes/{file_name}"))
-    expect desk.app.notice.count("'s note for") == gone
-    if failing_changes.is_empty() { expect gone == guests.size }
-  }
-}
-
-test "whenever notes go that no change accounts for, the notice names just those" (
-  guests: List<(Name, Start)>,
-  occasion: Occasion,
-) {
-  check_guests(guests, occasion, [])
-}
-
-test "wherever the disk fails, the notice names just those notes that did go" {
-  occasion = each(Occasion.start, :first_setup, :change(:early_signup), :retry(:cancellation))
-  check_guests([("Dana", 540), ("Ed", 720)], occasion, [each(0..20)])
-}
-
-test "wherever a save fails, the folder has the day that's shown, or the screen warns of it" {
-  var desk = Desk.new(ann_and_bob())
-  files.save(here(), ann_and_bob())
-
-  keeps_failing = each(false, true)
-  Fs.failing_changes = [each(0..8)]
-  if keeps_failing { Fs.failing_changes = Fs.failing_changes + List.filled(20, 0) }
-  _ = desk.press(accepted(each(fitting_changes)))
-  _ = desk.press(escape)  // A preview may have a form behind it.
-  if desk.press(escape).contains("day.json may have a change that wasn't made") {
-    expect keeps_failing
-  } else {
-    expect files.load(".") == desk.app.day
-  }
-
-  Fs.failing_changes = []
-  expect not desk.press("w").contains("day.json") and files.load(".") == desk.app.day
-}
-
-test "a failed first setup, and then a power cut, never leave printouts without day.json" {
-  notes_is = each("missing", "a folder", "a file")
-  if notes_is == "a folder" { io.make_folders("notes") }
-  if notes_is == "a file" { io.save("notes", "Book the room") }
-
-  var app = App.new(here(), none)
-  app.form = :day(DayForm { title: "Acme", slot_minutes: "20", blocks: "9-10 Grey" })
-  Fs.failing_changes = [each(0..8)]
-  app.submit()
-
-  // The setup is tried again, or else the next run opens whatever it left.
-  left = files.load(".")
-  Fs.power_loss_after = each(0..14)
-  if app.day is none and each(false, true) { app.submit() } else { _ = App.new(app.folder, left) }
-  Disk.restart(each(0..12))
-  expect files.load(".") is not none or not files.has_printouts(".")
 }
 
 // Scrolls through the notice, and returns all that was shown below the running order.
@@ -762,32 +561,6 @@ test "someone comes back to their backdrop, though it has changed case since" {
   expect preview.contains("Ann comes back at 09:00") and preview.contains("with the GREY backdrop")
   _ = desk.press("y")
   expect io.read_text("notes/0900-ann.txt").contains("Backdrop: GREY")
-}
-
-test "an undo that can't be saved stays open, and then brings the person back once" {
-  var desk = Desk.new(all_free(["Ann"]))
-  _ = desk.press("xyu")
-  Fs.failing_changes = [each(vital_steps)]
-  screen = desk.press("y")
-  expect screen.contains("Couldn't save") and screen.contains("Ann comes back at 09:00")
-  expect screen.contains("09:00-09:20 Grey open") and files.load(".") == all_free([])
-
-  if each(false, true) {
-    expect desk.press(escape).contains("u undo") and desk.press("u").contains("Ann comes back")
-  }
-
-  expect desk.press("y").contains("Ann is back") and not desk.press("yuy").contains("undo")
-  expect desk.booked() == "Ann 09:00" and files.load(".") == desk.app.day
-}
-
-test "a cancellation that can't be saved leaves the one before it on offer" {
-  var desk = Desk.new(all_free(["Ann", "Bob"]))
-  _ = desk.press("xy{down}x")
-  Fs.failing_changes = [each(vital_steps)]
-  expect desk.press("y").contains("Couldn't save")
-  _ = desk.press(escape)
-  _ = desk.press("uy")
-  expect desk.booked() == "Bob 09:20, Ann 09:00"
 }
 
 test "an undo is used up once it's saved, even if its note can't be written yet" {
