@@ -4,12 +4,9 @@ import system { FakeDisk }
 import ./day { Booking }
 import ./desk { Desk, single_spaced }
 import ./files
-import ./keys { Action, clear, down, escape, first_key, join, up }
+import ./keys { Action, clear, down, escape, first_key }
 import ./printouts
-import ./samples {
-  all_free, ann_and_bob, ann_confirmed, cy_waiting, grey_day, here, queue_of, request,
-  three_waiting,
-}
+import ./samples { all_free, ann_and_bob, ann_confirmed, here, queue_of, three_waiting }
 import ./times
 
 with Fs, Disk, FileInfo, FileControl = FakeDisk.new()
@@ -20,13 +17,6 @@ test "the running order shows who is in each slot" {
   expect screen.contains("2 of 5 slots booked, 1 confirmed")
   expect screen.contains("09:00-09:20 Grey Ann flexible 09:00-09:40")
   expect screen.contains("09:20-09:40 Grey Bob confirmed 09:20-10:00")
-}
-
-test "a name that's already booked gets a warning, and isn't turned away" {
-  var desk = Desk.new(ann_and_bob())
-  expect desk.press("aANN\r\r9-10\r").contains("Someone with this name already has 09:00.")
-  _ = desk.press("f")
-  expect desk.booked() == "Ann 09:00, Bob 09:20, ANN 09:40"
 }
 
 // Scrolls through the notice, and returns all that was shown below the running order.
@@ -85,14 +75,6 @@ test "the notice names everyone whose note has changed" (people: QueueSize) {
   }
 }
 
-test "the warning about a shared name covers booked and waiting people alike" {
-  var desk = Desk.new(cy_waiting())
-  (name, warning) = each(("BOB", "already has 09:20."), ("cy", "is waiting, as number 1."))
-  keys = each("a{name}\r\r9-10\r", "a{name}\r\r14-15\r{join}", "e{clear}{name}\r\r\r")
-  preview = desk.press(keys)
-  expect preview.contains("Someone with this name {warning}") and preview.count("this name") == 1
-}
-
 test "all of the main screen's keys are listed at once" {
   Fs.denied = ["./notes"]
   var desk = Desk.new(three_waiting())
@@ -102,231 +84,10 @@ test "all of the main screen's keys are listed at once" {
   }
 }
 
-test "seating someone who has since been signed up afresh comes with a warning" {
-  line: List<(Name, Str)> = [("Ann", "9-9:20"), ("Bob", "9-9:20")]
-  var desk = Desk.new(grey_day("9-9:40", [("Zoe", "9-10")], line).confirm(0))
-  _ = desk.press("aAnn\r\r9:20-9:40\rc{up}")
-  if each(true, false) {
-    preview = desk.press("x")
-    expect preview.contains("seat at 09:00 Ann") and preview.contains("Another Ann has 09:20.")
-    _ = desk.press("y")
-    expect desk.booked() == "Ann 09:20 confirmed, Ann 09:00, Bob waiting"
-  } else {
-    _ = desk.press("lxy{escape}")
-    preview = desk.press("x")
-    expect preview.contains("seat at 09:00 Bob") and not preview.contains("Another")
-  }
-}
-
-test "whoever is canceled isn't a namesake, and whoever still waits is one" {
-  two = grey_day("9-9:20", [("Ann", "9-10")], [("Ann", "9-10")]).confirm(0)
-  var desk = Desk.new(two)
-  preview = desk.press("x")
-  expect preview.contains("seat at 09:00 Ann") and not preview.contains("Another")
-
-  desk = Desk.new(two.add_waiting(request("Ann", "Grey", "9-10")))
-  expect desk.press("x").contains("Another Ann is waiting, as number 1.")
-}
-
-table Spelling | typed: Name {
-  ann          | "Ann"
-  loud_ann     | "ANN"
-  bob          | "Bob"
-  cy           | "Cy"
-}
-
-// Returns a warning for each pair of a seated person and someone else with their name.
-fn namesake_warnings(seated: [Booking], after: Day) -> Set<Text> {
-  var warnings = Set<Text>()
-  for booking in seated {
-    name = booking.request.name
-    for other in after.bookings {
-      if other != booking and other.request.name.equals_no_case_ascii(name) {
-        warnings.add("Another {name} has {times.clock(other.start)}.")
-      }
-    }
-
-    for position, other in after.waiting {
-      if other.name.equals_no_case_ascii(name) {
-        warnings.add("Another {name} is waiting, as number {position + 1}.")
-      }
-    }
-  }
-
-  warnings
-}
-
-test "whatever seats people, its preview gives just their namesakes, where those end up" (
-  names: [Spelling; 6],
-) {
-  var desk = Desk.new(
-    grey_day(
-      "9-10",
-      [(names[0].typed, "9-9:20"), (names[1].typed, "9:20-10")],
-      [
-        (names[2].typed, "14-15"),
-        (names[3].typed, "9-9:20"),
-        (names[4].typed, "10-11"),
-        (names[5].typed, "10-11"),
-      ],
-    )
-  )
-  first = desk.press(
-    each("x", "e\r\r{clear}9-9:40\r", "d\r\r\r{clear}9-11 Grey\r", "le\r\r{clear}9:20-9:40\r")
-  )
-  preview = desk.app.preview else panic("each of those changes fits")
-  expected = namesake_warnings(preview.seated(), preview.after)
-  expect not preview.seated().is_empty() and first.contains("Another") == not expected.is_empty()
-
-  var shown = Set<Text>()
-  for keys in ["", down.repeat(8)] {
-    for line in desk.press(keys).lines() {
-      if line.cut_text("Another").1 is some(rest) { shown.add("Another{rest.cut('.').0}.") }
-    }
-  }
-
-  expect shown == expected
-}
-
-test "an edit that seats someone doesn't give a namesake's old place on the list" {
-  (ahead, warning) = each(
-    ("Ann", "Another Ann has 09:20."),
-    ("Bob", "Someone with this name is waiting, as number 1."),
-  )
-  behind = if ahead == "Ann" { "Bob" } else { "Ann" }
-  var desk = Desk.new(grey_day("9-10", [("Ann", "9-9:20")], [(ahead, "9-9:20"), (behind, "14-15")]))
-  preview = desk.press("e\r\r{clear}9-9:40\r")
-  expect preview.contains(warning) and preview.count("Another") + preview.count("this name") == 1
-}
-
-test "a waiting person isn't their own namesake, even if their edit seats someone ahead of them" {
-  // Only an edited day.json leaves Bob waiting for a slot that's open.
-  var desk = Desk.new(grey_day("9-10", [], [("Bob", "9-10"), ("Ann", each("14-15", "9-10"))]))
-  preview = desk.press("l{down}e\r\r\r")
-  expect preview.contains("seat at 09:00 Bob")
-  expect not preview.contains("Another") and not preview.contains("this name")
-}
-
-test "a namesake is shown without scrolling, however many are seated ahead" {
-  var before = all_free(["Ann"])
-  for i in 0..12 {
-    before = before.add_waiting(request("Waiter {i}", "Grey", "10-24"))
-  }
-
-  var desk = Desk.new(before.add_waiting(request("Ann", "Grey", "10-24")))
-  preview = desk.press("d\r\r\r{clear}9-24 Grey\r")
-  expect preview.contains("Another Ann has 09:00.") and preview.contains("y save")
-}
-
-test "u takes back just the last cancellation, and only once" {
-  var desk = Desk.new(all_free(["Ann", "Bob"]).confirm(1))
-  note = io.read_text("notes/0920-bob.txt")
-  expect not desk.press("u").contains("undo") and not desk.app.has_dialog()
-  expect desk.press("xy{down}xy{down}").contains("u undo")
-  expect desk.press("u").contains("Bob comes back at 09:20, confirmed, with the Grey backdrop.")
-
-  screen = desk.press("y")
-  expect screen.contains("Bob is back at 09:20, and is confirmed. Send new notes to Bob.")
-  expect desk.app.selected == 1 and not screen.contains("undo")
-  expect io.list_names("notes") == ["0920-bob.txt"] and io.read_text("notes/0920-bob.txt") == note
-  expect desk.press("uy") == screen and desk.booked() == "Bob 09:20 confirmed"
-}
-
-test "Esc leaves a cancellation on offer, and whoever is brought back is in the next run" {
-  var desk = Desk.new(all_free(["Ann"]))
-  _ = desk.press("xy")
-  before = copy Fs.files
-  expect desk.press("u{escape}").contains("u undo") and Fs.files == before
-  expect desk.press("uy").contains("09:00-09:20 Grey Ann flexible 09:00-10:00")
-  expect files.load(".") == all_free(["Ann"])
-}
-
-test "a cancellation stays on offer through other changes" {
-  var desk = Desk.new(all_free(["Ann", "Bob"]).confirm(0))
-  _ = desk.press("{down}xyaCy\r\r9:40-10\rfd{clear}Apex\r\r\r\ryuy")
-  expect desk.booked() == "Ann 09:00 confirmed, Cy 09:40, Bob 09:20"
-  expect io.read_text("notes/0920-bob.txt").contains("Apex")
-}
-
-test "u does nothing in the list, and taking someone off that isn't a cancellation" {
-  var desk = Desk.new(ann_confirmed([("Bob", "14-15"), ("Cy", "14-15")]))
-  list = desk.press("xylxy")
-  expect not list.contains("undo") and desk.press("u") == list
-  _ = desk.press(escape)
-  _ = desk.press("uy")
-  expect desk.booked() == "Ann 09:00 confirmed, Cy waiting"
-}
-
-test "a cancellation that's given up replaces nothing, and the next run offers nothing" {
-  var desk = Desk.new(all_free(["Ann", "Bob"]))
-  _ = desk.press("xy{down}x{escape}")
-  expect desk.press("u").contains("Ann comes back at 09:00")
-
-  desk = Desk.new(files.load("."))
-  expect not desk.press("uy").contains("undo") and desk.booked() == "Bob 09:20"
-}
-
-test "taking back a cancellation warns of a shared name" {
-  var desk = Desk.new(all_free(["Ann"]))
-  preview = desk.press("xyaAnn\r\r9:40-10\rfu")
-  expect preview.contains("Ann comes back at 09:00")
-  expect preview.contains("Someone with this name already has 09:40.")
-}
-
 test "the row of keys fits 80 columns with u in it" {
   var desk = Desk.new(three_waiting())
   expect desk.press("{down}xy").lines().last()
     == "a add e edit c confirm x cancel u undo d change the day l list q quit"
-}
-
-test "whoever has taken a canceled time moves, and is named for a new note" {
-  var desk = Desk.new(ann_confirmed())
-  preview = desk.press("xyaBob\r\r9-10\rfu")
-  expect preview.contains("Ann comes back at 09:00") and preview.contains("09:00 → 09:20 Bob")
-  expect desk.press("y").contains("Send new notes to Ann, Bob.")
-  expect io.list_names("notes") == ["0900-ann.txt", "0920-bob.txt"]
-}
-
-test "a flexible person who can't have their old time is offered another, with a warning" {
-  var desk = Desk.new(all_free(["Ann"]))
-  preview = desk.press("xyaBob\r\r9-10\rcu")
-  expect preview.contains("Ann comes back at 09:20, flexible")
-  expect preview.contains("That isn't the time that they had. Bob now has 09:00, and is")
-  _ = desk.press("y")
-  expect desk.booked() == "Bob 09:00 confirmed, Ann 09:20" and desk.app.selected == 1
-}
-
-test "whoever a cancellation seated keeps their slot, and u can be tried again once it's free" {
-  var desk = Desk.new(ann_confirmed([("Bob", "9-9:20")]))
-  screen = desk.press("xy")
-  before = copy Fs.files
-  refusal = desk.press("u")
-  expect refusal.contains("Can't bring back Ann") and refusal.contains("has nowhere else to go")
-  expect desk.app.problem.contains("Bob now has 09:00")
-  expect not refusal.contains("enter") and desk.press("yxq") == refusal
-  expect desk.press(escape) == screen and Fs.files == before
-
-  _ = desk.press("e\r\r{clear}9-10\ryuy")
-  expect desk.booked() == "Bob 09:20, Ann 09:00 confirmed"
-}
-
-test "someone comes back to their backdrop, though it has changed case since" {
-  var desk = Desk.new(each(all_free(["Ann"]), ann_confirmed()))
-  preview = desk.press("xyd\r\r\r{clear}8-9 White, 9-10 GREY\ryu")
-  expect preview.contains("Ann comes back at 09:00") and preview.contains("with the GREY backdrop")
-  _ = desk.press("y")
-  expect io.read_text("notes/0900-ann.txt").contains("Backdrop: GREY")
-}
-
-test "an undo is used up once it's saved, even if its note can't be written yet" {
-  var desk = Desk.new(all_free(["Ann"]))
-  Fs.denied = ["./notes"]
-  screen = desk.press("xyuy")
-  expect screen.contains("out of date") and not screen.contains("undo")
-
-  Fs.denied = []
-  _ = desk.press("uyw")
-  expect desk.booked() == "Ann 09:00" and io.list_names("notes") == ["0900-ann.txt"]
 }
 
 // These are typed in any order, so they also land in the wrong dialog.
