@@ -9,7 +9,7 @@ import server/scenarios {
 import ./day { Day }
 import ./keys { clear, down, escape, interrupt, join, up }
 import ./printouts
-import ./samples { ann_and_bob, cy_waiting, summary, three_waiting }
+import ./samples { ann_and_bob, ann_confirmed, cy_waiting, summary, three_waiting }
 
 fn screen(program: HostProcess) -> Text {
   var pane = tui.Pane.new(80, 24, 0)
@@ -138,6 +138,23 @@ test "a day that takes the open folder's name isn't wiped, and the change waits"
     rename("renamed", "acme")
     press(first, "c", "Bob has 09:20, and is confirmed.")
     expect bookings_after_restart(first) == "Ann 09:00 confirmed, Bob 09:20 confirmed"
+  })
+}
+
+test "a cancellation that's refused for a moved folder leaves the one before it on offer"
+    with scenarios {
+  scenarios.run(main, autostart: false, () => {
+    write_file("acme/day.json", json.encode(ann_confirmed()))
+    program = start("1 of 3 slots booked")
+    press(program, "aBob\r\r9-10\rcxy", "Canceled Bob's appointment.")
+    rename("acme", "renamed")
+    expect_moved(program, "{up}xy")
+    press(program, escape, "q quit")
+    expect not screen(program).contains("day.json")
+
+    rename("renamed", "acme")
+    press(program, "uy", "Bob is back at 09:20, and is confirmed. Send new notes to Bob.")
+    expect bookings_after_restart(program) == "Ann 09:00 confirmed, Bob 09:20 confirmed"
   })
 }
 
@@ -342,6 +359,25 @@ test "a deleted note is named even if the run ends before its notice is drawn" w
     } else {
       expect run_command("acme").stderr.contains(about_cy)  // It has no terminal.
     }
+  })
+}
+
+test "a notice names its own stray notes, and the exit names them all in order" with scenarios {
+  scenarios.run(main, autostart: false, () => {
+    write_file("acme/day.json", json.encode(ann_confirmed()))
+    program = start("1 of 3 slots booked")
+    write_file("acme/notes/1200-dana.txt", "Portrait appointment for Dana\nTime:     12:00-12:20")
+    press(program, "aBob\r\r9-10\rc", "Dana's note for 12:00")
+    write_file("acme/notes/1100-ed.txt", "Portrait appointment for Ed\nTime:     11:00-11:20")
+    press(program, "aCy\r\r9-10\rc", "Ed's note for 11:00")
+    expect not screen(program).contains("Dana")
+
+    quit(program)
+    printed = program.terminal_output().lines().filter_map(line => line.cut_text("headshots: ").1)
+    expect printed == [
+      "Dana's note for 12:00 was deleted, as the saved day has no such appointment.",
+      "Ed's note for 11:00 was deleted, as the saved day has no such appointment.",
+    ]
   })
 }
 

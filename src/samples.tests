@@ -67,6 +67,12 @@ pub fn three_waiting() -> Day {
     .confirm(2)
 }
 
+// Ann was confirmed at 9:40 before ann was at 9:00, and two more are waiting behind Bob.
+pub fn many_anns() -> Day {
+  waiting: List<(Name, Str)> = [("Bob", "14-15"), ("Ann", "14-15"), ("Ann", "14-15")]
+  grey_day("9-10", [("Ann", "9:40-10"), ("ann", "9-9:20")], waiting).confirm(0).confirm(1)
+}
+
 // Each person can come an hour later, so a newcomer at midnight moves them all. Their names end in
 // their hour, and by default are long enough to fill the notice.
 pub fn queue_of(people: Int, prefix: Str = "Alexandra-Smith-") -> Day {

@@ -2,8 +2,8 @@
 import io
 import system { FakeDisk }
 import ../desk { Desk }
-import ../keys { clear, down, escape }
-import ../samples { ann_and_bob, queue_of }
+import ../keys { clear, down, escape, join }
+import ../samples { all_free, ann_and_bob, grey_day, queue_of }
 
 with Fs, Disk, FileInfo, FileControl = FakeDisk.new()
 
@@ -103,7 +103,36 @@ test "a change to the day that would cost someone their appointment is refused" 
   expect desk.app.day == ann_and_bob().confirm(0)
 }
 
+test "a refused change to the day says whether the slots would be taken, or gone" {
+  var desk = Desk.new(all_free(["Ann", "Bob"]))
+  _ = desk.press("d\r\r\r{clear}9-9:20 Grey\r")
+  expect desk.app.problem
+    == "That leaves no room for Bob, who needs Grey in 09:00-10:00. Those slots would all be needed by others."
+  _ = desk.press("{clear}9-10 White\r")
+  expect desk.app.problem
+    == "That leaves no room for Ann, who needs Grey in 09:00-10:00. No such slot would be left."
+}
+
 test "a new slot length comes with a warning" {
   var desk = Desk.new(ann_and_bob())
   expect desk.press("d\r\r{clear}10\r\r").contains("This changes everyone's note.")
+}
+
+test "joining the list leaves the selection alone, and a change to the day selects its first slot" {
+  var desk = Desk.new(all_free([]))
+  _ = desk.press("aAnn\r\r9-10\rfaBob\r\r9-10\rfaCy\r\r9-10\rf")
+  expect desk.press("aDee\r\r14-15\r{join}y").contains("Dee is waiting")
+  expect desk.press("c").contains("Confirm Cy at 09:40?")
+  _ = desk.press(escape)
+  expect desk.press("d\r\r\r\ryc").contains("Confirm Ann at 09:00?")
+}
+
+test "a backdrop keeps its spelling until nobody has chosen it" {
+  var desk = Desk.new(grey_day("9-10", [("Ann", "9-9:20")], [("Bob", "9-9:20")]).confirm(0))
+  respell = "d\r\r\r{clear}9-10 GREY\ry"
+  screen = desk.press(respell)
+  expect screen.contains("The day is changed.") and screen.count("Grey") == 3
+
+  _ = desk.press("lxy{escape}")
+  expect desk.press("xy{respell}").count("GREY") == 3
 }

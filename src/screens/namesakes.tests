@@ -4,7 +4,7 @@ import ../day { Booking, Day }
 import ../desk { Desk }
 import ../keys { clear, down, escape, join, up }
 import ../layout { Name }
-import ../samples { all_free, ann_and_bob, cy_waiting, grey_day, request }
+import ../samples { all_free, ann_and_bob, cy_waiting, grey_day, many_anns, request }
 import ../times
 
 with Fs, Disk, FileInfo, FileControl = FakeDisk.new()
@@ -55,6 +55,34 @@ test "whoever is canceled isn't a namesake, and whoever still waits is one" {
 
   desk = Desk.new(two.add_waiting(request("Ann", "Grey", "9-10")))
   expect desk.press("x").contains("Another Ann is waiting, as number 1.")
+}
+
+test "a signup is warned of just the first namesake who was booked, and the first who's waiting" {
+  var desk = Desk.new(many_anns())
+  preview = desk.press("aANN\r\r9-10\r")
+  expect preview.contains("ANN gets 09:20") and not preview.contains("Another")
+  expect preview.contains("Someone with this name already has 09:40.")
+  expect preview.contains("Someone with this name is waiting, as number 2.")
+  expect preview.count("this name") == 2
+}
+
+test "a seated person's namesakes come in the order that they were booked, and then the list's" {
+  var desk = Desk.new(many_anns())
+  var rest = desk.press("l{down}e\r\r{clear}9-10\r")
+  expect rest.count("Another") == 3 and not rest.contains("this name")
+  for line in [
+    "Save Ann's details, with the Grey backdrop.",
+    "seat at 09:20 Ann",
+    "Another Ann has 09:40.",
+    "Another Ann has 09:00.",
+    "Another Ann is waiting, as number 2.",
+  ] {
+    rest = rest.cut_text(line).1 else panic("{line} is missing or out of order")
+  }
+
+  _ = desk.press("y")
+  expect desk.app.notice
+    == "Saved Ann's details. Seated Ann from the waiting list. Send new notes to Ann."
 }
 
 table Spelling | typed: Name {
