@@ -1,113 +1,20 @@
 // The state of the interface, and what the coordinator can do to it.
 import io
 import ./day { Booking, Day }
-import ./explain { Move }
+import ./explain
 import ./files { Folder }
 import ./forms { DayForm, PersonForm, Problem }
-import ./layout { Name }
+import ./previews {
+  Preview, TurnedAway, headcount, may_keep, preview_cancellation, preview_confirmation,
+  preview_joining, preview_plan, preview_removal, preview_revision, preview_signup, preview_undo,
+  preview_waiting_revision,
+}
 import ./printouts { FoundNote }
-import ./times { Minute }
 
 pub type Form = day(DayForm) | person(PersonForm, Subject)
 
 // Who a form is about. A newcomer who has been turned away is offered the waiting list.
 pub type Subject = newcomer | turned_away | booked(index: Size) | waiting(position: Size)
-
-// An `index` is in the bookings, and a `position` is in the waiting list.
-pub type Change =
-  | signup(index: Size)
-  | revision(index: Size)
-  | confirmation(index: Size)
-  | cancellation(index: Size)
-  | undo(index: Size, canceled: Booking)
-  | new_plan
-  | joining(position: Size)
-  | waiting_revision(position: Size)
-  | removal(position: Size)
-
-// A signup's form has no mistake, but there's no room for it.
-type TurnedAway { message: Text }
-
-// A change that waits for the coordinator's answer. `changed` has just that change, with nobody
-// seated from the list yet. `after` is the very day that accepting it keeps.
-pub data Preview { change: Change, changed: Day, after: Day, moves: List<Move> }
-
-// Previews a change that can't make room for anyone who's waiting.
-fn Preview.alone(change: Change, changed: Day, moves: [Move] = []) -> Preview {
-  Preview { change, changed, after: changed, moves }
-}
-
-// Previews a change and the seating that follows it. Its moves are those since `before`.
-fn Preview.with_seating(change: Change, before: Day, changed: Day, freed: Minute?) -> Preview {
-  claim result.change == change and result.changed == changed and result.has_seating(before)
-
-  after = changed.seat_waiting()
-  Preview { change, changed, after, moves: explain.moves(before, after, freed) }
-}
-
-// Returns the bookings of those who come off the waiting list.
-pub fn Preview.seated(self) -> [Booking] { @after.bookings[@changed.bookings.size..] }
-
-// Returns where on the list this waiting person ends up, or none if they're seated.
-pub fn Preview.final_position(self, position: Size) -> Size? {
-  // People are seated in the list's order, and of two with the same request, the first goes first.
-  var seated_ahead = 0
-  for request in @changed.waiting[..position] {
-    if @seated().get(seated_ahead)?.request == request { seated_ahead += 1 }
-  }
-
-  is_seated = @seated().get(seated_ahead)?.request == @changed.waiting[position]
-  if is_seated { none } else { position - seated_ahead }
-}
-
-// The preview makes the change that it names to this day, and then seats whoever that may have made
-// room for. Its list of moves is exact.
-pub spec fn Preview.follows(self, before: Day) -> Bool {
-  match @change {
-    :signup(index) => index == before.bookings.size < @after.bookings.size
-      and @after.adds(before, @after.bookings[index].request)
-      and @after.waiting == before.waiting
-      and @after == @changed
-      and explain.are_moves(@moves, before, @after)
-    :revision(index) => index < @changed.bookings.size
-      and @changed.revises(before, index, @changed.bookings[index].request)
-      and @changed.waiting == before.waiting
-      and @has_seating(before)
-    :new_plan => @changed.replans(before, @changed.layout)
-      and @changed.waiting == before.waiting
-      and @has_seating(before)
-    :confirmation(index) => @after.confirms(before, index) and @affects_nobody_else()
-    :cancellation(index) => @changed.cancels(before, index) and @has_seating(@changed)
-    :undo(index, canceled) => index == before.bookings.size
-      and @after.takes_back(before, canceled)
-      and @after == @changed
-      and explain.are_moves(@moves, before, @after)
-    :joining(position) => position == before.waiting.size < @after.waiting.size
-      and @after.relists(before, before.waiting + [@after.waiting[position]])
-      and before.has_no_room_for(@after.waiting[position])
-      and @affects_nobody_else()
-    :waiting_revision(position) => position < before.waiting.size == @changed.waiting.size
-      and @changed.relists(
-        before,
-        before.waiting.with_item_at(position, @changed.waiting[position]),
-      )
-      and @has_seating(before)
-    :removal(position) => position < before.waiting.size
-      and @after.relists(before, before.waiting.without(position))
-      and @affects_nobody_else()
-  }
-}
-
-// Each waiting person has had their turn. If none was seated, that moved nobody.
-pub spec fn Preview.has_seating(self, before: Day) -> Bool {
-  @after.serves(@changed)
-    and @after.has_no_room_for_waiting()
-    and headcount(@after, none) == headcount(@changed, none)
-    and (@after.bookings.size > @changed.bookings.size or @after.bookings == @changed.bookings)
-    and explain.are_moves(@moves, before, @after)
-}
-
-pub spec fn Preview.affects_nobody_else(self) -> Bool { @after == @changed and @moves.is_empty() }
 
 // It can't be copied, so the interface can't put back an earlier day.
 pub unique type App {
@@ -187,52 +94,6 @@ pub unique type App {
     not old @is_record_in_doubt or @is_record_in_doubt or files.save returned _
   }
 
-pub spec fn headcount(current: Day?, canceled: Booking?) -> Int {
-  people = if current is some(kept) { kept.bookings.size + kept.waiting.size } else { 0 }
-  people + Int(canceled is not none)
-}
-
-pub spec fn may_keep(current: Day?, preview: Preview?, next: Day) -> Bool {
-  // The first day needs no preview.
-  was = current else return next.bookings.is_empty() and next.waiting.is_empty()
-  preview is some(shown)
-    and shown.offers(next)
-    and keeps_promises(was, shown.change, next)
-    and strands_nobody(was, next)
-}
-
-// `next` is the previewed day, in which a newcomer may also have been confirmed.
-pub spec fn Preview.offers(self, next: Day) -> Bool {
-  next == @after or (@change is :signup(index) and next.confirms(@after, index))
-}
-
-// Nobody is dropped, and no confirmed appointment moves or becomes flexible. Only a booking that's
-// being canceled may go, and only one that's being edited may get another request.
-pub spec fn keeps_promises(current: Day, change: Change, next: Day) -> Bool {
-  every i, was in current.bookings {
-    position = if change is :cancellation(index) and index < i { i - 1 } else { i }
-    change == :cancellation(i)
-      or (next.bookings.get(position) is some(now)
-        and (now.request == was.request or change == :revision(i))
-        and (not was.is_confirmed or (now.is_confirmed and now.start == was.start)))
-  }
-}
-
-// Nobody comes to be waiting for whom there's room. Only an edited day.json can start out that way.
-pub spec fn strands_nobody(current: Day, next: Day) -> Bool {
-  next.has_no_room_for_waiting() or not current.has_no_room_for_waiting()
-}
-
-proof fn offered_day_may_be_kept(current: Day, shown: Preview, next: Day) {
-  require shown.follows(current), shown.offers(next)
-  claim keeps_promises(current, shown.change, next)
-  claim strands_nobody(current, next)
-
-  if shown.change is :signup(_) | :undo(_, _) | :confirmation(_) | :joining(_) | :removal(_) {
-    day.no_room_appears(current, next)
-  }
-}
-
 pub fn App.new(folder: Folder, saved: Day?) -> App {
   claim result.folder == folder and result.day == saved and result.preview is none
   claim result.canceled is none
@@ -280,14 +141,13 @@ pub fn App.start_editing_waiting(edit self, position: Size) {
 pub fn App.start_confirming(edit self, index: Size) {
   claim @preview is some(shown) and shown.change == :confirmation(index)
 
-  @preview = Preview.alone(:confirmation(index), @current().confirm(index))
+  @preview = preview_confirmation(@current(), index)
 }
 
 pub fn App.start_canceling(edit self, index: Size) {
   claim @preview is some(shown) and shown.change == :cancellation(index)
 
-  rest = @current().cancel(index)
-  @preview = Preview.with_seating(:cancellation(index), rest, rest, none)
+  @preview = preview_cancellation(@current(), index)
 }
 
 pub fn App.start_undoing(edit self) {
@@ -300,22 +160,16 @@ pub fn App.start_undoing(edit self) {
   }
 
   was = @canceled else panic("only a cancellation that's on offer is taken back")
-  before = @current()
-  canceled = was.respelled(before.layout)
-  after = before.take_back(canceled) catch _ {
-    @problem = explain.no_way_back(before, canceled)
+  @preview = preview_undo(@current(), was) catch refusal {
+    @problem = refusal.message
     return
   }
-
-  index = before.bookings.size
-  moves = explain.moves(before, after, after.bookings[index].start)
-  @preview = Preview.alone(:undo(index, canceled), after, moves)
 }
 
 pub fn App.start_removing(edit self, position: Size) {
   claim @preview is some(shown) and shown.change == :removal(position)
 
-  @preview = Preview.alone(:removal(position), @current().remove_waiting(position))
+  @preview = preview_removal(@current(), position)
 }
 
 // Closes the preview if there is one, and otherwise the form or the refusal.
@@ -381,109 +235,6 @@ pub fn App.start_joining(edit self) {
   }
 }
 
-// Each of these previews is the Day's own answer to what was typed, so a form that can be read is
-// refused only if the Day has no room.
-fn preview_plan(before: Day, form: DayForm) -> Preview {
-  claim if succeeds { result.follows(before) }
-  claim if form.heading() returns typed_heading
-      and form.layout(chosen_backdrops(before), saved_backdrops(before)) returns typed {
-    if before.replan(typed_heading, typed) returns found {
-      succeeds and result.changed == found
-    } else {
-      fails
-    }
-  }
-
-  heading = form.heading()
-  layout = form.layout(chosen_backdrops(before), saved_backdrops(before))
-  changed = before.replan(heading, layout) catch refusal {
-    fail Problem { message: explain.left_out(before.bookings[refusal.index], layout) }
-  }
-
-  Preview.with_seating(:new_plan, before, changed, none)
-}
-
-// A backdrop that returns takes its spelling from those who are waiting for it, and so matches.
-fn chosen_backdrops(current: Day) -> List<Name> {
-  awaited_backdrops(current) + current.bookings.map(booking => booking.request.backdrop)
-}
-
-fn saved_backdrops(current: Day) -> List<Name> {
-  awaited_backdrops(current) + current.layout.backdrops()
-}
-
-fn awaited_backdrops(current: Day) -> List<Name> {
-  current.waiting.map(request => request.backdrop)
-}
-
-fn preview_signup(before: Day, form: PersonForm) -> Preview {
-  claim if succeeds { result.follows(before) }
-  claim if form.request(before.layout) returns typed {
-    if before.sign_up(typed) returns found { succeeds and result.after == found } else { fails }
-  }
-
-  request = form.request(before.layout)
-  after = before.sign_up(request) catch _ {
-    fail TurnedAway { message: explain.refusal(before, request) }
-  }
-
-  index = before.bookings.size
-  Preview.alone(:signup(index), after, explain.moves(before, after, after.bookings[index].start))
-}
-
-// The form may have been retyped since it was refused. If it now fits, this is an ordinary signup.
-fn preview_joining(before: Day, form: PersonForm) -> Preview {
-  claim if succeeds { result.follows(before) }
-  claim if form.request(before.layout) returns typed {
-    if before.sign_up(typed) returns found {
-      succeeds and result.after == found
-    } else {
-      succeeds and result.after.relists(before, before.waiting + [typed])
-    }
-  } else {
-    fails
-  }
-
-  preview_signup(before, form) catch TurnedAway(_) {
-    Preview.alone(:joining(before.waiting.size), before.add_waiting(form.request(before.layout)))
-  }
-}
-
-fn preview_revision(before: Day, index: Size, form: PersonForm) -> Preview {
-  claim if succeeds { result.follows(before) }
-  claim if form.request(before.layout) returns typed {
-    if before.revise(index, typed) returns found {
-      succeeds and result.changed == found
-    } else {
-      fails
-    }
-  }
-
-  request = form.request(before.layout)
-  changed = before.revise(index, request) catch _ {
-    was = before.bookings[index]
-    fail Problem {
-      message: if was.is_confirmed {
-        explain.fixed_in_place(was)
-      } else {
-        explain.refusal(before, request)
-      },
-    }
-  }
-
-  Preview.with_seating(:revision(index), before, changed, before.bookings[index].start)
-}
-
-fn preview_waiting_revision(before: Day, position: Size, form: PersonForm) -> Preview {
-  claim if succeeds { result.follows(before) }
-  claim if form.request(before.layout) returns typed {
-    succeeds and result.changed == before.revise_waiting(position, typed)
-  }
-
-  changed = before.revise_waiting(position, form.request(before.layout))
-  Preview.with_seating(:waiting_revision(position), before, changed, none)
-}
-
 pub fn App.accept(edit self) {
   claim files.save failed _ or (old @preview is some(shown) and @day == shown.after)
 
@@ -497,7 +248,7 @@ pub fn App.accept(edit self) {
   }
 
   preview = @preview else panic("only an open preview is accepted")
-  proof offered_day_may_be_kept(@current(), preview, preview.after)
+  proof previews.offered_day_may_be_kept(@current(), preview, preview.after)
   @keep_preview(preview)
 }
 
@@ -512,14 +263,14 @@ pub fn App.accept_and_confirm(edit self) {
   preview = @preview else panic("only an open preview is accepted")
   :signup(index) = preview.change else panic("only a signup is confirmed as it's accepted")
   after = preview.after.confirm(index)
-  proof offered_day_may_be_kept(@current(), preview, after)
+  proof previews.offered_day_may_be_kept(@current(), preview, after)
   @keep_preview(Preview { ..preview, after })
 }
 
 fn App.keep_preview(edit self, preview: Preview) {
   proved require may_keep(@day, @preview, preview.after)
 
-  @keep(preview.after, preview.outcome(@current())) catch moved {
+  @keep(preview.after, explain.outcome(@current(), preview)) catch moved {
     @problem = "{moved}"
     return
   }
@@ -530,38 +281,6 @@ fn App.keep_preview(edit self, preview: Preview) {
     :confirmation(_) | :cancellation(_) | :joining(_) | :waiting_revision(_) | :removal(_) => {}
     :new_plan => @selected = 0
   }
-}
-
-fn Preview.outcome(self, before: Day) -> Text {
-  var done = match @change {
-    :signup(index) | :revision(index) | :confirmation(index) => {
-      booking = @after.bookings[index]
-      "{booking.request.name} has {times.clock(booking.start)}, and is {booking.status()}."
-    }
-    :cancellation(index) => "Canceled {before.bookings[index].request.name}'s appointment."
-    :undo(index, _) => {
-      booking = @after.bookings[index]
-      "{booking.request.name} is back at {times.clock(booking.start)}, and is {booking.status()}."
-    }
-    :new_plan => "The day is changed."
-    :joining(position) => "{@after.waiting[position].name} is waiting, as number {position + 1}."
-    :waiting_revision(position) => "Saved {@changed.waiting[position].name}'s details."
-    :removal(position) => "Took {before.waiting[position].name} off the waiting list."
-  }
-
-  seated = @seated().map(booking => booking.request.name)
-  if not seated.is_empty() {
-    done.add(" Seated {seated.join(", ")} from the waiting list.")
-  }
-
-  returned: List<Name> = if @change is :undo(_, canceled) { [canceled.request.name] } else { [] }
-  names = (returned + seated + @moves.map(move => move.name)).join(", ")
-  if explain.changes_every_note(before, @after) {
-    including = if seated.is_empty() { "" } else { ", including {names}" }
-    return "{done} Send new notes to everyone{including}."
-  }
-
-  if names.is_empty() { done } else { "{done} Send new notes to {names}." }
 }
 
 // Every change to the day goes through here. One that can't be saved isn't made, and its dialog

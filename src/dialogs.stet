@@ -1,10 +1,11 @@
 // The forms and previews that open over the running order, and their keys.
 import extra/term_ui as ui
 import extra/tui { Run, Style }
-import ./app { App, Preview }
+import ./app { App }
 import ./day { Booking, Day, Request }
 import ./explain { Directory, Move, Place }
 import ./forms { DayForm, PersonForm }
+import ./previews { Preview }
 import ./times { clock }
 
 const width: ui.Length = :fixed(72)

@@ -1,7 +1,9 @@
-// What to tell the coordinator about a change: who it moves, or why there's no room for it.
+// What to tell the coordinator about a change: who it moves, what it did, or why there's no room
+// for it.
 import unicode
 import ./day { Booking, Day, Request }
 import ./layout { Layout, Name }
+import ./previews { Preview }
 import ./printouts { FoundNote }
 import ./times { Minute, Period }
 
@@ -56,6 +58,45 @@ fn places_in_chain(found: [Move], freed: Minute?) -> Map<Minute, Int> {
 pub fn changes_every_note(before: Day, after: Day) -> Bool {
   not before.bookings.is_empty()
     and (after.heading != before.heading or after.layout.slot_minutes != before.layout.slot_minutes)
+}
+
+// Says what an accepted preview did, and who needs a new note.
+pub fn outcome(before: Day, preview: Preview) -> Text {
+  after = preview.after
+  var done = match preview.change {
+    :signup(index) | :revision(index) | :confirmation(index) => {
+      booking = after.bookings[index]
+      "{booking.request.name} has {times.clock(booking.start)}, and is {booking.status()}."
+    }
+    :cancellation(index) => "Canceled {before.bookings[index].request.name}'s appointment."
+    :undo(index, _) => {
+      booking = after.bookings[index]
+      "{booking.request.name} is back at {times.clock(booking.start)}, and is {booking.status()}."
+    }
+    :new_plan => "The day is changed."
+    :joining(position) => "{after.waiting[position].name} is waiting, as number {position + 1}."
+    :waiting_revision(position) => "Saved {preview.changed.waiting[position].name}'s details."
+    :removal(position) => "Took {before.waiting[position].name} off the waiting list."
+  }
+
+  seated = preview.seated().map(booking => booking.request.name)
+  if not seated.is_empty() {
+    done.add(" Seated {seated.join(", ")} from the waiting list.")
+  }
+
+  returned: List<Name> = if preview.change is :undo(_, canceled) {
+    [canceled.request.name]
+  } else {
+    []
+  }
+
+  names = (returned + seated + preview.moves.map(move => move.name)).join(", ")
+  if changes_every_note(before, after) {
+    including = if seated.is_empty() { "" } else { ", including {names}" }
+    return "{done} Send new notes to everyone{including}."
+  }
+
+  if names.is_empty() { done } else { "{done} Send new notes to {names}." }
 }
 
 // Says whose notes were deleted, if the day doesn't have them. One that it does have was only
