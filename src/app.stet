@@ -11,6 +11,8 @@ import ./previews {
 }
 import ./printouts { FoundNote }
 
+part saving
+
 pub type Form = day(DayForm) | person(PersonForm, Subject)
 
 // Who a form is about. A newcomer who has been turned away is offered the waiting list.
@@ -124,6 +126,11 @@ pub fn App.selected_booking(self) -> Size? {
   rows[@selected].holder
 }
 
+fn App.select(edit self, index: Size) {
+  position = @current().rows().find_where(row => row.holder == index)
+  @selected = position else panic("each booking is in a slot")
+}
+
 pub fn App.start_editing(edit self, index: Size) {
   claim @form is some(:person(_, subject)) and subject == :booked(index)
 
@@ -233,114 +240,4 @@ pub fn App.start_joining(edit self) {
     @problem = problem.message
     return
   }
-}
-
-pub fn App.accept(edit self) {
-  claim files.save failed _ or (old @preview is some(shown) and @day == shown.after)
-
-  // Whoever is brought back is as they were, and has their old time if they were confirmed.
-  claim if not files.save failed _ and old @preview is some(shown) and shown.change is :undo(_, _) {
-    old @canceled is some(was)
-      and @day is some(now)
-      and now.bookings.last() is some(back)
-      and back.has_details_of(was)
-      and (not was.is_confirmed or back.start == was.start)
-  }
-
-  preview = @preview else panic("only an open preview is accepted")
-  proof previews.offered_day_may_be_kept(@current(), preview, preview.after)
-  @keep_preview(preview)
-}
-
-// Accepts a signup, and fixes the newcomer at the time that it showed.
-pub fn App.accept_and_confirm(edit self) {
-  claim files.save failed _
-    or (old @preview is some(shown)
-      and shown.change is :signup(newcomer)
-      and @day is some(now)
-      and now.confirms(shown.after, newcomer))
-
-  preview = @preview else panic("only an open preview is accepted")
-  :signup(index) = preview.change else panic("only a signup is confirmed as it's accepted")
-  after = preview.after.confirm(index)
-  proof previews.offered_day_may_be_kept(@current(), preview, after)
-  @keep_preview(Preview { ..preview, after })
-}
-
-fn App.keep_preview(edit self, preview: Preview) {
-  proved require may_keep(@day, @preview, preview.after)
-
-  @keep(preview.after, explain.outcome(@current(), preview)) catch moved {
-    @problem = "{moved}"
-    return
-  }
-
-  if @preview is not none { return @restore_record() }  // It wasn't saved.
-  match preview.change {
-    :signup(index) | :revision(index) | :undo(index, _) => @select(index)
-    :confirmation(_) | :cancellation(_) | :joining(_) | :waiting_revision(_) | :removal(_) => {}
-    :new_plan => @selected = 0
-  }
-}
-
-// Every change to the day goes through here. One that can't be saved isn't made, and its dialog
-// stays open for another try. It fails only if the folder has moved, which leaves nothing to
-// restore.
-fn App.keep(edit self, after: Day, notice: Str) {
-  proved require may_keep(@day, @preview, after)
-  claim before files.save(folder, saved) { folder == old @folder and saved == after }
-  claim after files.save returned _ { files.publish(_, after) called }
-
-  files.save(@folder, after) catch io.Error(e) {
-    @problem = "Couldn't save, so try again before you tell anyone: {e}"
-    return
-  }
-
-  if @day is some(was) {
-    @earlier_notes.extend(printouts.notes(was).map(note => note.file_name))
-    match @preview?.change {
-      some(:cancellation(index)) => @canceled = was.bookings[index]
-      some(:undo(_, _)) => @canceled = none
-      else => {}
-    }
-  }
-
-  (@day, @is_record_in_doubt) = (after, false)
-  (@form, @preview, @problem, @notice) = (none, none, "", notice)
-  @publish()
-}
-
-// A save that fails may still have replaced day.json, so this puts the kept day back.
-pub fn App.restore_record(edit self) {
-  claim before files.save(folder, saved) { folder == old @folder and old @day == saved }
-
-  // Most failures, such as a full disk, leave the file as it was.
-  if not @is_record_in_doubt and (files.load(@folder.path) catch _ { none }) == @current() {
-    return
-  }
-
-  @is_record_in_doubt = true
-  files.save(@folder, @current()) catch _ { return }
-  @is_record_in_doubt = false
-}
-
-pub fn App.publish(edit self) {
-  claim before files.publish(folder, published) { folder == old @folder and old @day == published }
-
-  @publishing_failure = none
-  var strays = List<FoundNote>()
-  files.publish(@folder, @current(), @earlier_notes, edit strays) catch e {
-    @publishing_failure = "{e}"
-  }
-
-  if @publishing_failure is none { @earlier_notes.clear() }
-  if explain.lost_notes(@current(), strays) is some(loss) {
-    @notice = if @notice.is_empty() { loss } else { "{@notice} {loss}" }
-    @losses.push(loss)
-  }
-}
-
-fn App.select(edit self, index: Size) {
-  position = @current().rows().find_where(row => row.holder == index)
-  @selected = position else panic("each booking is in a slot")
 }
