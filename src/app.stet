@@ -126,11 +126,6 @@ pub fn App.selected_booking(self) -> Size? {
   rows[@selected].holder
 }
 
-fn App.select(edit self, index: Size) {
-  position = @current().rows().find_where(row => row.holder == index)
-  @selected = position else panic("each booking is in a slot")
-}
-
 pub fn App.start_editing(edit self, index: Size) {
   claim @form is some(:person(_, subject)) and subject == :booked(index)
 
@@ -218,7 +213,6 @@ pub fn App.submit(edit self) {
   } catch e {
     match e {
       Problem(problem) => @problem = problem.message
-      files.Moved(moved) => @problem = "{moved}"
       TurnedAway(refusal) => {
         @problem = refusal.message
         if edit @form is some(:person(_, subject)) { subject = :turned_away }

@@ -14,7 +14,7 @@ import ./files { Folder }
 import ./view
 
 // A day is saved and published only through the functions whose claims say which day that may be.
-claim never uses files.save except [App.keep, App.restore_record]
+claim never uses files.save except [App.save_and_show, App.restore_record]
 claim never uses files.publish except [App.publish]
 claim never uses files except [lock, files.load, files.has_printouts, files.save, files.publish]
 

@@ -37,44 +37,50 @@ pub fn App.accept_and_confirm(edit self) {
 fn App.keep_preview(edit self, preview: Preview) {
   proved require may_keep(@day, @preview, preview.after)
 
-  @keep(preview.after, explain.outcome(@current(), preview)) catch moved {
-    @problem = "{moved}"
-    return
-  }
-
-  if @preview is not none { return @restore_record() }  // It wasn't saved.
-  match preview.change {
-    :signup(index) | :revision(index) | :undo(index, _) => @select(index)
-    :confirmation(_) | :cancellation(_) | :joining(_) | :waiting_revision(_) | :removal(_) => {}
-    :new_plan => @selected = 0
-  }
+  @keep(preview.after, explain.outcome(@current(), preview))
 }
 
 // Every change to the day goes through here. One that can't be saved isn't made, and its dialog
-// stays open for another try. It fails only if the folder has moved, which leaves nothing to
-// restore.
+// stays open for another try.
 fn App.keep(edit self, after: Day, notice: Str) {
+  proved require may_keep(@day, @preview, after)
+
+  @save_and_show(after, notice) catch failure {
+    match failure {
+      files.Moved(moved) => @problem = "{moved}"  // Nothing was written.
+      io.Error(e) => {
+        @problem = "Couldn't save, so try again before you tell anyone: {e}"
+        if @day is not none { @restore_record() }
+      }
+    }
+  }
+}
+
+// Fails only if the save does, and then leaves the App as it was.
+fn App.save_and_show(edit self, after: Day, notice: Str) {
   proved require may_keep(@day, @preview, after)
   claim before files.save(folder, saved) { folder == old @folder and saved == after }
   claim after files.save returned _ { files.publish(_, after) called }
 
-  files.save(@folder, after) catch io.Error(e) {
-    @problem = "Couldn't save, so try again before you tell anyone: {e}"
-    return
-  }
-
-  if @day is some(was) {
+  files.save(@folder, after)
+  if @day is some(was) and @preview is some(shown) {
     @earlier_notes.extend(printouts.notes(was).map(note => note.file_name))
-    match @preview?.change {
-      some(:cancellation(index)) => @canceled = was.bookings[index]
-      some(:undo(_, _)) => @canceled = none
-      else => {}
+    match shown.change {
+      :signup(index) | :revision(index) => @selected = row_of(after, index)
+      :cancellation(index) => @canceled = was.bookings[index]
+      :undo(index, _) => (@selected, @canceled) = (row_of(after, index), none)
+      :new_plan => @selected = 0
+      :confirmation(_) | :joining(_) | :waiting_revision(_) | :removal(_) => {}
     }
   }
 
   (@day, @is_record_in_doubt) = (after, false)
   (@form, @preview, @problem, @notice) = (none, none, "", notice)
   @publish()
+}
+
+fn row_of(current: Day, index: Size) -> Size {
+  current.rows().find_where(row => row.holder == index) else panic("each booking is in a slot")
 }
 
 // A save that fails may still have replaced day.json, so this puts the kept day back.
