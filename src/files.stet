@@ -1,5 +1,6 @@
 // The day's folder. day.json is the record of the day, and is replaced whole at each change. The
 // running order and the notes are made from it, so they can always be made again.
+import file_details
 import io
 import json
 import ./day { Day }
@@ -15,6 +16,17 @@ pub Moved is Shown {
   fn text(self) -> LogLine {
     "The folder was moved or replaced. Put it back, or reopen the day."
   }
+}
+
+// Makes the folder if it's missing, and records which one it is. The lock holds the folder open, so
+// no other can get its identity, even if it's deleted.
+pub fn lock(path: Path) -> (Folder, io.Lock) {
+  claim never uses files except [io.make_folders, io.lock, file_details.metadata_of]
+
+  io.make_folders(path)
+  held = io.lock("{path}/", wait: 0s)
+  opened = file_details.metadata_of(held.file)
+  (Folder { path, device: opened.device, inode: opened.inode }, held)
 }
 
 fn Folder.check_in_place(self) {

@@ -2,7 +2,6 @@
 //
 // Signs people up for a portrait day, and keeps the day in FOLDER.
 import cli
-import file_details
 import io
 import json
 import screen_io { ScreenIo }
@@ -10,13 +9,20 @@ import system
 import terminal
 import extra/term_ui as ui
 import ./app { App }
-import ./files { Folder }
+import ./files
 import ./view
 
 // A day is saved and published only through the functions whose claims say which day that may be.
 claim never uses files.save except [App.save_and_show, App.restore_record]
 claim never uses files.publish except [App.publish]
-claim never uses files except [lock, files.load, files.has_printouts, files.save, files.publish]
+
+claim never uses files except [
+  files.lock,
+  files.load,
+  files.has_printouts,
+  files.save,
+  files.publish,
+]
 
 // The interface starts from the day that the folder has.
 claim before App.new(folder, saved) {
@@ -48,16 +54,6 @@ fn run_on_screen(edit app: App) -> ui.Ending {
   ending
 }
 
-// The lock holds the folder open, so no other can get its identity, even if it's deleted.
-fn lock(path: Path) -> (Folder, io.Lock) {
-  claim never uses files except [io.make_folders, io.lock, file_details.metadata_of]
-
-  io.make_folders(path)
-  held = io.lock("{path}/", wait: 0s)
-  opened = file_details.metadata_of(held.file)
-  (Folder { path, device: opened.device, inode: opened.inode }, held)
-}
-
 fn report_lost_day(reason: Str) -> u8 {
   io.report(
     1,
@@ -74,7 +70,7 @@ fn main() -> u8 {
   options = cli.read<Options>("headshots") catch e { return cli.report(e) }
 
   // Two copies would each give away the same slot, so the folder is locked for the whole run.
-  (folder, _lock) = lock(options.folder.path()) catch e {
+  (folder, _lock) = files.lock(options.folder.path()) catch e {
     if e.reason is :busy {
       return io.report(1, "headshots: that day is already open in another window")
     }

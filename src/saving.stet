@@ -83,8 +83,18 @@ fn row_of(current: Day, index: Size) -> Size {
   current.rows().find_where(row => row.holder == index) else panic("each booking is in a slot")
 }
 
+pub fn App.has_files_to_write(self) -> Bool {
+  @is_record_in_doubt or @publishing_failure is not none
+}
+
+// Tries again to bring the folder into line with the day.
+pub fn App.write_files(edit self) {
+  if @is_record_in_doubt { @restore_record() }
+  @publish()
+}
+
 // A save that fails may still have replaced day.json, so this puts the kept day back.
-pub fn App.restore_record(edit self) {
+fn App.restore_record(edit self) {
   claim before files.save(folder, saved) { folder == old @folder and old @day == saved }
 
   // Most failures, such as a full disk, leave the file as it was.
@@ -97,7 +107,7 @@ pub fn App.restore_record(edit self) {
   @is_record_in_doubt = false
 }
 
-pub fn App.publish(edit self) {
+fn App.publish(edit self) {
   claim before files.publish(folder, published) { folder == old @folder and old @day == published }
 
   @publishing_failure = none

@@ -74,10 +74,8 @@ fn main_keys(edit app: App) {
     running_order_keys(edit app)
   }
 
-  has_files_to_write = app.is_record_in_doubt or app.publishing_failure is not none
-  if has_files_to_write and ui.is_pressed(:char('w'), help: "write files") {
-    if app.is_record_in_doubt { app.restore_record() }
-    app.publish()
+  if app.has_files_to_write() and ui.is_pressed(:char('w'), help: "write files") {
+    app.write_files()
   }
 
   if ui.is_pressed(:char('q'), help: "quit") { ui.quit() }
