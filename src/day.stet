@@ -56,6 +56,16 @@ pub proof fn appointments_never_overlap(day: Day, first: Size, second: Size) {
   claim (day.bookings[first].start - day.bookings[second].start).abs() >= day.layout.slot_minutes
 }
 
+// Where a person is: at an `index` in the bookings, or a `position` in the waiting list.
+pub type Place = booked(index: Size) | waiting(position: Size)
+
+pub fn Day.request_at(self, place: Place) -> read Request {
+  match place {
+    :booked(index) => @bookings[index].request
+    :waiting(position) => @waiting[position]
+  }
+}
+
 // `holder` is the position of the slot's booking, or none if the slot is open.
 pub data Row { slot: Slot, holder: Size? }
 

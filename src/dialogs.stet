@@ -2,9 +2,10 @@
 import extra/term_ui as ui
 import extra/tui { Run, Style }
 import ./app { App }
-import ./day { Booking, Day, Request }
-import ./explain { Directory, Move, Place }
+import ./day { Day, Place }
+import ./explain
 import ./forms { DayForm, PersonForm }
+import ./namesakes { Directory }
 import ./previews { Preview }
 import ./times { clock }
 
@@ -101,7 +102,7 @@ fn preview_dialog(edit app: App, preview: Preview) {
     :joining(position) => dialog(edit app, "Preview", (edit state) => {
       request = preview.changed.waiting[position]
       outcome = "{request.name} joins the waiting list as number {position + 1}"
-      person_summary(preview, outcome, request, position: position)
+      person_summary(preview, :waiting(position), outcome)
       if ui.is_pressed(:char('y'), help: "save") { state.accept() }
     })
     :waiting_revision(position) => dialog(edit app, "Preview", (edit state) => {
@@ -112,7 +113,7 @@ fn preview_dialog(edit app: App, preview: Preview) {
         "Save {request.name}'s details"
       }
 
-      person_summary(preview, outcome, request, position: preview.final_position(position))
+      person_summary(preview, preview.final_place(position), outcome)
       new_times(preview)
       if ui.is_pressed(:char('y'), help: "save") { state.accept() }
     })
@@ -141,7 +142,7 @@ fn preview_dialog(edit app: App, preview: Preview) {
     :undo(index, canceled) => dialog(edit app, "Undo", (edit state) => {
       booking = preview.after.bookings[index]
       outcome = "{booking.request.name} comes back at {clock(booking.start)}, {booking.status()}"
-      person_summary(preview, outcome, booking.request, index: index)
+      person_summary(preview, :booked(index), outcome)
       if booking.start != canceled.start {
         warning("That isn't the time that they had. {explain.lost_time(state.current(), canceled)}")
       }
@@ -169,46 +170,34 @@ fn plan_summary(before: Day, after: Day) {
 fn placement(preview: Preview, index: Size) {
   booking = preview.after.bookings[index]
   outcome = "{booking.request.name} gets {clock(booking.start)}"
-  person_summary(preview, outcome, booking.request, index: index)
+  person_summary(preview, :booked(index), outcome)
 }
 
-// The person ends up at either an `index` in the bookings or a `position` in the waiting list. With
-// neither, they're seated from the list, and `new_times` warns of their namesakes.
-fn person_summary(
-  preview: Preview,
-  outcome: Str,
-  request: Request,
-  index: Size? = none,
-  position: Size? = none,
-) {
-  booked = preview.changed.bookings.map(booking => booking.request)
+// `place` is where the person ends up.
+fn person_summary(preview: Preview, place: Place, outcome: Str) {
+  request = preview.after.request_at(place)
   ui.column(() => {
     headline("{outcome}, with the {request.backdrop} backdrop.")
     hint("Free {times.list_periods(request.free)}")
-    if index is none and position is none { return }
-
-    if explain.namesake(request.name, booked, index) is some(other) {
-      warning("Someone with this name already has {clock(preview.after.bookings[other].start)}.")
-    }
-
-    if explain.namesake(request.name, preview.after.waiting, position) is some(other) {
-      warning("Someone with this name is waiting, as number {other + 1}.")
-    }
+    for line in namesakes.subject_warnings(preview, place) { warning(line) }
   })
 }
 
 // Those who are seated and those who move share one list, so the arrows scroll through them all.
 fn new_times(preview: Preview) {
+  after = preview.after
+  directory = Directory.of(after)
+
   // Those who share a name come first, so that a warning is in view before any scrolling.
-  directory = Directory.of(preview.after)
-  seated = preview.seated().sorted_by(booking => directory.places_like(booking).size == 1)
+  seated = preview.seated_indexes()
+    .sorted_by(index => not directory.is_shared(after.bookings[index].request.name))
   count = seated.size + preview.moves.size
   ui.column(() => {
     ui.text(new_times_title(seated.size, preview.moves.size))
     if count == 0 { return }
     ui.scroll_list("new times", count, height: :at_most(8), i => {
-      if seated.get(i) is some(booking) {
-        seating_lines(booking, directory.places_like(booking))
+      if seated.get(i) is some(index) {
+        seating_lines(after, directory, index)
       } else {
         move = preview.moves[i - seated.size]
         time_line("{clock(move.from)} → {clock(move.to)}", move.name)
@@ -217,17 +206,10 @@ fn new_times(preview: Preview) {
   })
 }
 
-// `places` are those of everyone with the seated person's name.
-fn seating_lines(booking: Booking, places: [Place]) {
-  name = booking.request.name
-  time_line("seat at {clock(booking.start)}", name)
-  for place in places {
-    match place {
-      :booked(start) if start == booking.start => {}
-      :booked(start) => warning("    Another {name} has {clock(start)}.")
-      :waiting(position) => warning("    Another {name} is waiting, as number {position + 1}.")
-    }
-  }
+fn seating_lines(after: Day, directory: Directory, index: Size) {
+  booking = after.bookings[index]
+  time_line("seat at {clock(booking.start)}", booking.request.name)
+  for line in namesakes.seating_warnings(after, directory, index) { warning("    {line}") }
 }
 
 fn new_times_title(seated: Size, moved: Size) -> Text {

@@ -1,6 +1,5 @@
 // What to tell the coordinator about a change: who it moves, what it did, or why there's no room
 // for it.
-import unicode
 import ./day { Booking, Day, Request }
 import ./layout { Layout, Name }
 import ./previews { Preview }
@@ -112,40 +111,6 @@ pub fn lost_notes(current: Day, deleted: [FoundNote]) -> Text? {
 
   others = notes[..notes.size - 1].join(", ")
   "{others} and {last} were deleted, as the saved day has no such appointments."
-}
-
-// Returns the position of a request under this name, which may be the same person's. It passes over
-// their `own`.
-pub fn namesake(name: Name, requests: [Request], own: Size?) -> Size? {
-  key = unicode.name_key(name)
-  for position, other in requests {
-    if own != position and unicode.name_key(other.name) == key { return position }
-  }
-
-  none
-}
-
-pub type Place = booked(start: Minute) | waiting(position: Size)
-
-// Where everyone in a day is, by their name.
-pub type Directory { places: Map<Text, List<Place>> }
-
-pub fn Directory.of(current: Day) -> Directory {
-  var places = Map<Text, List<Place>>()
-  for booking in current.bookings {
-    places.get_or_insert(unicode.name_key(booking.request.name), []).push(:booked(booking.start))
-  }
-
-  for position, request in current.waiting {
-    places.get_or_insert(unicode.name_key(request.name), []).push(:waiting(position))
-  }
-
-  Directory { places }
-}
-
-// Returns the place of everyone who has this booking's name, including its own.
-pub fn Directory.places_like(self, booking: Booking) -> [Place] {
-  @places.get(unicode.name_key(booking.request.name)) else panic("the booking is in the day")
 }
 
 // Says why the request can't be met, and which times could.

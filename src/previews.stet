@@ -1,5 +1,5 @@
 // Works out what each change would do to the day. Nothing here keeps or saves one.
-import ./day { Booking, Day }
+import ./day { Booking, Day, Place }
 import ./explain { Move }
 import ./forms { DayForm, PersonForm, Problem }
 import ./layout { Name }
@@ -42,8 +42,17 @@ fn Preview.with_seating(change: Change, before: Day, changed: Day, freed: Minute
 // Returns the bookings of those who come off the waiting list.
 pub fn Preview.seated(self) -> [Booking] { @after.bookings[@changed.bookings.size..] }
 
-// Returns where on the list this waiting person ends up, or none if they're seated.
-pub fn Preview.final_position(self, position: Size) -> Size? {
+pub fn Preview.seated_indexes(self) -> List<Size> {
+  List.filled_by(@seated().size, i => @changed.bookings.size + i)
+}
+
+// Whether the person who ends up at this place comes off the waiting list.
+pub fn Preview.seats(self, place: Place) -> Bool {
+  place is :booked(index) and index >= @changed.bookings.size
+}
+
+// Returns where this waiting person ends up.
+pub fn Preview.final_place(self, position: Size) -> Place {
   // People are seated in the list's order, and of two with the same request, the first goes first.
   var seated_ahead = 0
   for request in @changed.waiting[..position] {
@@ -51,7 +60,11 @@ pub fn Preview.final_position(self, position: Size) -> Size? {
   }
 
   is_seated = @seated().get(seated_ahead)?.request == @changed.waiting[position]
-  if is_seated { none } else { position - seated_ahead }
+  if is_seated {
+    :booked(@changed.bookings.size + seated_ahead)
+  } else {
+    :waiting(position - seated_ahead)
+  }
 }
 
 // Each of these previews is the Day's own answer to what was typed, so a form that can be read is
