@@ -31,7 +31,9 @@ pub unique type App {
   pub readonly preview: Preview? = none,
   // The booking that the last saved cancellation removed, until that's taken back.
   pub readonly canceled: Booking? = none,
-  // Why the last thing that was tried didn't work. With no form or preview, it has its own dialog.
+  // Why that can't be taken back, while a dialog says so.
+  pub readonly undo_refusal: Text? = none,
+  // Why the open form or preview wasn't accepted.
   pub readonly problem: Text = "",
   // What the last change did, and any of the `losses` since.
   pub readonly notice: Text = "",
@@ -112,7 +114,7 @@ pub fn App.current(self) -> read Day {
 }
 
 pub fn App.has_dialog(self) -> Bool {
-  @form is not none or @preview is not none or not @problem.is_empty()
+  @form is not none or @preview is not none or @undo_refusal is not none
 }
 
 pub fn App.start_signup(edit self) { @form = :person(PersonForm {}, :newcomer) }
@@ -163,7 +165,7 @@ pub fn App.start_undoing(edit self) {
 
   was = @canceled else panic("only a cancellation that's on offer is taken back")
   @preview = preview_undo(@current(), was) catch refusal {
-    @problem = refusal.message
+    @undo_refusal = refusal.message
     return
   }
 }
@@ -176,7 +178,7 @@ pub fn App.start_removing(edit self, position: Size) {
 
 // Closes the preview if there is one, and otherwise the form or the refusal.
 pub fn App.go_back(edit self) {
-  @problem.clear()
+  (@problem, @undo_refusal) = ("", none)
   if @preview is none { @form = none } else { @preview = none }
 }
 

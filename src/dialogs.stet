@@ -6,7 +6,7 @@ import ./day { Day, Place }
 import ./explain
 import ./forms { DayForm, PersonForm }
 import ./namesakes { Directory }
-import ./previews { Preview }
+import ./previews { Change, Preview }
 import ./times { clock }
 
 const width: ui.Length = :fixed(72)
@@ -14,9 +14,9 @@ const label_width: ui.Length = :fixed(16)
 
 pub fn show(edit app: App) {
   if app.preview is some(preview) { return preview_dialog(edit app, preview) }
+  if app.undo_refusal is some(reason) { return undo_refusal_dialog(edit app, reason) }
   match app.form {
-    none if app.problem.is_empty() => {}
-    none => dialog(edit app, "Undo", (edit _) => {})  // It was refused, and the frame says why.
+    none => {}
     some(:day(_)) => dialog(edit app, "Set up the day", (edit state) => {
       if edit state.form is some(:day(form)) and day_fields(edit form) { state.submit() }
     })
@@ -37,7 +37,7 @@ pub fn show(edit app: App) {
 fn dialog(edit app: App, title: Str, content: fn(edit App)) {
   ui.dialog(title, title, width: width, gap: 1, () => {
     content(edit app)
-    if not app.problem.is_empty() { ui.text(app.problem, style: ui.theme().error) }
+    if not app.problem.is_empty() { error(app.problem) }
     if app.preview is none and app.form is some(:person(_, :turned_away)) { joining_key(edit app) }
     if app.day is none {
       if ui.is_pressed(:escape, help: "quit") { ui.quit() }
@@ -76,86 +76,98 @@ fn key_hint(key: Str, action: Str) {
   )
 }
 
+fn undo_refusal_dialog(edit app: App, reason: Str) {
+  dialog(edit app, "Undo", (edit _) => error(reason))
+}
+
 fn preview_dialog(edit app: App, preview: Preview) {
-  match preview.change {
-    :signup(index) => dialog(edit app, "Preview", (edit state) => {
-      placement(preview, index)
-      new_times(preview)
+  (title, action) = labels(preview.change)
+  dialog(edit app, title, (edit state) => {
+    preview_content(state.current(), preview)
+    if preview.change is :signup(_) {
       hint(
         "Someone who's flexible may be moved within their free times later. A confirmed appointment never moves."
       )
 
       // Neither answer is on Enter, so that nobody becomes flexible without having said so.
-      if ui.is_pressed(:char('f'), help: "book as flexible") { state.accept() }
+      if ui.is_pressed(:char('f'), help: action) { state.accept() }
       if ui.is_pressed(:char('c'), help: "book and confirm") { state.accept_and_confirm() }
-    })
-    :revision(index) => dialog(edit app, "Preview", (edit state) => {
-      placement(preview, index)
+    } else if ui.is_pressed(:char('y'), help: action) {
+      state.accept()
+    }
+  })
+}
+
+// A preview's title, and the help for the key that accepts it.
+table labels(change: Change) -> (Str, Str) {
+  :signup(_)                          => ("Preview", "book as flexible")
+  :revision(_) or :new_plan           => ("Preview", "save")
+  :joining(_) or :waiting_revision(_) => ("Preview", "save")
+  :confirmation(_)                    => ("Confirm", "confirm")
+  :cancellation(_)                    => ("Cancel", "cancel it")
+  :undo(_, _)                         => ("Undo", "save")
+  :removal(_)                         => ("Take off the list", "take off")
+}
+
+fn preview_content(before: Day, preview: Preview) {
+  match preview.change {
+    :signup(index) | :revision(index) => {
+      booking = preview.after.bookings[index]
+      person_summary(preview, :booked(index), "{booking.request.name} gets {clock(booking.start)}")
       new_times(preview)
-      if ui.is_pressed(:char('y'), help: "save") { state.accept() }
-    })
-    :new_plan => dialog(edit app, "Preview", (edit state) => {
-      plan_summary(state.current(), preview.after)
+    }
+    :new_plan => {
+      plan_summary(before, preview.after)
       new_times(preview)
-      if ui.is_pressed(:char('y'), help: "save") { state.accept() }
-    })
-    :joining(position) => dialog(edit app, "Preview", (edit state) => {
-      request = preview.changed.waiting[position]
-      outcome = "{request.name} joins the waiting list as number {position + 1}"
+    }
+    :joining(position) => {
+      name = preview.changed.waiting[position].name
+      outcome = "{name} joins the waiting list as number {position + 1}"
       person_summary(preview, :waiting(position), outcome)
-      if ui.is_pressed(:char('y'), help: "save") { state.accept() }
-    })
-    :waiting_revision(position) => dialog(edit app, "Preview", (edit state) => {
-      request = preview.changed.waiting[position]
+    }
+    :waiting_revision(position) => {
+      name = preview.changed.waiting[position].name
       outcome = if preview.seated().is_empty() {
-        "{request.name} is still waiting as number {position + 1}"
+        "{name} is still waiting as number {position + 1}"
       } else {
-        "Save {request.name}'s details"
+        "Save {name}'s details"
       }
 
       person_summary(preview, preview.final_place(position), outcome)
       new_times(preview)
-      if ui.is_pressed(:char('y'), help: "save") { state.accept() }
-    })
-    :confirmation(index) => dialog(edit app, "Confirm", (edit state) => {
+    }
+    :confirmation(index) => {
       booking = preview.after.bookings[index]
       headline("Confirm {booking.request.name} at {clock(booking.start)}?")
       hint("The appointment will never move, even to make room for someone else.")
-      if ui.is_pressed(:char('y'), help: "confirm") { state.accept() }
-    })
-    :cancellation(index) => {
-      booking = app.current().bookings[index]
-      dialog(edit app, "Cancel", (edit state) => {
-        headline(
-          "Cancel {booking.request.name}'s {booking.status()} appointment at {clock(booking.start)}?"
-        )
-        if preview.seated().is_empty() {
-          hint("Their note is deleted, and nobody else moves.")
-        } else {
-          hint("Their note is deleted.")
-          new_times(preview)
-        }
-
-        if ui.is_pressed(:char('y'), help: "cancel it") { state.accept() }
-      })
     }
-    :undo(index, canceled) => dialog(edit app, "Undo", (edit state) => {
+    :cancellation(index) => {
+      booking = before.bookings[index]
+      headline(
+        "Cancel {booking.request.name}'s {booking.status()} appointment at {clock(booking.start)}?"
+      )
+      if preview.seated().is_empty() {
+        hint("Their note is deleted, and nobody else moves.")
+      } else {
+        hint("Their note is deleted.")
+        new_times(preview)
+      }
+    }
+    :undo(index, canceled) => {
       booking = preview.after.bookings[index]
       outcome = "{booking.request.name} comes back at {clock(booking.start)}, {booking.status()}"
       person_summary(preview, :booked(index), outcome)
       if booking.start != canceled.start {
-        warning("That isn't the time that they had. {explain.lost_time(state.current(), canceled)}")
+        warning("That isn't the time that they had. {explain.lost_time(before, canceled)}")
       }
 
       new_times(preview)
-      if ui.is_pressed(:char('y'), help: "save") { state.accept() }
-    })
-    :removal(position) => dialog(edit app, "Take off the list", (edit state) => {
-      name = state.current().waiting[position].name
+    }
+    :removal(position) => {
+      name = before.waiting[position].name
       headline("Take {name}, number {position + 1}, off the waiting list?")
       hint("They lose their place in line.")
-      if ui.is_pressed(:char('y'), help: "take off") { state.accept() }
-    })
+    }
   }
 }
 
@@ -165,12 +177,6 @@ fn plan_summary(before: Day, after: Day) {
     "The day will have {slots} of {after.layout.slot_minutes.with_noun("minute", "minutes")}."
   )
   if explain.changes_every_note(before, after) { warning("This changes everyone's note.") }
-}
-
-fn placement(preview: Preview, index: Size) {
-  booking = preview.after.bookings[index]
-  outcome = "{booking.request.name} gets {clock(booking.start)}"
-  person_summary(preview, :booked(index), outcome)
 }
 
 // `place` is where the person ends up.
@@ -299,5 +305,7 @@ fn field_label(label: Str) {
 fn headline(text: Str) { ui.text(text, style: Style { bold: true }) }
 
 fn warning(text: Str) { ui.text(text, style: Style { color: :yellow }) }
+
+fn error(text: Str) { ui.text(text, style: ui.theme().error) }
 
 fn hint(text: Str) { ui.text(text, style: ui.theme().muted) }

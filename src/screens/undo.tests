@@ -79,7 +79,7 @@ test "whoever a cancellation seated keeps their slot, and u can be tried again o
   before = copy Fs.files
   refusal = desk.press("u")
   expect refusal.contains("Can't bring back Ann") and refusal.contains("has nowhere else to go")
-  expect desk.app.problem.contains("Bob now has 09:00")
+  expect desk.app.undo_refusal is some(reason) and reason.contains("Bob now has 09:00")
   expect not refusal.contains("enter") and desk.press("yxq") == refusal
   expect desk.press(escape) == screen and Fs.files == before
 
