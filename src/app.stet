@@ -9,7 +9,7 @@ import ./previews {
   preview_joining, preview_plan, preview_removal, preview_revision, preview_signup, preview_undo,
   preview_waiting_revision,
 }
-import ./printouts { FoundNote }
+import ./printouts { StrayNote }
 
 part saving
 
@@ -35,10 +35,10 @@ pub unique type App {
   pub readonly undo_refusal: Text? = none,
   // Why the open form or preview wasn't accepted.
   pub readonly problem: Text = "",
-  // What the last change did, and any of the `losses` since.
+  // What the last change did, and any of the `stray_reports` since.
   pub readonly notice: Text = "",
-  // All that this run has said of deleted notes that no change accounts for.
-  pub readonly losses: List<Text> = [],
+  // All that this run has said of the stray notes that it deleted.
+  pub readonly stray_reports: List<Text> = [],
   // A save failed, and day.json may have its change instead of `day`.
   pub readonly is_record_in_doubt: Bool = false,
   // Why the running order and the notes are behind the saved day, if they are.

@@ -158,7 +158,7 @@ fn preview_content(before: Day, preview: Preview) {
       outcome = "{booking.request.name} comes back at {clock(booking.start)}, {booking.status()}"
       person_summary(preview, :booked(index), outcome)
       if booking.start != canceled.start {
-        warning("That isn't the time that they had. {explain.lost_time(before, canceled)}")
+        warning("That isn't the time that they had. {explain.old_time_obstacle(before, canceled)}")
       }
 
       new_times(preview)
@@ -257,7 +257,7 @@ fn backdrop_list(current: Day, form: PersonForm) -> Size {
   selected = form.backdrop
   ui.list("Backdrop", backdrops.size, selected, height: :fixed(min(backdrops.size, 5)), i => {
     open = explain.open_periods(current, backdrops[i])
-    room = if form.lost_backdrop == backdrops[i] {
+    room = if form.withdrawn_backdrop == backdrops[i] {
       "not offered"
     } else if open.is_empty() {
       "fully booked"

@@ -3,7 +3,7 @@
 import ./day { Booking, Day, Request }
 import ./layout { Layout, Name }
 import ./previews { Preview }
-import ./printouts { FoundNote }
+import ./printouts { StrayNote }
 import ./times { Minute, Period }
 
 // `index` is the booking's position, since two people may share a name.
@@ -98,12 +98,12 @@ pub fn outcome(before: Day, preview: Preview) -> Text {
   if names.is_empty() { done } else { "{done} Send new notes to {names}." }
 }
 
-// Says whose notes were deleted, if the day doesn't have them. One that it does have was only
-// replaced, because a file system had respelled its name.
-pub fn lost_notes(current: Day, deleted: [FoundNote]) -> Text? {
+// Says which stray notes were deleted. It leaves out one whose appointment the day does have, which
+// was only replaced because a file system had respelled its name.
+pub fn stray_report(current: Day, strays: [StrayNote]) -> Text? {
   holders = Map.of(current.bookings, booking => (times.clock(booking.start), booking.request.name))
-  lost = deleted.filter(note => holders.get(note.time) != note.person)
-  notes = lost.map(note => "{note.person}'s note for {note.time}")
+  unbooked = strays.filter(note => holders.get(note.time) != note.person)
+  notes = unbooked.map(note => "{note.person}'s note for {note.time}")
   last = try notes.last()
   if notes.size == 1 {
     return "{last} was deleted, as the saved day has no such appointment."
@@ -158,11 +158,11 @@ pub fn no_way_back(current: Day, canceled: Booking) -> Text {
     "There's no room for them at another time."
   }
 
-  "Can't bring back {who}. {lost_time(current, canceled)} {otherwise}"
+  "Can't bring back {who}. {old_time_obstacle(current, canceled)} {otherwise}"
 }
 
 // Says what stands in the way, given a canceled booking whose time can't be had.
-pub fn lost_time(current: Day, canceled: Booking) -> Text {
+pub fn old_time_obstacle(current: Day, canceled: Booking) -> Text {
   Booking { request, start, .. } = canceled
   time = times.clock(start)
   if not current.layout.starts_with(request.backdrop).has(start) {

@@ -37,8 +37,8 @@ test "a refused undo gives the person's details, and says what became of their t
   taken = rest.sign_up(request("Cy", "Grey", "9-9:20"))
   expect no_way_back(taken, before.confirm(0).bookings[0])
     == "Can't bring back Ann, who wants Grey and is free 09:00-09:40. Cy now has 09:00, and has nowhere else to go. They were confirmed, so they can't be given another time."
-  expect lost_time(taken.confirm(0), ann) == "Cy now has 09:00, and is confirmed."
-  expect lost_time(rest.replan(rest.heading, layout_of(60, [("9-10", "Grey")])), ann)
+  expect old_time_obstacle(taken.confirm(0), ann) == "Cy now has 09:00, and is confirmed."
+  expect old_time_obstacle(rest.replan(rest.heading, layout_of(60, [("9-10", "Grey")])), ann)
     == "The slot at 09:00 now runs past their free times."
   expect no_way_back(rest.replan(rest.heading, layout_of(20, [("9-10", "White")])), ann)
     .ends_with("no longer has a Grey slot at 09:00. There's no room for them at another time.")

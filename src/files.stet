@@ -4,7 +4,7 @@ import file_details
 import io
 import json
 import ./day { Day }
-import ./printouts { FoundNote, Note }
+import ./printouts { Note, StrayNote }
 
 // The folder that was opened. The numbers identify it, since its path may come to lead elsewhere.
 pub data Folder { path: Path, device: Int, inode: Int }
@@ -109,7 +109,7 @@ pub fn publish(
   folder: Folder,
   current: Day,
   earlier_notes: Set<Text>,
-  edit strays: List<FoundNote>,
+  edit strays: List<StrayNote>,
 ) {
   claim if succeeds {
     save_if_changed(order_file(folder.path), printouts.running_order(current)) returned _
@@ -162,7 +162,7 @@ pub fn publish(
 spec fn accounts_for_deletions(
   folder: Path,
   earlier_notes: Set<Text>,
-  strays: [FoundNote],
+  strays: [StrayNote],
 ) -> Bool {
   every io.remove(removed, _) returned _ {
     (any name in earlier_notes { removed == note_file(folder, name) })
@@ -175,7 +175,7 @@ fn publish_notes(
   folder: Path,
   notes: [Note],
   earlier_notes: Set<Text>,
-  edit strays: List<FoundNote>,
+  edit strays: List<StrayNote>,
 ) {
   claim accounts_for_deletions(folder, earlier_notes, strays)
   claim if succeeds {
@@ -215,7 +215,7 @@ fn publish_notes(
   if failures.first() is some(e) { fail e }
 }
 
-fn remove_if_note(folder: Path, name: Str, earlier_notes: Set<Text>, edit strays: List<FoundNote>) {
+fn remove_if_note(folder: Path, name: Str, earlier_notes: Set<Text>, edit strays: List<StrayNote>) {
   path = note_file(folder, name)
   if earlier_notes.has(name) { return io.remove(path) }
 
@@ -229,7 +229,7 @@ fn remove_if_note(folder: Path, name: Str, earlier_notes: Set<Text>, edit strays
   strays.push(stray)
 }
 
-fn note_in(folder: Path, name: Str) -> FoundNote? {
+fn note_in(folder: Path, name: Str) -> StrayNote? {
   path = note_file(folder, name)
   contents = io.read(path) catch io.Error { reason: :is_folder | :not_file | :missing, .. } {
     return none

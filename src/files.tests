@@ -93,7 +93,7 @@ test "a path that may no longer be followed counts as a moved folder" {
 }
 
 fn publish_here(current: Day) {
-  var strays = List<FoundNote>()
+  var strays = List<StrayNote>()
   publish(here(), current, Set(), edit strays)
 }
 

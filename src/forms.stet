@@ -108,19 +108,23 @@ pub data PersonForm {
   backdrop: Size = 0,
   free: Text = "",
   // The backdrop that a waiting person asked for, if the day no longer has it.
-  lost_backdrop: Name? = none,
+  withdrawn_backdrop: Name? = none,
 }
 
 pub fn PersonForm.of(request: Request, layout: Layout) -> PersonForm {
   offered = layout.backdrops()
   form = PersonForm { name: request.name, free: times.list_periods(request.free) }
   if offered.find(request.backdrop) is some(backdrop) { return PersonForm { ..form, backdrop } }
-  PersonForm { ..form, backdrop: offered.size, lost_backdrop: request.backdrop }
+  PersonForm { ..form, backdrop: offered.size, withdrawn_backdrop: request.backdrop }
 }
 
 // Returns the backdrops that the form has to choose from.
 pub fn PersonForm.backdrops(self, layout: Layout) -> List<Name> {
-  if @lost_backdrop is some(lost) { layout.backdrops() + [lost] } else { layout.backdrops() }
+  if @withdrawn_backdrop is some(withdrawn) {
+    layout.backdrops() + [withdrawn]
+  } else {
+    layout.backdrops()
+  }
 }
 
 pub fn PersonForm.request(self, layout: Layout) -> Request {

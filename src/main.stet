@@ -54,7 +54,7 @@ fn run_on_screen(edit app: App) -> ui.Ending {
   ending
 }
 
-fn report_lost_day(reason: Str) -> u8 {
+fn report_missing_record(reason: Str) -> u8 {
   io.report(
     1,
     "headshots: day.json is missing, and {system.unquoted_line(reason)}. Put day.json back, or use another folder.",
@@ -62,8 +62,8 @@ fn report_lost_day(reason: Str) -> u8 {
 }
 
 // A notice may never be drawn, if there's no terminal or the next keys were typed ahead.
-fn report_losses(app: App) {
-  for loss in app.losses { io.print_error("headshots: {loss}") }
+fn print_stray_reports(app: App) {
+  for report in app.stray_reports { io.print_error("headshots: {report}") }
 }
 
 fn main() -> u8 {
@@ -86,22 +86,22 @@ fn main() -> u8 {
   }
 
   if saved is none {
-    is_lost = files.has_printouts(folder.path) catch e {
-      return report_lost_day("the folder can't be checked for notes: {e}")
+    has_printouts = files.has_printouts(folder.path) catch e {
+      return report_missing_record("the folder can't be checked for notes: {e}")
     }
 
-    if is_lost {
-      return report_lost_day("a new day would wipe this folder's running order or notes")
+    if has_printouts {
+      return report_missing_record("a new day would wipe this folder's running order or notes")
     }
   }
 
   var app = App.new(folder, saved)
   ending = run_on_screen(edit app) catch e {
-    report_losses(app)
+    print_stray_reports(app)
     return io.report(1, "headshots: can't use the terminal: {e}")
   }
 
-  report_losses(app)
+  print_stray_reports(app)
   if app.is_record_in_doubt {
     return io.report(
       1,

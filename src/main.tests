@@ -292,7 +292,7 @@ test "a file that isn't a day is left alone" with scenarios {
   })
 }
 
-fn expect_lost_day() {
+fn expect_missing_record() {
   program = start_command("acme", has_terminal: true)
   expect program.wait_for_exit(5s) == 1
   output = program.terminal_output()
@@ -314,7 +314,7 @@ test "a folder that has lost its day.json is left alone until that's put back" w
     }
 
     before = all_files()
-    expect_lost_day()
+    expect_missing_record()
     expect all_files() == before
 
     write_file("acme/day.json", record)
@@ -401,7 +401,7 @@ table Leftover | path: Str                          | is_record: Bool {
   note_copy    | "notes/0900-ann (sent).txt"        | false
   earlier_name | "notes/0800-ann.txt"               | false
   filed_note   | "notes/0700-sent.txt/0900-ann.txt" | false
-  stray_note   | "0900-ann.txt"                     | false
+  loose_note   | "0900-ann.txt"                     | false
 }
 
 test "with no day.json, a folder is refused just if it has a record of a day, and loses nothing" (
@@ -411,7 +411,7 @@ test "with no day.json, a folder is refused just if it has a record of a day, an
   scenarios.run(main, autostart: false, () => {
     for leftover in leftovers { write_file("acme/{leftover.path}", text) }
     if leftovers.any(leftover => leftover.is_record) {
-      expect_lost_day()
+      expect_missing_record()
     } else {
       program = start("Set up the day")
       press(program, "Acme\r\r30\r9-10 Grey\r", "0 of 2 slots booked")
@@ -427,7 +427,7 @@ test "with no day.json, a note that can't be read isn't taken for another file" 
   scenarios.run(main, autostart: false, () => {
     write_file("acme/notes/0900-ann.txt", printouts.notes(ann_and_bob())[0].text)
     main_host().edit_disk(disk => disk.denied = [unreadable])
-    expect_lost_day()
+    expect_missing_record()
   })
 }
 

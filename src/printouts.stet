@@ -13,8 +13,9 @@ const max_name_bytes = 100
 
 pub data Note { file_name: Text, text: Text }
 
-// A note that's in the folder, with the name and the starting time that it gives.
-pub data FoundNote { file_name: Text, person: Text, time: Text }
+// A note in the folder that neither the day nor a change of this run accounts for, with the name
+// and the starting time that it gives.
+pub data StrayNote { file_name: Text, person: Text, time: Text }
 
 fn heading(current: Day) -> Text {
   if current.heading.details.is_empty() { return current.heading.title }
@@ -116,7 +117,7 @@ pub fn is_note_name(name: Str) -> Bool {
 
 // Returns none unless the file has a note in it, and has that note's name. A copy under another
 // name is someone else's file.
-pub fn read_note(name: Str, contents: [u8]) -> FoundNote? {
+pub fn read_note(name: Str, contents: [u8]) -> StrayNote? {
   text = try contents.utf8()
   person = try text.cut('\n').0.strip_prefix(note_opening)
   time_line = try text.lines().last_where(line => line.starts_with(time_label))
@@ -124,7 +125,7 @@ pub fn read_note(name: Str, contents: [u8]) -> FoundNote? {
 
   // Some file systems respell the accents in a name.
   if unicode.nfc(name) != unicode.nfc(file_name(time, person)) { return none }
-  FoundNote { file_name: name, person: person.trim(), time }
+  StrayNote { file_name: name, person: person.trim(), time }
 }
 
 fn note_text(current: Day, booking: Booking) -> Text {

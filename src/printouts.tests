@@ -71,5 +71,5 @@ test "any note is known by what it says" (name: layout.Name, printed: day.Headin
   current = Day.new(printed, empty_day().layout).sign_up(request(name, "Grey", "9-10"))
   note = notes(current)[0]
   expect read_note(note.file_name, note.text)
-    == FoundNote { file_name: note.file_name, person: name.trim(), time: "09:00" }
+    == StrayNote { file_name: note.file_name, person: name.trim(), time: "09:00" }
 }

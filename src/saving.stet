@@ -111,14 +111,14 @@ fn App.publish(edit self) {
   claim before files.publish(folder, published) { folder == old @folder and old @day == published }
 
   @publishing_failure = none
-  var strays = List<FoundNote>()
+  var strays = List<StrayNote>()
   files.publish(@folder, @current(), @earlier_notes, edit strays) catch e {
     @publishing_failure = "{e}"
   }
 
   if @publishing_failure is none { @earlier_notes.clear() }
-  if explain.lost_notes(@current(), strays) is some(loss) {
-    @notice = if @notice.is_empty() { loss } else { "{@notice} {loss}" }
-    @losses.push(loss)
+  if explain.stray_report(@current(), strays) is some(report) {
+    @notice = if @notice.is_empty() { report } else { "{@notice} {report}" }
+    @stray_reports.push(report)
   }
 }

@@ -76,9 +76,9 @@ test "a note whose file name was respelled isn't said to have no appointment" {
 type Start = Int where 0 <= it < times.minutes_per_day
 
 // Writes a note that the day doesn't have, and returns its file's name.
-fn plant_note(name: Name, start: Start) -> Text {
-  guest = Request { name, backdrop: "Grey", free: [Period { start, end: start + 1 }] }
-  other_day = day_of(1, [("0-24", "Grey")]).sign_up(guest)
+fn plant_stray(name: Name, start: Start) -> Text {
+  person = Request { name, backdrop: "Grey", free: [Period { start, end: start + 1 }] }
+  other_day = day_of(1, [("0-24", "Grey")]).sign_up(person)
   note = printouts.notes(other_day)[0]
   Fs.write_file("notes/{note.file_name}", note.text)
   note.file_name
@@ -87,9 +87,9 @@ fn plant_note(name: Name, start: Start) -> Text {
 // Each thing that puts the notes right.
 type Occasion = start | first_setup | change(FittingChange) | retry(FittingChange)
 
-// Leaves a note for each guest just before the occasion, at which the disk may fail. The notice has
+// Leaves each stray note just before the occasion, at which the disk may fail. The notice has
 // to name each that's gone, once, and no other.
-fn check_guests(guests: [(Name, Start)], occasion: Occasion, failing_changes: [Int]) {
+fn check_strays(strays: [(Name, Start)], occasion: Occasion, failing_changes: [Int]) {
   var desk = Desk.new(if occasion is :first_setup { none } else { ann_and_bob() })
   if occasion is :retry(change) {
     Fs.denied = ["./notes"]
@@ -98,9 +98,9 @@ fn check_guests(guests: [(Name, Start)], occasion: Occasion, failing_changes: [I
   }
 
   var mentions = Map<Text, Text>()
-  for i, (rest, start) in guests {
-    name: Name = unicode.words("Guest {i} {rest.replace("'", "")}").join(" ")
-    mentions[plant_note(name, start)] = "{name}'s note for {times.clock(start)}"
+  for i, (rest, start) in strays {
+    name: Name = unicode.words("Stray {i} {rest.replace("'", "")}").join(" ")
+    mentions[plant_stray(name, start)] = "{name}'s note for {times.clock(start)}"
   }
 
   Fs.failing_changes = failing_changes
@@ -120,18 +120,18 @@ fn check_guests(guests: [(Name, Start)], occasion: Occasion, failing_changes: [I
 
     gone = mentions.keys().count(file_name => not Fs.files.has("notes/{file_name}"))
     expect desk.app.notice.count("'s note for") == gone
-    if failing_changes.is_empty() { expect gone == guests.size }
+    if failing_changes.is_empty() { expect gone == strays.size }
   }
 }
 
 test "whenever notes go that no change accounts for, the notice names just those" (
-  guests: List<(Name, Start)>,
+  strays: List<(Name, Start)>,
   occasion: Occasion,
 ) {
-  check_guests(guests, occasion, [])
+  check_strays(strays, occasion, [])
 }
 
 test "wherever the disk fails, the notice names just those notes that did go" {
   occasion = each(Occasion.start, :first_setup, :change(:early_signup), :retry(:cancellation))
-  check_guests([("Dana", 540), ("Ed", 720)], occasion, [each(0..20)])
+  check_strays([("Dana", 540), ("Ed", 720)], occasion, [each(0..20)])
 }
