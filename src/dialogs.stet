@@ -192,7 +192,7 @@ fn person_summary(preview: Preview, place: Place, outcome: Str) {
 // Those who are seated and those who move share one list, so the arrows scroll through them all.
 fn new_times(preview: Preview) {
   after = preview.after
-  directory = Directory.of(after)
+  directory = Directory.of(after, preview.seated().map(booking => booking.request.name))
 
   // Those who share a name come first, so that a warning is in view before any scrolling.
   seated = preview.seated_indexes()

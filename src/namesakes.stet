@@ -6,17 +6,20 @@ import ./layout { Name }
 import ./previews { Preview }
 import ./times { clock }
 
-// Where everyone in a day is, by their name.
+// Where everyone with certain names is in a day.
 pub type Directory { places: Map<Text, List<Place>> }
 
-pub fn Directory.of(current: Day) -> Directory {
-  var places = Map<Text, List<Place>>()
+// A preview makes this each time that it's drawn, so it has just the names that will be looked up.
+pub fn Directory.of(current: Day, names: [Name]) -> Directory {
+  var places = Map.of(names, name => (unicode.name_key(name), List<Place>()))
   for index, booking in current.bookings {
-    places.get_or_insert(unicode.name_key(booking.request.name), []).push(:booked(index))
+    edit found = places.get(unicode.name_key(booking.request.name)) else continue
+    found.push(:booked(index))
   }
 
   for position, request in current.waiting {
-    places.get_or_insert(unicode.name_key(request.name), []).push(:waiting(position))
+    edit found = places.get(unicode.name_key(request.name)) else continue
+    found.push(:waiting(position))
   }
 
   Directory { places }
@@ -24,7 +27,7 @@ pub fn Directory.of(current: Day) -> Directory {
 
 // Returns the place of everyone with this name, in the order of the bookings and then of the list.
 fn Directory.places_of(self, name: Name) -> [Place] {
-  @places.get(unicode.name_key(name)) else panic("someone in the day has that name")
+  @places.get(unicode.name_key(name)) else panic("the directory was made for that name")
 }
 
 pub fn Directory.is_shared(self, name: Name) -> Bool { @places_of(name).size > 1 }
@@ -35,9 +38,10 @@ pub fn subject_warnings(preview: Preview, own: Place) -> List<Text> {
   if preview.seats(own) { return [] }
 
   after = preview.after
-  directory = Directory.of(after)
+  name = after.request_at(own).name
+  directory = Directory.of(after, [name])
   var booked: Size? = none, waiting: Size? = none
-  for place in directory.places_of(after.request_at(own).name) {
+  for place in directory.places_of(name) {
     if place == own or preview.seats(place) { continue }
     match place {
       :booked(index) => booked = booked else index
