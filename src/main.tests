@@ -51,6 +51,18 @@ fn quit(program: HostProcess) {
 // The terminal has left the alternate screen.
 fn is_put_back(program: HostProcess) -> Bool { program.terminal_output().contains("\x1b[?1049l") }
 
+test "the first day in README.md goes as it's shown" with scenarios {
+  scenarios.run(main, autostart: false, () => {
+    program = start("Set up the day")
+    press(program, "Acme\r12 March\r20\r9-10 Grey\raAnn\r\r9-10\r", "Ann gets 09:00")
+    press(program, "faBob\r\r9-9:20\r", "Bob gets 09:00, with the Grey backdrop.")
+    expect screen(program).contains("09:00 → 09:20  Ann")
+    press(program, "c", "Bob has 09:00, and is confirmed. Send new notes to Ann.")
+    expect notes_on_disk() == ["0900-bob.txt", "0920-ann.txt"]
+    expect bookings_after_restart(program) == "Ann 09:20, Bob 09:00 confirmed"
+  })
+}
+
 test "q quits, and the terminal is put back" with scenarios {
   scenarios.run(main, autostart: false, () => {
     program = start_with_ann()
